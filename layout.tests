@@ -1,0 +1,39 @@
+test "the cores tile the axis, and each lies in its patch with the overlap on both sides" {
+  wraps = each(false, true)
+  for length in 1..40 {
+    for patch_size in 1..14 {
+      for overlap in 0..=(patch_size - 1) / 2 {
+        axis = Axis.new(length, wraps, patch_size, overlap)
+        expect 1 <= axis.patch_size <= min(patch_size, length)
+        var covered = 0
+        for span in axis.spans {
+          end = span.start + axis.patch_size
+          expect span.core_start == covered < span.core_end
+          expect span.start <= span.core_start and span.core_end <= end
+          if not axis.wraps {
+            expect 0 <= span.start <= max(span.core_start - overlap, 0)
+            expect min(span.core_end + overlap, length) <= end <= length
+          } else if patch_size < length {
+            expect span.start <= span.core_start - overlap and span.core_end + overlap <= end
+          }
+
+          covered = span.core_end
+        }
+
+        expect covered == length
+      }
+    }
+  }
+}
+
+test "a patch never wraps around to meet itself" {
+  axis = Axis.new(10, true, 24, 6)
+  expect axis.patch_size == 9
+  expect axis.spans.all(span => span.start < span.core_start)
+}
+
+test "only an axis that wraps has anything beyond its ends" {
+  expect Axis.new(5, true, 3, 1).locate(-1) == 4 and Axis.new(5, true, 3, 1).locate(5) == 0
+  expect Axis.new(5, false, 3, 1).locate(-1) is none and Axis.new(5, false, 3, 1).locate(5) is none
+  expect Axis.new(1, true, 3, 1).locate(1) is none
+}
