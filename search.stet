@@ -1,0 +1,62 @@
+// Chooses a block of the sample that suits the cells that are already laid.
+
+import random
+
+// A cell that a new patch would overlap. `offset` leads from the index of a block's top left corner
+// in the sample to the index of the cell that would land on this one.
+pub data Overlapped<T: Owned + Copy> { offset: Size, value: T }
+
+// `candidate` is a position in the list of candidates.
+pub data Choice { candidate: Size, score: Int, best_score: Int }
+
+type Contender { candidate: Size, score: Int }
+
+// Picks at random among the candidates that score within the tolerance of the best one. Each
+// candidate is the index in `sample` of a block's top left corner.
+pub fn choose<T: Owned + Copy>(
+  sample: [T],
+  candidates: [Size],
+  overlap: [Overlapped<T>],
+  tolerance_percent: u32,
+  edit rng: random.Rng,
+  difference: fn(T, T) -> u32,
+) -> Choice {
+  require candidates.size >= 1
+
+  var best = Int.max_value(), limit = Int.max_value(), contenders = List<Contender>()
+  for candidate, corner in candidates {
+    score = score_up_to(limit, sample[corner..], overlap, difference) else continue
+    if score < best {
+      best = score
+      limit = highest_allowed(best, tolerance_percent)
+    }
+
+    contenders.push(Contender { candidate, score })
+  }
+
+  contenders.retain(contender => contender.score <= limit)
+  winner = contenders[rng.below(contenders.size)]
+  Choice { candidate: winner.candidate, score: winner.score, best_score: best }
+}
+
+fn highest_allowed(best: Int, tolerance_percent: u32) -> Int {
+  // No score is too large for an Int, so a larger limit would allow nothing more.
+  Int(min(i128(best) * (100 + i128(tolerance_percent)) / 100, i128(Int.max_value())))
+}
+
+// Returns the sum of the differences across the overlap, or none if that's over the limit. Most of
+// the package's time is spent here, and most candidates are ruled out after a part of the overlap.
+fn score_up_to<T: Owned + Copy>(
+  limit: Int,
+  block: [T],
+  overlap: [Overlapped<T>],
+  difference: fn(T, T) -> u32,
+) -> Int? {
+  var score = 0
+  for cell in overlap {
+    score += difference(cell.value, block[cell.offset])
+    if score > limit { return none }
+  }
+
+  score
+}

@@ -1,0 +1,40 @@
+import random
+
+fn distance(a: u8, b: u8) -> u32 { u32((Int(a) - Int(b)).abs()) }
+
+// The cells that are picked from a sample by 200 searches for a single 0.
+fn picks(sample: [u8], tolerance_percent: u32) -> List<u8> {
+  var rng = random.new(1), picked = Set<u8>()
+  candidates: List<Size> = List.filled_by(sample.size, index => Size(index))
+  overlap = [Overlapped<u8> { offset: 0, value: 0 }]
+  for _ in 0..200 {
+    picked.add(
+      sample[choose(sample, candidates, overlap, tolerance_percent, edit rng, distance).candidate]
+    )
+  }
+
+  picked.keys().sorted()
+}
+
+test "every candidate within the tolerance can be picked, and no other" {
+  expect picks([111, 110, 200, 100, 105, 112], 10) == [100, 105, 110]
+  expect picks([111, 110, 200, 100, 105, 112], 0) == [100]
+  expect picks([1, 0, 2], 1000) == [0]
+}
+
+test "a huge tolerance of a huge score doesn't overflow" {
+  expect highest_allowed(1 << 60, 0xffff_ffff) == Int.max_value()
+}
+
+test "stopping early changes no score" (sample: [u8; 12], laid: [u8; 3], tolerance: u8, seed: Int) {
+  var rng = random.new(seed)
+  candidates: List<Size> = [7, 0, 3, 1, 6, 2, 5, 4]
+  overlap = List.filled_by(3, index => Overlapped<u8> { offset: 2 * index, value: laid[index] })
+  scores = candidates.map(corner => {
+    overlap.sum(cell => (Int(cell.value) - Int(sample[corner + cell.offset])).abs())
+  })
+
+  choice = choose(sample, candidates, overlap, tolerance, edit rng, distance)
+  expect choice.score == scores[choice.candidate] and scores.min() == choice.best_score
+  expect choice.score * 100 <= choice.best_score * (100 + Int(tolerance))
+}
