@@ -11,7 +11,7 @@ pub data Span { start: Int, core_start: Int, core_end: Int }
 pub data Axis { length: Size, wraps: Bool, patch_size: Size, spans: List<Span> }
 
 pub fn Axis.new(length: Size, wraps: Bool, patch_size: Size, overlap: Size) -> Axis {
-  require length >= 1, 2 * overlap < patch_size
+  require 2 * overlap < patch_size
 
   // A single cell would only wrap around to itself.
   if wraps and length > 1 {

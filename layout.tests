@@ -1,10 +1,10 @@
 test "the cores tile the axis, and each lies in its patch with the overlap on both sides" {
   wraps = each(false, true)
-  for length in 1..40 {
+  for length in 0..40 {
     for patch_size in 1..14 {
       for overlap in 0..=(patch_size - 1) / 2 {
         axis = Axis.new(length, wraps, patch_size, overlap)
-        expect 1 <= axis.patch_size <= min(patch_size, length)
+        expect min(1, length) <= axis.patch_size <= min(patch_size, length)
         var covered = 0
         for span in axis.spans {
           end = span.start + axis.patch_size

@@ -3,7 +3,187 @@
 
 pub module
 
+import random
+import ./canvas { Canvas, Tile }
 import ./grid
+import ./layout { Axis }
+import ./search
+import ./swatch { Swatch }
 
 pub type Grid<T: Owned + Copy> = grid.Grid<T>
 pub type Position = grid.Position
+pub type Positive = Size where it >= 1
+
+// Which edges of the output have to meet their opposites, so that copies of it can be tiled.
+pub table Wrap | joins_sides: Bool | joins_top_and_bottom: Bool {
+  neither      | false             | false
+  horizontal   | true              | false
+  vertical     | false             | true
+  both         | true              | true
+}
+
+pub data Options {
+  // The side of a patch, with its overlaps. About twice the size of the sample's features works
+  // well.
+  patch_size: Positive,
+
+  // How far a patch reaches over its neighbors on each side. It has to be less than half of
+  // patch_size, and by default it's about a quarter.
+  overlap: Size? = none,
+
+  // How far above the best score a chosen patch's score may be. More gives more variety.
+  tolerance_percent: u32 = 10,
+
+  // How many blocks of the sample are examined for each patch. If the sample has more than this,
+  // they're drawn afresh for each one.
+  max_candidates: Positive = 2000,
+
+  wrap: Wrap = :neither,
+
+  // A grid of the sample's size, which is true where the sample must not be used.
+  excluded: Grid<Bool>? = none,
+}
+
+// A patch that was laid. Its score is the sum of the differences between its cells and those that
+// were already under it.
+pub data Patch {
+  // The top left corner in the output. In an output that wraps, the patch may run over the edge.
+  at: Position,
+
+  // The top left corner in the sample.
+  source: Position,
+  width: Size,
+  height: Size,
+  score: Int,
+
+  // The lowest score of the candidates that were examined, and how many those were.
+  best_score: Int,
+  examined: Size,
+}
+
+pub data Quilt<T: Owned + Copy> {
+  grid: Grid<T>,
+
+  // Where in the sample each cell came from, or none for a fixed cell.
+  sources: Grid<Position?>,
+
+  // In the order in which they were laid.
+  patches: List<Patch>,
+}
+
+pub type Problem =
+  | overlap_too_large
+  | mask_size_differs
+  | no_room_for_patch(width: Size, height: Size)
+
+Problem is Shown {
+  fn text(self) -> Text {
+    match self {
+      :overlap_too_large => "the overlap has to be less than half of patch_size"
+      :mask_size_differs => "the mask isn't the same size as the sample"
+      :no_room_for_patch(width, height) =>
+        "the sample has no usable block of {width} by {height} cells, so try a smaller patch_size"
+    }
+  }
+}
+
+// Makes a new grid with the sample's texture. `difference` says how unlike two cells are, and
+// should be 0 for cells that look the same.
+pub fn extend<T: Owned + Copy>(
+  sample: Grid<T>,
+  width: Size,
+  height: Size,
+  options: Options,
+  edit rng: random.Rng,
+  difference: fn(T, T) -> u32,
+) -> Quilt<T> fails Problem {
+  fill(sample, Grid<T?>.filled(width, height, none), options, edit rng, difference)
+}
+
+// Fills each cell of the target that's none, and blends the texture into the others, which are
+// fixed.
+pub fn fill<T: Owned + Copy>(
+  sample: Grid<T>,
+  target: Grid<T?>,
+  options: Options,
+  edit rng: random.Rng,
+  difference: fn(T, T) -> u32,
+) -> Quilt<T> fails Problem {
+  overlap = options.overlap else ((options.patch_size + 1) / 4)
+  if 2 * overlap >= options.patch_size { fail :overlap_too_large }
+  excluded = options.excluded else Grid<Bool>.filled(sample.width, sample.height, false)
+  if excluded.width != sample.width or excluded.height != sample.height { fail :mask_size_differs }
+
+  columns = Axis.new(target.width, options.wrap.joins_sides, options.patch_size, overlap)
+  rows = Axis.new(target.height, options.wrap.joins_top_and_bottom, options.patch_size, overlap)
+  var output = Canvas<T>.new(Swatch { grid: sample, excluded }, target, columns, rows)
+  patches = lay_patches(edit output, options, edit rng, difference)
+  Quilt { grid: output.values(), sources: output.sources(), patches }
+}
+
+fn lay_patches<T: Owned + Copy>(
+  edit output: Canvas<T>,
+  options: Options,
+  edit rng: random.Rng,
+  difference: fn(T, T) -> u32,
+) -> List<Patch> fails Problem {
+  tiles = output.tiles_to_fill()
+  if tiles.is_empty() { return [] }
+
+  (width, height) = (output.columns.patch_size, output.rows.patch_size)
+  blocks = output.swatch.clear_blocks(width, height)
+  if blocks.is_empty() { fail :no_room_for_patch(width, height) }
+
+  var patches = List<Patch>()
+  for number, tile in tiles {
+    candidates = rng.sample(blocks, options.max_candidates)
+    patches.push(
+      lay_patch(
+        edit output,
+        tile,
+        number,
+        candidates,
+        options.tolerance_percent,
+        edit rng,
+        difference,
+      )
+    )
+  }
+
+  patches
+}
+
+fn lay_patch<T: Owned + Copy>(
+  edit output: Canvas<T>,
+  tile: Tile,
+  number: Size,
+  candidates: [Position],
+  tolerance_percent: u32,
+  edit rng: random.Rng,
+  difference: fn(T, T) -> u32,
+) -> Patch {
+  covered = output.covered(tile)
+  sample = output.swatch.grid
+  corners = candidates.map(corner => Size(corner.y * sample.width + corner.x))
+  choice = search.choose(
+    sample.cells,
+    corners,
+    output.overlap(covered),
+    tolerance_percent,
+    edit rng,
+    difference,
+  )
+  source = candidates[choice.candidate]
+  taken = covered.filter(spot => tile.has_in_core(spot.at) and output.cell(spot.at) is none)
+  output.paste(taken, source, number)
+
+  Patch {
+    at: covered[0].at,
+    source,
+    width: output.columns.patch_size,
+    height: output.rows.patch_size,
+    score: choice.score,
+    best_score: choice.best_score,
+    examined: candidates.size,
+  }
+}

@@ -1,0 +1,107 @@
+// The output while it's being made. It records where each cell comes from, and holds no values of
+// its own, so a cell can't differ from its source.
+
+import ./grid { Grid, Position }
+import ./layout { Axis, Span }
+import ./search { Overlapped }
+import ./swatch { Swatch }
+
+// A cell of the output that was taken from the sample. Patches are numbered as they're laid.
+pub data Copied { source: Position, patch: Size }
+
+// A cell that has a value. A fixed one has no source.
+pub data Cell<T: Owned + Copy> { value: read T, source: Position? }
+
+// The place for one patch.
+pub data Tile { columns: Span, rows: Span }
+
+// A cell of the output that lies under a patch, and how far it is from the patch's top left corner.
+pub data Covered { at: Position, right: Size, down: Size }
+
+pub type Canvas<T: Owned + Copy> {
+  pub readonly swatch: Swatch<T>,
+  pub readonly fixed: read Grid<T?>,
+  pub readonly columns: Axis,
+  pub readonly rows: Axis,
+  pub readonly copied: Grid<Copied?>,
+}
+
+pub fn Canvas.new(
+  swatch: Swatch<T>,
+  fixed: Grid<T?>,
+  take columns: Axis,
+  take rows: Axis,
+) -> Canvas<T> {
+  require columns.length == fixed.width, rows.length == fixed.height
+
+  Canvas {
+    swatch,
+    fixed,
+    columns,
+    rows,
+    copied: Grid<Copied?>.filled(fixed.width, fixed.height, none),
+  }
+}
+
+// Returns none if the cell is still empty.
+pub fn Canvas.cell(self, at: Position) -> Cell<T>? {
+  if @fixed.at(at.x, at.y) is some(value) { return Cell { value, source: none } }
+  source = (try @copied.at(at.x, at.y)).source
+  Cell { value: @swatch.grid.at(source.x, source.y), source }
+}
+
+// Returns the cell of the output that a column and a row fall on, or none if that's off the edge.
+pub fn Canvas.locate(self, x: Int, y: Int) -> Position? {
+  Position { x: try @columns.locate(x), y: try @rows.locate(y) }
+}
+
+// Lists the cells under a tile's patch, a row at a time.
+pub fn Canvas.covered(self, tile: Tile) -> List<Covered> {
+  var covered = List<Covered>()
+  for down in 0..@rows.patch_size {
+    for right in 0..@columns.patch_size {
+      at = @locate(tile.columns.start + right, tile.rows.start + down)
+        else panic("a patch lies within the output")
+      covered.push(Covered { at, right, down })
+    }
+  }
+
+  covered
+}
+
+pub fn Tile.has_in_core(self, at: Position) -> Bool {
+  @columns.core_start <= at.x < @columns.core_end and @rows.core_start <= at.y < @rows.core_end
+}
+
+// Lists the tiles that have an empty cell in their core.
+pub fn Canvas.tiles_to_fill(self) -> List<Tile> {
+  var tiles = @rows.spans.flat_map(rows => @columns.spans.map(columns => Tile { columns, rows }))
+  tiles.retain(
+    tile => @covered(tile).any(spot => tile.has_in_core(spot.at) and @cell(spot.at) is none)
+  )
+  tiles
+}
+
+// Lists the cells under a patch that have values, which are what its score is measured against.
+pub fn Canvas.overlap(self, covered: [Covered]) -> List<Overlapped<T>> {
+  covered.filter_map(spot => {
+    value = (try @cell(spot.at)).value
+    Overlapped<T> { offset: spot.down * @swatch.grid.width + spot.right, value }
+  })
+}
+
+// Copies these cells from the block of the sample that has this top left corner.
+pub fn Canvas.paste(edit self, taken: [Covered], corner: Position, patch: Size) {
+  for spot in taken {
+    source = Position { x: corner.x + spot.right, y: corner.y + spot.down }
+    @copied.set(spot.at.x, spot.at.y, Copied { source, patch })
+  }
+}
+
+pub fn Canvas.values(self) -> Grid<T> {
+  Grid<T>.filled_by(@fixed.width, @fixed.height, (x, y) => {
+    (@cell(Position { x, y }) else panic("the tiles' cores cover the output")).value
+  })
+}
+
+pub fn Canvas.sources(self) -> Grid<Position?> { @copied.map(cell => cell?.source) }

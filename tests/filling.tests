@@ -1,0 +1,86 @@
+import quilt { Grid, Options, Wrap }
+import random
+import ./jobs { distance, poison, random_job }
+
+test "each cell is fixed and unchanged, or is a copy of a source that isn't excluded" (seed: Int) {
+  job = random_job(seed)
+  made = job.run()
+  expect made.grid.width == job.target.width and made.grid.height == job.target.height
+  for index, value in made.grid.cells {
+    if job.target.cells[index] is some(fixed) {
+      expect value == fixed and made.sources.cells[index] is none
+    } else {
+      expect made.sources.cells[index] is some(source)
+        and value == job.sample.at(source.x, source.y)
+        and value != poison
+    }
+  }
+}
+
+test "each patch scores within the tolerance" (seed: Int) {
+  job = random_job(seed)
+  for patch in job.run().patches {
+    expect patch.best_score <= patch.score
+    expect patch.score * 100 <= patch.best_score * (100 + Int(job.options.tolerance_percent))
+    expect 1 <= patch.examined <= job.options.max_candidates
+  }
+}
+
+test "the same random numbers give the same quilt" (seed: Int) {
+  expect random_job(seed).run() == random_job(seed).run()
+}
+
+// A pattern that repeats every 4 columns and 3 rows, and has no two cells alike within that.
+fn weave(x: Int, y: Int) -> Int { x % 4 + 4 * (y % 3) }
+
+test "a repeating pattern is continued without a flaw" (seed: Int) {
+  var rng = random.new(seed)
+  options = Options { patch_size: 6, wrap: each(Wrap.all) }
+  made = quilt.extend(Grid<Int>.filled_by(10, 9, weave), 20, 15, options, edit rng, distance)
+  first = made.grid.at(0, 0)
+  expect made.grid == Grid<Int>.filled_by(20, 15, (x, y) => weave(x + first % 4, y + first / 4))
+}
+
+test "other random numbers give another quilt" {
+  var rng = random.new(1)
+  sample = Grid<Int>.filled_by(12, 12, (_, _) => rng.below(100))
+  first = quilt.extend(sample, 20, 20, Options { patch_size: 5 }, edit rng, distance)
+  expect first.grid
+    != quilt.extend(sample, 20, 20, Options { patch_size: 5 }, edit rng, distance).grid
+}
+
+test "cells can be of any type, and a sample can be a single row" {
+  var rng = random.new(1)
+  sample = Grid<Text>.filled_by(9, 1, (x, _) => ["do", "re", "mi"][x % 3])
+  made = quilt.extend(sample, 30, 1, Options { patch_size: 5 }, edit rng, (a, b) => u32(a != b))
+  expect made.grid.cells.join("").contains("doremi".repeat(9))
+}
+
+test "an output with nothing to fill needs no patch" {
+  var rng = random.new(1)
+  nothing = Grid<Int>.filled(0, 0, 0)
+  options = Options { patch_size: 5, wrap: each(Wrap.all) }
+  expect quilt.extend(nothing, 0, 7, options, edit rng, distance).grid == Grid<Int>.filled(0, 7, 0)
+  expect quilt.fill(nothing, Grid<Int?>.filled(2, 2, 9), options, edit rng, distance).grid.cells
+    == [9, 9, 9, 9]
+}
+
+fn extend_square(side: Size, options: Options) {
+  var rng = random.new(1)
+  _ = quilt.extend(Grid<Int>.filled(side, side, 0), 20, 20, options, edit rng, distance)
+}
+
+test "options that can't be met are refused" {
+  expect extend_square(8, Options { patch_size: 8, overlap: 3 }) succeeds
+  expect extend_square(8, Options { patch_size: 8, overlap: 4 }) fails :overlap_too_large
+  expect extend_square(8, Options { patch_size: 9 }) fails :no_room_for_patch(9, 9)
+  expect extend_square(0, Options { patch_size: 1 }) fails :no_room_for_patch(1, 1)
+
+  center = Grid<Bool>.filled_by(9, 9, (x, y) => x == 4 and y == 4)
+  expect extend_square(9, Options { patch_size: 4, excluded: center }) succeeds
+  expect extend_square(9, Options { patch_size: 5, excluded: center }) fails :no_room_for_patch(
+    5,
+    5,
+  )
+  expect extend_square(8, Options { patch_size: 4, excluded: center }) fails :mask_size_differs
+}

@@ -1,0 +1,49 @@
+// Small random jobs that use every option at once.
+import quilt { Grid, Options, Quilt, Wrap }
+import random
+
+pub fn distance(a: Int, b: Int) -> u32 { u32((a - b).abs()) }
+
+pub data Job { sample: Grid<Int>, target: Grid<Int?>, options: Options, seed: Int }
+
+// An excluded cell has this value, which no other cell has.
+pub const poison = -1
+
+pub fn random_job(seed: Int) -> Job {
+  var rng = random.new(seed)
+  patch_size = rng.between(1, 7)
+  (width, height) = (patch_size + rng.below(6), patch_size + rng.below(6))
+
+  // One block is kept clear, so that there's always room for a patch.
+  (left, top) = (rng.below(width - patch_size + 1), rng.below(height - patch_size + 1))
+  excluded_share = [0.0, 0.03, 0.3][rng.below(3)]
+  shades = [2, 5, 100][rng.below(3)]
+  sample = Grid<Int>.filled_by(width, height, (x, y) => {
+    is_kept = left <= x < left + patch_size and top <= y < top + patch_size
+    if not is_kept and rng.chance(excluded_share) { poison } else { rng.below(shades) }
+  })
+
+  fixed_share = [0.0, 0.1, 0.9][rng.below(3)]
+  target = Grid<Int?>.filled_by(rng.between(1, 14), rng.between(1, 14), (_, _) => {
+    if rng.chance(fixed_share) { rng.below(shades + 1) } else { none }
+  })
+
+  options = Options {
+    patch_size,
+    overlap: if rng.chance(0.5) { Size(rng.below((patch_size + 1) / 2)) } else { none },
+    tolerance_percent: u32([0, 10, 300][rng.below(3)]),
+    max_candidates: [1, 4, 1000][rng.below(3)],
+    wrap: Wrap.all[rng.below(4)],
+    excluded: sample.map(cell => cell == poison),
+  }
+
+  Job { sample, target, options, seed }
+}
+
+pub fn Job.run(self) -> Quilt<Int> {
+  var rng = random.new(@seed)
+  quilt.fill(@sample, @target, @options, edit rng, (a, b) => {
+    if a == poison or b == poison { panic("an excluded cell was compared") }
+    distance(a, b)
+  })
+}
