@@ -8,6 +8,7 @@ import ./canvas { Canvas, Tile }
 import ./grid
 import ./layout { Axis }
 import ./search
+import ./stitch
 import ./swatch { Swatch }
 
 pub type Grid<T: Owned + Copy> = grid.Grid<T>
@@ -174,8 +175,7 @@ fn lay_patch<T: Owned + Copy>(
     difference,
   )
   source = candidates[choice.candidate]
-  taken = covered.filter(spot => tile.has_in_core(spot.at) and output.cell(spot.at) is none)
-  output.paste(taken, source, number)
+  output.paste(stitch.cells_to_take(output, tile, source, difference), source, number)
 
   Patch {
     at: covered[0].at,

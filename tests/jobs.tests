@@ -1,13 +1,11 @@
 // Small random jobs that use every option at once.
 import quilt { Grid, Options, Quilt, Wrap }
 import random
+import ./model { poison }
 
 pub fn distance(a: Int, b: Int) -> u32 { u32((a - b).abs()) }
 
 pub data Job { sample: Grid<Int>, target: Grid<Int?>, options: Options, seed: Int }
-
-// An excluded cell has this value, which no other cell has.
-pub const poison = -1
 
 pub fn random_job(seed: Int) -> Job {
   var rng = random.new(seed)
