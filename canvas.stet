@@ -50,6 +50,14 @@ pub fn Canvas.cell(self, at: Position) -> Cell<T>? {
   Cell { value: @swatch.grid.at(source.x, source.y), source }
 }
 
+// For use once every tile has been laid.
+pub fn Canvas.filled_cell(self, at: Position) -> Cell<T> {
+  @cell(at) else panic("the tiles' cores cover the output")
+}
+
+// Returns the number of the patch that a cell came from, or none if it's fixed or empty.
+pub fn Canvas.patch_at(self, at: Position) -> Size? { @copied.at(at.x, at.y)?.patch }
+
 // Returns the cell of the output that a column and a row fall on, or none if that's off the edge.
 pub fn Canvas.locate(self, x: Int, y: Int) -> Position? {
   Position { x: try @columns.locate(x), y: try @rows.locate(y) }
@@ -99,9 +107,7 @@ pub fn Canvas.paste(edit self, taken: [Covered], corner: Position, patch: Size) 
 }
 
 pub fn Canvas.values(self) -> Grid<T> {
-  Grid<T>.filled_by(@fixed.width, @fixed.height, (x, y) => {
-    (@cell(Position { x, y }) else panic("the tiles' cores cover the output")).value
-  })
+  Grid<T>.filled_by(@fixed.width, @fixed.height, (x, y) => @filled_cell(Position { x, y }).value)
 }
 
 pub fn Canvas.sources(self) -> Grid<Position?> { @copied.map(cell => cell?.source) }

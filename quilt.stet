@@ -8,11 +8,14 @@ import ./canvas { Canvas, Tile }
 import ./grid
 import ./layout { Axis }
 import ./search
+import ./seams
 import ./stitch
 import ./swatch { Swatch }
 
 pub type Grid<T: Owned + Copy> = grid.Grid<T>
 pub type Position = grid.Position
+pub type Seam = seams.Seam
+pub type Join = seams.Join
 pub type Positive = Size where it >= 1
 
 // Which edges of the output have to meet their opposites, so that copies of it can be tiled.
@@ -43,6 +46,9 @@ pub data Options {
 
   // A grid of the sample's size, which is true where the sample must not be used.
   excluded: Grid<Bool>? = none,
+
+  // How many of the worst seams to report.
+  max_seams: Size = 10,
 }
 
 // A patch that was laid. Its score is the sum of the differences between its cells and those that
@@ -70,6 +76,9 @@ pub data Quilt<T: Owned + Copy> {
 
   // In the order in which they were laid.
   patches: List<Patch>,
+
+  // The worst first. A seam that has no mismatch is never listed.
+  worst_seams: List<Seam>,
 }
 
 pub type Problem =
@@ -119,7 +128,8 @@ pub fn fill<T: Owned + Copy>(
   rows = Axis.new(target.height, options.wrap.joins_top_and_bottom, options.patch_size, overlap)
   var output = Canvas<T>.new(Swatch { grid: sample, excluded }, target, columns, rows)
   patches = lay_patches(edit output, options, edit rng, difference)
-  Quilt { grid: output.values(), sources: output.sources(), patches }
+  worst_seams = seams.worst(output, options.max_seams, difference)
+  Quilt { grid: output.values(), sources: output.sources(), patches, worst_seams }
 }
 
 fn lay_patches<T: Owned + Copy>(

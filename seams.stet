@@ -1,12 +1,91 @@
-// Measures how much the joins between cells show.
+// Measures how much the joins between cells show, and finds the seams that show most.
 
-import ./canvas { Cell }
+import ./canvas { Canvas, Cell }
+import ./grid { Position }
 import ./swatch { Swatch }
 
 // Where the second cell of a pair is, from the first.
 pub table Direction | x: Int | y: Int {
   right             | 1      | 0
   down              | 0      | 1
+}
+
+// Two neighboring cells of the output. The second is to the right of the first or below it, which
+// may be across an edge that wraps.
+pub data Join { first: Position, second: Position, mismatch: Int }
+
+// The border between two patches, which are given by their positions in the quilt's list.
+pub data Seam {
+  // This is none for the border between a patch and fixed cells.
+  earlier_patch: Size?,
+  later_patch: Size,
+
+  // The joins along the border that have any mismatch, a row at a time, and their total.
+  joins: List<Join>,
+  mismatch: Int,
+}
+
+// The earlier patch and the later one.
+type Sides = (Size?, Size)
+
+// Returns at most `count` seams, the worst first. Ties go to the one that starts nearest the top.
+pub fn worst<T: Owned + Copy>(
+  output: Canvas<T>,
+  count: Size,
+  difference: fn(T, T) -> u32,
+) -> List<Seam> {
+  if count == 0 { return [] }
+
+  // A large output has millions of joins, so they're only kept once the worst seams are known.
+  var totals = Map<Sides, Int>()
+  each_visible_join(output, difference, (sides, join) => {
+    totals.get_or_insert(sides, 0) += join.mismatch
+  })
+
+  var seams = Map<Sides, Seam>()
+  for entry in totals.entry_list().sorted_by(entry => -entry.value).first_items(count) {
+    (earlier_patch, later_patch) = entry.key
+    seams[entry.key] = Seam { earlier_patch, later_patch, joins: [], mismatch: entry.value }
+  }
+
+  each_visible_join(output, difference, (sides, join) => {
+    if edit seams.get(sides) is some(seam) { seam.joins.push(join) }
+  })
+
+  seams.values()
+}
+
+fn each_visible_join<T: Owned + Copy>(
+  output: Canvas<T>,
+  difference: fn(T, T) -> u32,
+  visit: fn(Sides, Join),
+) {
+  for y in 0..output.rows.length {
+    for x in 0..output.columns.length {
+      first = Position { x, y }
+      for direction in Direction.all {
+        second = output.locate(x + direction.x, y + direction.y) else continue
+        sides = sides_of(output.patch_at(first), output.patch_at(second)) else continue
+        amount = mismatch(
+          output.swatch,
+          output.filled_cell(first),
+          output.filled_cell(second),
+          direction,
+          difference,
+        )
+        if amount > 0 { visit(sides, Join { first, second, mismatch: amount }) }
+      }
+    }
+  }
+}
+
+// Returns none if the cells are from the same patch, or are both fixed.
+fn sides_of(first_patch: Size?, second_patch: Size?) -> Sides? {
+  match (first_patch, second_patch) {
+    (some(a), some(b)) => if a == b { none } else { (some(min(a, b)), max(a, b)) }
+    (some(patch), none) | (none, some(patch)) => (none, patch)
+    (none, none) => none
+  }
 }
 
 // How much the join between two neighboring cells shows. Each is compared with the cell that the

@@ -40,6 +40,7 @@ test "a repeating pattern is continued without a flaw" (seed: Int) {
   made = quilt.extend(Grid<Int>.filled_by(10, 9, weave), 20, 15, options, edit rng, distance)
   first = made.grid.at(0, 0)
   expect made.grid == Grid<Int>.filled_by(20, 15, (x, y) => weave(x + first % 4, y + first / 4))
+  expect made.worst_seams.is_empty()
 }
 
 test "other random numbers give another quilt" {
