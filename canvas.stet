@@ -81,15 +81,6 @@ pub fn Tile.has_in_core(self, at: Position) -> Bool {
   @columns.core_start <= at.x < @columns.core_end and @rows.core_start <= at.y < @rows.core_end
 }
 
-// Lists the tiles that have an empty cell in their core.
-pub fn Canvas.tiles_to_fill(self) -> List<Tile> {
-  var tiles = @rows.spans.flat_map(rows => @columns.spans.map(columns => Tile { columns, rows }))
-  tiles.retain(
-    tile => @covered(tile).any(spot => tile.has_in_core(spot.at) and @cell(spot.at) is none)
-  )
-  tiles
-}
-
 // Lists the cells under a patch that have values, which are what its score is measured against.
 pub fn Canvas.overlap(self, covered: [Covered]) -> List<Overlapped<T>> {
   covered.filter_map(spot => {

@@ -7,6 +7,7 @@ import random
 import ./canvas { Canvas, Tile }
 import ./grid
 import ./layout { Axis }
+import ./order
 import ./search
 import ./seams
 import ./stitch
@@ -138,7 +139,7 @@ fn lay_patches<T: Owned + Copy>(
   edit rng: random.Rng,
   difference: fn(T, T) -> u32,
 ) -> List<Patch> fails Problem {
-  tiles = output.tiles_to_fill()
+  tiles = order.tiles_to_fill(output)
   if tiles.is_empty() { return [] }
 
   (width, height) = (output.columns.patch_size, output.rows.patch_size)

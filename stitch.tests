@@ -1,6 +1,7 @@
 import random
 import ./grid { Grid }
 import ./layout { Axis }
+import ./order
 import ./swatch { Swatch }
 import ./tests/jobs { distance }
 import ./tests/model { Laid, Pair }
@@ -50,7 +51,7 @@ test "no other cut of an overlap leaves less mismatch" (seed: Int) {
   columns = Axis.new(fixed.width, wraps_x, 3, 1)
   rows = Axis.new(fixed.height, wraps_y, 3, 1)
   var output = Canvas<Int>.new(Swatch { grid: sample, excluded }, fixed, columns, rows)
-  for number, tile in output.tiles_to_fill() {
+  for number, tile in order.tiles_to_fill(output) {
     corner = Position { x: rng.below(4), y: rng.below(4) }
     before = snapshot(output)
     covered = output.covered(tile)

@@ -43,6 +43,20 @@ test "a repeating pattern is continued without a flaw" (seed: Int) {
   expect made.worst_seams.is_empty()
 }
 
+test "a repeating pattern lines up with a fixed cell, wherever that is" (seed: Int) {
+  var rng = random.new(seed), target = Grid<Int?>.filled(21, 17, none)
+  (x, y) = (rng.below(21), rng.below(17))
+  target.set(x, y, weave(x, y))
+  made = quilt.fill(
+    Grid<Int>.filled_by(10, 9, weave),
+    target,
+    Options { patch_size: 6 },
+    edit rng,
+    distance,
+  )
+  expect made.grid == Grid<Int>.filled_by(21, 17, weave)
+}
+
 test "other random numbers give another quilt" {
   var rng = random.new(1)
   sample = Grid<Int>.filled_by(12, 12, (_, _) => rng.below(100))
