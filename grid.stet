@@ -37,6 +37,10 @@ pub fn Grid.filled_by(width: Size, height: Size, cell_at: fn(Int, Int) -> T) -> 
 
 pub fn Grid.has(self, x: Int, y: Int) -> Bool { 0 <= x < @width and 0 <= y < @height }
 
+pub fn Grid.is_same_size<T: Owned + Copy, U: Owned + Copy>(self, other: Grid<U>) -> Bool {
+  @width == other.width and @height == other.height
+}
+
 pub fn Grid.at(self, x: Int, y: Int) -> read T {
   require @has(x, y)
 

@@ -122,8 +122,7 @@ pub fn fill<T: Owned + Copy>(
 ) -> Quilt<T> fails Problem {
   overlap = options.overlap else ((options.patch_size + 1) / 4)
   if 2 * overlap >= options.patch_size { fail :overlap_too_large }
-  excluded = options.excluded else Grid<Bool>.filled(sample.width, sample.height, false)
-  if excluded.width != sample.width or excluded.height != sample.height { fail :mask_size_differs }
+  excluded = excluded_from(sample, options)
 
   columns = Axis.new(target.width, options.wrap.joins_sides, options.patch_size, overlap)
   rows = Axis.new(target.height, options.wrap.joins_top_and_bottom, options.patch_size, overlap)
@@ -131,6 +130,35 @@ pub fn fill<T: Owned + Copy>(
   patches = lay_patches(edit output, options, edit rng, difference)
   worst_seams = seams.worst(output, options.max_seams, difference)
   Quilt { grid: output.values(), sources: output.sources(), patches, worst_seams }
+}
+
+// Fills the holes in a picture from the rest of it. `holes` is true at each cell to replace, and
+// those cells are excluded along with any that the options exclude.
+pub fn repair<T: Owned + Copy>(
+  picture: Grid<T>,
+  holes: Grid<Bool>,
+  options: Options,
+  edit rng: random.Rng,
+  difference: fn(T, T) -> u32,
+) -> Quilt<T> fails Problem {
+  excluded = excluded_from(picture, options)
+  if not holes.is_same_size(picture) { fail :mask_size_differs }
+
+  (width, height) = (picture.width, picture.height)
+  target = Grid<T?>.filled_by(width, height, (x, y) => if holes.at(x, y) {
+    none
+  } else {
+    picture.at(x, y)
+  })
+
+  unusable = Grid<Bool>.filled_by(width, height, (x, y) => holes.at(x, y) or excluded.at(x, y))
+  fill(picture, target, Options { ..options, excluded: unusable }, edit rng, difference)
+}
+
+fn excluded_from<T: Owned + Copy>(sample: Grid<T>, options: Options) -> Grid<Bool> fails Problem {
+  excluded = options.excluded else return sample.map(_ => false)
+  if not excluded.is_same_size(sample) { fail :mask_size_differs }
+  excluded
 }
 
 fn lay_patches<T: Owned + Copy>(
