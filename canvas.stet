@@ -3,7 +3,7 @@
 
 import ./grid { Grid, Position }
 import ./layout { Axis, Span }
-import ./search { Overlapped }
+import ./search { Run }
 import ./swatch { Swatch }
 
 // A cell of the output that was taken from the sample. Patches are numbered as they're laid.
@@ -82,11 +82,19 @@ pub fn Tile.has_in_core(self, at: Position) -> Bool {
 }
 
 // Lists the cells under a patch that have values, which are what its score is measured against.
-pub fn Canvas.overlap(self, covered: [Covered]) -> List<Overlapped<T>> {
-  covered.filter_map(spot => {
-    value = (try @cell(spot.at)).value
-    Overlapped<T> { offset: spot.down * @swatch.grid.width + spot.right, value }
-  })
+pub fn Canvas.overlap(self, covered: [Covered]) -> List<Run<T>> {
+  var runs = List<Run<T>>()
+  for spot in covered {
+    cell = @cell(spot.at) else continue
+    offset = spot.down * @swatch.grid.width + spot.right
+    if edit runs.last() is some(run) and run.offset + run.values.size == offset {
+      run.values.push(cell.value)
+    } else {
+      runs.push(Run { offset, values: [cell.value] })
+    }
+  }
+
+  runs
 }
 
 // Copies these cells from the block of the sample that has this top left corner.

@@ -2,9 +2,9 @@
 
 import random
 
-// A cell that a new patch would overlap. `offset` leads from the index of a block's top left corner
-// in the sample to the index of the cell that would land on this one.
-pub data Overlapped<T: Owned + Copy> { offset: Size, value: T }
+// Cells side by side that a new patch would overlap. `offset` leads from the index of a block's top
+// left corner in the sample to the index of the cell that would land on the first of them.
+pub data Run<T: Owned + Copy> { offset: Size, values: List<T> }
 
 // `candidate` is a position in the list of candidates.
 pub data Choice { candidate: Size, score: Int, best_score: Int }
@@ -16,7 +16,7 @@ type Contender { candidate: Size, score: Int }
 pub fn choose<T: Owned + Copy>(
   sample: [T],
   candidates: [Size],
-  overlap: [Overlapped<T>],
+  overlap: [Run<T>],
   tolerance_percent: u32,
   edit rng: random.Rng,
   difference: fn(T, T) -> u32,
@@ -46,15 +46,16 @@ fn highest_allowed(best: Int, tolerance_percent: u32) -> Int {
 
 // Returns the sum of the differences across the overlap, or none if that's over the limit. Most of
 // the package's time is spent here, and most candidates are ruled out after a part of the overlap.
-fn score_up_to<T: Owned + Copy>(
+simd fn score_up_to<T: Owned + Copy>(
   limit: Int,
   block: [T],
-  overlap: [Overlapped<T>],
+  overlap: [Run<T>],
   difference: fn(T, T) -> u32,
 ) -> Int? {
   var score = 0
-  for cell in overlap {
-    score += difference(cell.value, block[cell.offset])
+  for run in overlap {
+    landing = block[run.offset..run.offset + run.values.size]
+    for index, value in run.values { score += difference(value, landing[index]) }
     if score > limit { return none }
   }
 

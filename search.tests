@@ -6,7 +6,7 @@ fn distance(a: u8, b: u8) -> u32 { u32((Int(a) - Int(b)).abs()) }
 fn picks(sample: [u8], tolerance_percent: u32) -> List<u8> {
   var rng = random.new(1), picked = Set<u8>()
   candidates: List<Size> = List.filled_by(sample.size, index => Size(index))
-  overlap = [Overlapped<u8> { offset: 0, value: 0 }]
+  overlap = [Run<u8> { offset: 0, values: [0] }]
   for _ in 0..200 {
     picked.add(
       sample[choose(sample, candidates, overlap, tolerance_percent, edit rng, distance).candidate]
@@ -29,9 +29,14 @@ test "a huge tolerance of a huge score doesn't overflow" {
 test "stopping early changes no score" (sample: [u8; 12], laid: [u8; 3], tolerance: u8, seed: Int) {
   var rng = random.new(seed)
   candidates: List<Size> = [7, 0, 3, 1, 6, 2, 5, 4]
-  overlap = List.filled_by(3, index => Overlapped<u8> { offset: 2 * index, value: laid[index] })
+  overlap = [
+    Run<u8> { offset: 0, values: [laid[0]] },
+    Run<u8> { offset: 3, values: [laid[1], laid[2]] },
+  ]
   scores = candidates.map(corner => {
-    overlap.sum(cell => (Int(cell.value) - Int(sample[corner + cell.offset])).abs())
+    [(0, 0), (1, 3), (2, 4)].sum(
+      ((cell, offset)) => (Int(laid[cell]) - Int(sample[corner + offset])).abs()
+    )
   })
 
   choice = choose(sample, candidates, overlap, tolerance, edit rng, distance)
