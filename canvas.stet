@@ -24,7 +24,7 @@ pub type Canvas<T: Owned + Copy> {
   pub readonly columns: Axis,
   pub readonly rows: Axis,
   pub readonly copied: Grid<Copied?>,
-}
+} where copied.width == fixed.width and copied.height == fixed.height
 
 pub fn Canvas.new(
   swatch: Swatch<T>,
@@ -105,8 +105,37 @@ pub fn Canvas.paste(edit self, taken: [Covered], corner: Position, patch: Size) 
   }
 }
 
-pub fn Canvas.values(self) -> Grid<T> {
-  Grid<T>.filled_by(@fixed.width, @fixed.height, (x, y) => @filled_cell(Position { x, y }).value)
+// Returns every cell's value and source, once every tile has been laid.
+pub fn Canvas.finish(self) -> (Grid<T>, Grid<Position?>) {
+  claim result.0.is_same_size(@fixed) and result.1.is_same_size(@fixed)
+  claim every index in 0..@fixed.cells.size {
+    @is_finished_as(index, result.0.cells[index], result.1.cells[index])
+  }
+
+  var values = List<T>(), sources = List<Position?>()
+  for index, fixed in @fixed.cells {
+    invariant values.size == index and sources.size == index
+    invariant every done in 0..index { @is_finished_as(done, values[done], sources[done]) }
+
+    if fixed is some(value) {
+      values.push(value)
+      sources.push(none)
+    } else {
+      source = @copied.cells[index]?.source else panic("the tiles' cores cover the output")
+      values.push(@swatch.grid.at(source.x, source.y))
+      sources.push(source)
+    }
+  }
+
+  (@fixed.with_cells(values), @fixed.with_cells(sources))
 }
 
-pub fn Canvas.sources(self) -> Grid<Position?> { @copied.map(cell => cell?.source) }
+pub spec fn Canvas.is_finished_as(self, index: Int, value: T, source: Position?) -> Bool {
+  if @fixed.cells[index] is some(fixed) { return source is none and identical(value, fixed) }
+  @copied.cells[index] is some(copied)
+    and source is some(from)
+    and from == copied.source
+    and 0 <= from.x < @swatch.grid.width
+    and 0 <= from.y < @swatch.grid.height
+    and identical(value, @swatch.grid.cells[from.y * @swatch.grid.width + from.x])
+}

@@ -59,6 +59,24 @@ pub fn Grid.row(self, y: Int) -> [T] {
   @cells[y * @width..(y + 1) * @width]
 }
 
+// Returns a grid of the same size that has these cells.
+pub fn Grid.with_cells<T: Owned + Copy, U: Owned + Copy>(self, take cells: List<U>) -> Grid<U> {
+  require cells.size == @cells.size
+
+  Grid { width: @width, height: @height, cells }
+}
+
 pub fn Grid.map<T: Owned + Copy, U: Owned + Copy>(self, convert: fn(T) -> U) -> Grid<U> {
-  Grid { width: @width, height: @height, cells: @cells.map(cell => convert(cell)) }
+  @with_cells(@cells.map(cell => convert(cell)))
+}
+
+// Makes each cell from the two that are in its place in this grid and the other.
+pub fn Grid.combine<T: Owned + Copy, U: Owned + Copy, V: Owned + Copy>(
+  self,
+  other: Grid<U>,
+  merge: fn(T, U) -> V,
+) -> Grid<V> {
+  require @is_same_size(other)
+
+  @with_cells(List.filled_by(@cells.size, index => merge(@cells[index], other.cells[index])))
 }

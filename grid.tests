@@ -22,3 +22,9 @@ test "set changes one cell, and map changes them all" {
   grid.set(1, 0, "bcd")
   expect grid.map(text => text.size).cells == [1, 3, 1, 1]
 }
+
+test "combine pairs up the cells that are in the same place" {
+  columns = Grid<Int>.filled_by(2, 2, (x, _) => x)
+  rows = Grid<Int>.filled_by(2, 2, (_, y) => y)
+  expect columns.combine(rows, (x, y) => 10 * y + x) == Grid<Int>.of_cells(2, 2, [0, 1, 10, 11])
+}

@@ -108,6 +108,11 @@ pub fn extend<T: Owned + Copy>(
   edit rng: random.Rng,
   difference: fn(T, T) -> u32,
 ) -> Quilt<T> fails Problem {
+  claim if succeeds { result.has_size(width, height) }
+  claim if succeeds {
+    every index in 0..width * height { result.copies(index, sample) }
+  }
+
   fill(sample, Grid<T?>.filled(width, height, none), options, edit rng, difference)
 }
 
@@ -120,6 +125,13 @@ pub fn fill<T: Owned + Copy>(
   edit rng: random.Rng,
   difference: fn(T, T) -> u32,
 ) -> Quilt<T> fails Problem {
+  claim if succeeds { result.has_size(target.width, target.height) }
+  claim if succeeds {
+    every index, cell in target.cells {
+      if cell is some(value) { result.keeps(index, value) } else { result.copies(index, sample) }
+    }
+  }
+
   overlap = options.overlap else ((options.patch_size + 1) / 4)
   if 2 * overlap >= options.patch_size { fail :overlap_too_large }
   excluded = excluded_from(sample, options)
@@ -129,7 +141,8 @@ pub fn fill<T: Owned + Copy>(
   var output = Canvas<T>.new(Swatch { grid: sample, excluded }, target, columns, rows)
   patches = lay_patches(edit output, options, edit rng, difference)
   worst_seams = seams.worst(output, options.max_seams, difference)
-  Quilt { grid: output.values(), sources: output.sources(), patches, worst_seams }
+  (values, sources) = output.finish()
+  Quilt { grid: values, sources, patches, worst_seams }
 }
 
 // Fills the holes in a picture from the rest of it. `holes` is true at each cell to replace, and
@@ -141,17 +154,21 @@ pub fn repair<T: Owned + Copy>(
   edit rng: random.Rng,
   difference: fn(T, T) -> u32,
 ) -> Quilt<T> fails Problem {
+  claim if succeeds {
+    result.has_size(picture.width, picture.height) and holes.is_same_size(picture)
+  }
+
+  claim if succeeds {
+    every index, cell in picture.cells {
+      if holes.cells[index] { result.copies(index, picture) } else { result.keeps(index, cell) }
+    }
+  }
+
   excluded = excluded_from(picture, options)
   if not holes.is_same_size(picture) { fail :mask_size_differs }
 
-  (width, height) = (picture.width, picture.height)
-  target = Grid<T?>.filled_by(width, height, (x, y) => if holes.at(x, y) {
-    none
-  } else {
-    picture.at(x, y)
-  })
-
-  unusable = Grid<Bool>.filled_by(width, height, (x, y) => holes.at(x, y) or excluded.at(x, y))
+  target = picture.combine(holes, (cell, is_hole) => if is_hole { none } else { some(cell) })
+  unusable = excluded.combine(holes, (is_excluded, is_hole) => is_excluded or is_hole)
   fill(picture, target, Options { ..options, excluded: unusable }, edit rng, difference)
 }
 
@@ -225,4 +242,26 @@ fn lay_patch<T: Owned + Copy>(
     best_score: choice.best_score,
     examined: candidates.size,
   }
+}
+
+// The claims above are written in these terms.
+
+pub spec fn Quilt.has_size(self, width: Int, height: Int) -> Bool {
+  @grid.width == width
+    and @grid.height == height
+    and @sources.width == width
+    and @sources.height == height
+}
+
+// The cell has this value, and is recorded as fixed.
+pub spec fn Quilt.keeps(self, index: Int, value: T) -> Bool {
+  @sources.cells[index] is none and identical(@grid.cells[index], value)
+}
+
+// The cell has a source in the sample, and is exactly what's there.
+pub spec fn Quilt.copies(self, index: Int, sample: Grid<T>) -> Bool {
+  @sources.cells[index] is some(source)
+    and 0 <= source.x < sample.width
+    and 0 <= source.y < sample.height
+    and identical(@grid.cells[index], sample.cells[source.y * sample.width + source.x])
 }
