@@ -25,6 +25,9 @@ pub type Canvas<T: Owned + Copy> {
   pub readonly rows: Axis,
   pub readonly copied: Grid<Copied?>,
 } where copied.width == fixed.width and copied.height == fixed.height
+  claim every cell in @copied.cells {
+    if cell is some(copied) { @swatch.allows(copied.source.x, copied.source.y) }
+  }
 
 pub fn Canvas.new(
   swatch: Swatch<T>,
@@ -65,6 +68,8 @@ pub fn Canvas.locate(self, x: Int, y: Int) -> Position? {
 
 // Lists the cells under a tile's patch, a row at a time.
 pub fn Canvas.covered(self, tile: Tile) -> List<Covered> {
+  claim every spot in result { @is_in_patch(spot) }
+
   var covered = List<Covered>()
   for down in 0..@rows.patch_size {
     for right in 0..@columns.patch_size {
@@ -99,6 +104,9 @@ pub fn Canvas.overlap(self, covered: [Covered]) -> List<Run<T>> {
 
 // Copies these cells from the block of the sample that has this top left corner.
 pub fn Canvas.paste(edit self, taken: [Covered], corner: Position, patch: Size) {
+  proved require @swatch.is_clear(corner, @columns.patch_size, @rows.patch_size)
+  proved require every spot in taken { @is_in_patch(spot) }
+
   for spot in taken {
     source = Position { x: corner.x + spot.right, y: corner.y + spot.down }
     @copied.set(spot.at.x, spot.at.y, Copied { source, patch })
@@ -130,11 +138,16 @@ pub fn Canvas.finish(self) -> (Grid<T>, Grid<Position?>) {
   (@fixed.with_cells(values), @fixed.with_cells(sources))
 }
 
+pub spec fn Canvas.is_in_patch(self, spot: Covered) -> Bool {
+  spot.right < @columns.patch_size and spot.down < @rows.patch_size
+}
+
 pub spec fn Canvas.is_finished_as(self, index: Int, value: T, source: Position?) -> Bool {
   if @fixed.cells[index] is some(fixed) { return source is none and identical(value, fixed) }
   @copied.cells[index] is some(copied)
     and source is some(from)
     and from == copied.source
+    and @swatch.allows(from.x, from.y)
     and 0 <= from.x < @swatch.grid.width
     and 0 <= from.y < @swatch.grid.height
     and identical(value, @swatch.grid.cells[from.y * @swatch.grid.width + from.x])

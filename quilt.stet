@@ -113,6 +113,8 @@ pub fn extend<T: Owned + Copy>(
     every index in 0..width * height { result.copies(index, sample) }
   }
 
+  claim if succeeds and options.excluded is some(mask) { result.avoids(mask) }
+
   fill(sample, Grid<T?>.filled(width, height, none), options, edit rng, difference)
 }
 
@@ -131,6 +133,8 @@ pub fn fill<T: Owned + Copy>(
       if cell is some(value) { result.keeps(index, value) } else { result.copies(index, sample) }
     }
   }
+
+  claim if succeeds and options.excluded is some(mask) { result.avoids(mask) }
 
   overlap = options.overlap else ((options.patch_size + 1) / 4)
   if 2 * overlap >= options.patch_size { fail :overlap_too_large }
@@ -163,6 +167,9 @@ pub fn repair<T: Owned + Copy>(
       if holes.cells[index] { result.copies(index, picture) } else { result.keeps(index, cell) }
     }
   }
+
+  claim if succeeds { result.avoids(holes) }
+  claim if succeeds and options.excluded is some(mask) { result.avoids(mask) }
 
   excluded = excluded_from(picture, options)
   if not holes.is_same_size(picture) { fail :mask_size_differs }
@@ -219,6 +226,10 @@ fn lay_patch<T: Owned + Copy>(
   edit rng: random.Rng,
   difference: fn(T, T) -> u32,
 ) -> Patch {
+  proved require every corner in candidates {
+    output.swatch.is_clear(corner, output.columns.patch_size, output.rows.patch_size)
+  }
+
   covered = output.covered(tile)
   sample = output.swatch.grid
   corners = candidates.map(corner => Size(corner.y * sample.width + corner.x))
@@ -264,4 +275,11 @@ pub spec fn Quilt.copies(self, index: Int, sample: Grid<T>) -> Bool {
     and 0 <= source.x < sample.width
     and 0 <= source.y < sample.height
     and identical(@grid.cells[index], sample.cells[source.y * sample.width + source.x])
+}
+
+// No cell comes from a place where the mask is true.
+pub spec fn Quilt.avoids(self, mask: Grid<Bool>) -> Bool {
+  every cell in @sources.cells {
+    if cell is some(source) { mask.cells.get(source.y * mask.width + source.x) == false }
+  }
 }

@@ -20,6 +20,8 @@ pub fn cells_to_take<T: Owned + Copy>(
   corner: Position,
   difference: fn(T, T) -> u32,
 ) -> List<Covered> {
+  claim every spot in result { output.is_in_patch(spot) }
+
   // The cells just outside the patch can't change, but its joins with them count.
   stride = output.columns.patch_size + 2
   var fates = List<Fate<T>>.filled(stride * (output.rows.patch_size + 2), :stays_empty)

@@ -10,14 +10,32 @@ pub fn Swatch.is_usable(self, x: Int, y: Int) -> Bool { @grid.has(x, y) and not 
 // Returns the top left corner of each block of this size that has no excluded cell.
 pub fn Swatch.clear_blocks(self, width: Size, height: Size) -> List<Position> {
   require width >= 1, height >= 1
+  claim every corner in result { @is_clear(corner, width, height) }
 
   var corners = List<Position>()
 
   // For each column, how many rows in a row have had `width` usable cells ending there.
   var clear_rows = List.filled(@grid.width, 0)
   for y in 0..@grid.height {
+    invariant clear_rows.size == @grid.width
+    invariant every corner in corners { @is_clear(corner, width, height) }
+    invariant every column in 0..@grid.width {
+      @is_clear_up_to(column + 1, y, width, clear_rows[column])
+    }
+
     var clear_cells = 0
     for x in 0..@grid.width {
+      invariant clear_rows.size == @grid.width
+      invariant every corner in corners { @is_clear(corner, width, height) }
+      invariant every column in x - clear_cells..x { @allows(column, y) }
+      invariant every column in 0..x {
+        @is_clear_up_to(column + 1, y + 1, width, clear_rows[column])
+      }
+
+      invariant every column in x..@grid.width {
+        @is_clear_up_to(column + 1, y, width, clear_rows[column])
+      }
+
       clear_cells = if @is_usable(x, y) { clear_cells + 1 } else { 0 }
       clear_rows[x] = if clear_cells >= width { clear_rows[x] + 1 } else { 0 }
       if clear_rows[x] >= height {
@@ -27,4 +45,21 @@ pub fn Swatch.clear_blocks(self, width: Size, height: Size) -> List<Position> {
   }
 
   corners
+}
+
+pub spec fn Swatch.allows(self, x: Int, y: Int) -> Bool {
+  0 <= x < @excluded.width
+    and 0 <= y < @excluded.height
+    and @excluded.cells.get(y * @excluded.width + x) == false
+}
+
+pub spec fn Swatch.is_clear(self, corner: Position, width: Int, height: Int) -> Bool {
+  @is_clear_up_to(corner.x + width, corner.y + height, width, height)
+}
+
+// The block that ends just before this column and row has no excluded cell.
+pub spec fn Swatch.is_clear_up_to(self, right: Int, bottom: Int, width: Int, height: Int) -> Bool {
+  every y in bottom - height..bottom {
+    every x in right - width..right { @allows(x, y) }
+  }
 }
