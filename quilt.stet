@@ -114,6 +114,9 @@ pub fn extend<T: Owned + Copy>(
   }
 
   claim if succeeds and options.excluded is some(mask) { result.avoids(mask) }
+  claim if succeeds {
+    every patch in result.patches { patch.is_within(options.tolerance_percent) }
+  }
 
   fill(sample, Grid<T?>.filled(width, height, none), options, edit rng, difference)
 }
@@ -135,6 +138,9 @@ pub fn fill<T: Owned + Copy>(
   }
 
   claim if succeeds and options.excluded is some(mask) { result.avoids(mask) }
+  claim if succeeds {
+    every patch in result.patches { patch.is_within(options.tolerance_percent) }
+  }
 
   overlap = options.overlap else ((options.patch_size + 1) / 4)
   if 2 * overlap >= options.patch_size { fail :overlap_too_large }
@@ -170,6 +176,9 @@ pub fn repair<T: Owned + Copy>(
 
   claim if succeeds { result.avoids(holes) }
   claim if succeeds and options.excluded is some(mask) { result.avoids(mask) }
+  claim if succeeds {
+    every patch in result.patches { patch.is_within(options.tolerance_percent) }
+  }
 
   excluded = excluded_from(picture, options)
   if not holes.is_same_size(picture) { fail :mask_size_differs }
@@ -191,6 +200,10 @@ fn lay_patches<T: Owned + Copy>(
   edit rng: random.Rng,
   difference: fn(T, T) -> u32,
 ) -> List<Patch> fails Problem {
+  claim if succeeds {
+    every patch in result { patch.is_within(options.tolerance_percent) }
+  }
+
   tiles = order.tiles_to_fill(output)
   if tiles.is_empty() { return [] }
 
@@ -229,6 +242,8 @@ fn lay_patch<T: Owned + Copy>(
   proved require every corner in candidates {
     output.swatch.is_clear(corner, output.columns.patch_size, output.rows.patch_size)
   }
+
+  claim result.is_within(tolerance_percent)
 
   covered = output.covered(tile)
   sample = output.swatch.grid
@@ -282,4 +297,8 @@ pub spec fn Quilt.avoids(self, mask: Grid<Bool>) -> Bool {
   every cell in @sources.cells {
     if cell is some(source) { mask.cells.get(source.y * mask.width + source.x) == false }
   }
+}
+
+pub spec fn Patch.is_within(self, tolerance_percent: Int) -> Bool {
+  @best_score <= @score and 100 * @score <= (100 + tolerance_percent) * @best_score
 }

@@ -22,10 +22,31 @@ pub fn choose<T: Owned + Copy>(
   difference: fn(T, T) -> u32,
 ) -> Choice {
   require candidates.size >= 1
+  claim result.candidate < candidates.size
+  claim result.score == full_score(sample, candidates[result.candidate], overlap, difference)
+  claim every corner in candidates {
+    result.best_score <= full_score(sample, corner, overlap, difference)
+  }
+
+  claim result.best_score <= result.score
+  claim 100 * result.score <= (100 + tolerance_percent) * result.best_score
 
   var best = Int.max_value(), limit = Int.max_value(), contenders = List<Contender>()
   for candidate, corner in candidates {
-    score = score_up_to(limit, sample[corner..], overlap, difference) else continue
+    invariant 0 <= best <= limit
+    invariant 100 * limit <= (100 + tolerance_percent) * best
+    invariant every earlier in candidates[..candidate] {
+      best <= full_score(sample, earlier, overlap, difference)
+    }
+
+    invariant every contender in contenders {
+      contender.candidate < candidate
+        and best <= contender.score
+        and contender.score
+          == full_score(sample, candidates[contender.candidate], overlap, difference)
+    }
+
+    score = score_up_to(limit, sample, corner, overlap, difference) else continue
     if score < best {
       best = score
       limit = highest_allowed(best, tolerance_percent)
@@ -48,16 +69,55 @@ fn highest_allowed(best: Int, tolerance_percent: u32) -> Int {
 // the package's time is spent here, and most candidates are ruled out after a part of the overlap.
 simd fn score_up_to<T: Owned + Copy>(
   limit: Int,
-  block: [T],
+  sample: [T],
+  corner: Size,
   overlap: [Run<T>],
   difference: fn(T, T) -> u32,
 ) -> Int? {
+  claim if result is some(score) {
+    0 <= score == full_score(sample, corner, overlap, difference)
+  } else {
+    full_score(sample, corner, overlap, difference) > limit
+  }
+
   var score = 0
-  for run in overlap {
-    landing = block[run.offset..run.offset + run.values.size]
-    for index, value in run.values { score += difference(value, landing[index]) }
+  for number, run in overlap {
+    invariant 0 <= score == full_score(sample, corner, overlap[..number], difference)
+
+    spec before = score
+    landing = sample[corner + run.offset..][..run.values.size]
+    for index, value in run.values {
+      invariant score
+        == before + run_score(sample, corner + run.offset, run.values[..index], difference)
+
+      score += difference(value, landing[index])
+    }
+
     if score > limit { return none }
   }
 
   score
+}
+
+// The sum of the differences across the whole overlap, for the block that has this corner.
+spec fn full_score<T: Owned + Copy>(
+  sample: [T],
+  corner: Int,
+  overlap: [Run<T>],
+  difference: fn(T, T) -> u32,
+) -> Int {
+  overlap.sum(run => run_score(sample, corner + run.offset, run.values, difference))
+}
+
+spec fn run_score<T: Owned + Copy>(
+  sample: [T],
+  start: Int,
+  values: [T],
+  difference: fn(T, T) -> u32,
+) -> Int {
+  claim result >= 0
+
+  value = values.last() else return 0
+  landing = sample.get(start + values.size - 1) else return 0
+  run_score(sample, start, values[..values.size - 1], difference) + difference(value, landing)
 }
