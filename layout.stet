@@ -31,7 +31,7 @@ fn bounded(length: Size, patch_size: Size, overlap: Size) -> Axis {
 fn wrapped(length: Size, patch_size: Size, overlap: Size) -> Axis {
   // A patch that reached all the way around would meet itself, at a seam that no cut could move.
   size = min(patch_size, length - 1)
-  margin = overlap * size / patch_size
+  margin = Int(i128(overlap) * size / patch_size)
   Axis {
     length,
     wraps: true,

@@ -19,6 +19,9 @@ pub type Seam = seams.Seam
 pub type Join = seams.Join
 pub type Positive = Size where it >= 1
 
+// This is the language's own limit. Memory runs out long before it.
+const longest_list = 1 << 48
+
 // Which edges of the output have to meet their opposites, so that copies of it can be tiled.
 pub table Wrap | joins_sides: Bool | joins_top_and_bottom: Bool {
   neither      | false             | false
@@ -85,6 +88,7 @@ pub data Quilt<T: Owned + Copy> {
 pub type Problem =
   | overlap_too_large
   | mask_size_differs
+  | too_many_cells
   | no_room_for_patch(width: Size, height: Size)
 
 Problem is Shown {
@@ -92,6 +96,7 @@ Problem is Shown {
     match self {
       :overlap_too_large => "the overlap has to be less than half of patch_size"
       :mask_size_differs => "the mask isn't the same size as the sample"
+      :too_many_cells => "the output has more cells than a list can hold"
       :no_room_for_patch(width, height) =>
         "the sample has no usable block of {width} by {height} cells, so try a smaller patch_size"
     }
@@ -118,6 +123,7 @@ pub fn extend<T: Owned + Copy>(
     every patch in result.patches { patch.is_within(options.tolerance_percent) }
   }
 
+  if i128(width) * height > longest_list { fail :too_many_cells }
   fill(sample, Grid<T?>.filled(width, height, none), options, edit rng, difference)
 }
 

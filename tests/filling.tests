@@ -100,3 +100,24 @@ test "options that can't be met are refused" {
   )
   expect extend_square(8, Options { patch_size: 4, excluded: center }) fails :mask_size_differs
 }
+
+test "a patch that's larger than the output is shrunk, however large it is" {
+  var rng = random.new(1)
+  options = Options { patch_size: 1 << 56, wrap: each(Wrap.all) }
+  made = quilt.extend(Grid<Int>.filled(600, 3, 7), 600, 3, options, edit rng, distance)
+  expect made.grid == Grid<Int>.filled(600, 3, 7)
+}
+
+test "a size that overflows is refused" {
+  var rng = random.new(1)
+  sample = Grid<Int>.filled(3, 3, 7)
+  side = each(1 << 25, 1 << 40)
+  expect quilt.extend(
+    sample,
+    side,
+    side,
+    Options { patch_size: 3 },
+    edit rng,
+    distance,
+  ) fails :too_many_cells
+}
