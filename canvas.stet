@@ -123,7 +123,6 @@ pub fn Canvas.finish(self) -> (Grid<T>, Grid<Position?>) {
   var values = List<T>(), sources = List<Position?>()
   for index, fixed in @fixed.cells {
     invariant values.size == index and sources.size == index
-    invariant every done in 0..index { @is_finished_as(done, values[done], sources[done]) }
 
     if fixed is some(value) {
       values.push(value)

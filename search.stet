@@ -35,6 +35,8 @@ pub fn choose<T: Owned + Copy>(
   for candidate, corner in candidates {
     invariant 0 <= best <= limit
     invariant 100 * limit <= (100 + tolerance_percent) * best
+
+    // A candidate that was given up on is over the limit, so it can't have been the best.
     invariant every earlier in candidates[..candidate] {
       best <= full_score(sample, earlier, overlap, difference)
     }

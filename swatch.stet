@@ -17,24 +17,14 @@ pub fn Swatch.clear_blocks(self, width: Size, height: Size) -> List<Position> {
   // For each column, how many rows in a row have had `width` usable cells ending there.
   var clear_rows = List.filled(@grid.width, 0)
   for y in 0..@grid.height {
-    invariant clear_rows.size == @grid.width
-    invariant every corner in corners { @is_clear(corner, width, height) }
     invariant every column in 0..@grid.width {
       @is_clear_up_to(column + 1, y, width, clear_rows[column])
     }
 
     var clear_cells = 0
     for x in 0..@grid.width {
-      invariant clear_rows.size == @grid.width
       invariant every corner in corners { @is_clear(corner, width, height) }
       invariant every column in x - clear_cells..x { @allows(column, y) }
-      invariant every column in 0..x {
-        @is_clear_up_to(column + 1, y + 1, width, clear_rows[column])
-      }
-
-      invariant every column in x..@grid.width {
-        @is_clear_up_to(column + 1, y, width, clear_rows[column])
-      }
 
       clear_cells = if @is_usable(x, y) { clear_cells + 1 } else { 0 }
       clear_rows[x] = if clear_cells >= width { clear_rows[x] + 1 } else { 0 }
