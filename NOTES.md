@@ -13,3 +13,14 @@
 5. Each overlap is cut where the mismatch is least, across the edges of a wraparound output too.
 6. The seams that I'm told of are the worst that are left.
 7. The same inputs and the same random numbers give me the same result.
+
+## Other rules that a user would notice
+- A patch is shrunk to fit a smaller output, so a sample of one row can make an output of one row. Along an axis that wraps, it's at least one cell shorter than the output, and its overlap shrinks in proportion.
+- An axis that's one cell long doesn't wrap.
+- Only whole blocks with no excluded cell are used, so a usable strip that's narrower than a patch is never copied.
+- An output with nothing to fill succeeds, however small the sample is. Its options are still checked.
+- Patches spread outward from the fixed cells, or from the top left corner if there are none.
+- Where keeping an earlier patch's cell and taking the new one's cost the same, the new one's is taken.
+- A join between two fixed cells is never a seam.
+- Where a cell is fixed, or its neighbor in the sample is missing or excluded, a join's other comparison counts twice. If neither can be made, the two cells' own difference counts twice.
+- Of two seams with the same mismatch, the one that starts first in reading order is listed first.

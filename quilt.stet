@@ -31,8 +31,7 @@ pub table Wrap | joins_sides: Bool | joins_top_and_bottom: Bool {
 }
 
 pub data Options {
-  // The side of a patch, with its overlaps. About twice the size of the sample's features works
-  // well.
+  // The side of a patch, with its overlaps. Try three times the size of the sample's features.
   patch_size: Positive,
 
   // How far a patch reaches over its neighbors on each side. It has to be less than half of
