@@ -21,7 +21,7 @@ pub fn choose<T: Owned + Copy>(
   edit rng: random.Rng,
   difference: fn(T, T) -> u32,
 ) -> Choice {
-  require candidates.size >= 1
+  require candidates.max() is some(furthest) and furthest + reach(overlap) <= sample.size
   claim result.candidate < candidates.size
   claim result.score == full_score(sample, candidates[result.candidate], overlap, difference)
   claim every corner in candidates {
@@ -60,6 +60,11 @@ pub fn choose<T: Owned + Copy>(
   contenders.retain(contender => contender.score <= limit)
   winner = contenders[rng.below(contenders.size)]
   Choice { candidate: winner.candidate, score: winner.score, best_score: best }
+}
+
+// How many cells of the sample an overlap spans, from a block's top left corner.
+fn reach<T: Owned + Copy>(overlap: [Run<T>]) -> Int {
+  overlap.map(run => run.offset + run.values.size).max() else 0
 }
 
 fn highest_allowed(best: Int, tolerance_percent: u32) -> Int {
