@@ -151,6 +151,9 @@ pub fn fill<T: Owned + Copy>(
   if 2 * overlap >= options.patch_size { fail :overlap_too_large }
   excluded = excluded_from(sample, options)
 
+  // A target with no cells may still have a side that's far too long to divide into patches.
+  if target.cells.all(cell => cell is not none) { return unchanged(target) }
+
   columns = Axis.new(target.width, options.wrap.joins_sides, options.patch_size, overlap)
   rows = Axis.new(target.height, options.wrap.joins_top_and_bottom, options.patch_size, overlap)
   var output = Canvas<T>.new(Swatch { grid: sample, excluded }, target, columns, rows)
@@ -199,6 +202,16 @@ fn excluded_from<T: Owned + Copy>(sample: Grid<T>, options: Options) -> Grid<Boo
   excluded
 }
 
+// The result for a target that has nothing to fill.
+fn unchanged<T: Owned + Copy>(target: Grid<T?>) -> Quilt<T> {
+  Quilt {
+    grid: target.map(cell => cell else panic("every cell is fixed")),
+    sources: Grid<Position?>.filled(target.width, target.height, none),
+    patches: [],
+    worst_seams: [],
+  }
+}
+
 fn lay_patches<T: Owned + Copy>(
   edit output: Canvas<T>,
   options: Options,
@@ -209,15 +222,12 @@ fn lay_patches<T: Owned + Copy>(
     every patch in result { patch.is_within(options.tolerance_percent) }
   }
 
-  tiles = order.tiles_to_fill(output)
-  if tiles.is_empty() { return [] }
-
   (width, height) = (output.columns.patch_size, output.rows.patch_size)
   blocks = output.swatch.clear_blocks(width, height)
   if blocks.is_empty() { fail :no_room_for_patch(width, height) }
 
   var patches = List<Patch>()
-  for number, tile in tiles {
+  for number, tile in order.tiles_to_fill(output) {
     candidates = rng.sample(blocks, options.max_candidates)
     patches.push(
       lay_patch(

@@ -12,6 +12,9 @@ pub fn Swatch.clear_blocks(self, width: Size, height: Size) -> List<Position> {
   require width >= 1, height >= 1
   claim every corner in result { @is_clear(corner, width, height) }
 
+  // A sample with no cells may still have a side that's far too long to scan.
+  if width > @grid.width or height > @grid.height { return [] }
+
   var corners = List<Position>()
 
   // For each column, how many rows in a row have had `width` usable cells ending there.

@@ -81,6 +81,25 @@ test "an output with nothing to fill needs no patch" {
     == [9, 9, 9, 9]
 }
 
+test "an output with no cells succeeds, however long its other side is" {
+  var rng = random.new(1)
+  long = each(1 << 40, 1 << 56)
+  (width, height) = each((0, long), (long, 0))
+  empty = Grid<Int>.filled(width, height, 0)
+  sample = Grid<Int>.filled(5, 5, 0)
+  options = Options { patch_size: 3, wrap: each(Wrap.all) }
+  expect quilt.extend(sample, width, height, options, edit rng, distance).grid == empty
+  expect quilt.repair(empty, empty.map(_ => true), options, edit rng, distance).grid == empty
+}
+
+test "a sample with no cells is refused, however long its other side is" {
+  var rng = random.new(1)
+  (width, height) = each((0, 1 << 40), (1 << 40, 0))
+  empty = Grid<Int>.filled(width, height, 0)
+  options = Options { patch_size: 3 }
+  expect quilt.extend(empty, 4, 4, options, edit rng, distance) fails :no_room_for_patch(3, 3)
+}
+
 fn extend_square(side: Size, options: Options) {
   var rng = random.new(1)
   _ = quilt.extend(Grid<Int>.filled(side, side, 0), 20, 20, options, edit rng, distance)
