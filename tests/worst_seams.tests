@@ -70,3 +70,18 @@ test "a fixed cell that's out of place is the worst seam" {
 
   expect made.worst_seams.sum(seam => seam.mismatch) == 4 * 2 * 40 + 4 * 2 * 1
 }
+
+test "seams that tie are listed in reading order, and not in the order of their patches" {
+  // Both fixed cells are equally out of place. Patches start at the lower one, which has company.
+  var rng = random.new(1), target = Grid<Int?>.filled(12, 12, none)
+  target.set(1, 1, 50)
+  target.set(10, 10, 50)
+  target.set(8, 8, 10)
+  max_seams = each(1, 10)
+  options = Options { patch_size: 6, overlap: 0, max_seams }
+  made = quilt.fill(Grid<Int>.filled(8, 8, 10), target, options, edit rng, distance)
+  listed = made.worst_seams.map(seam => (seam.later_patch, seam.mismatch))
+  expected: List<(Size, Int)> = [(1, 320), (0, 320)]
+  expect listed == expected.first_items(max_seams)
+  expect made.worst_seams[0].joins[0].first == Position { x: 1, y: 0 }
+}
