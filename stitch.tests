@@ -35,7 +35,7 @@ fn pair_cost(
 ) -> Int {
   first = first_from.at(pair.first.x, pair.first.y) else return 0
   second = second_from.at(pair.second.x, pair.second.y) else return 0
-  model.join_cost(sample, first, second, pair.right, pair.down)
+  model.join_cost(sample, :absolute, pair, first, second)
 }
 
 test "no other cut of an overlap leaves less mismatch" (seed: Int) {

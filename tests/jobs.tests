@@ -1,11 +1,17 @@
 // Small random jobs that use every option at once.
 import quilt { Grid, Options, Quilt, Wrap }
 import random
-import ./model { poison }
+import ./model { Measure, poison }
 
 pub fn distance(a: Int, b: Int) -> u32 { u32((a - b).abs()) }
 
-pub data Job { sample: Grid<Int>, target: Grid<Int?>, options: Options, seed: Int }
+pub data Job {
+  sample: Grid<Int>,
+  target: Grid<Int?>,
+  options: Options,
+  measure: Measure,
+  seed: Int,
+}
 
 pub fn random_job(seed: Int) -> Job {
   var rng = random.new(seed)
@@ -35,13 +41,13 @@ pub fn random_job(seed: Int) -> Job {
     excluded: sample.map(cell => cell == poison),
   }
 
-  Job { sample, target, options, seed }
+  Job { sample, target, options, measure: Measure.all[rng.below(3)], seed }
 }
 
 pub fn Job.run(self) -> Quilt<Int> {
   var rng = random.new(@seed)
   quilt.fill(@sample, @target, @options, edit rng, (a, b) => {
     if a == poison or b == poison { panic("an excluded cell was compared") }
-    distance(a, b)
+    u32(@measure.between(a, b))
   })
 }

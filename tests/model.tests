@@ -7,21 +7,44 @@ pub data Laid { value: Int, source: Position? }
 // An excluded cell has this value, which no other cell has.
 pub const poison = -1
 
+// Squares make an old join cost more than a way around it, and `unlike` makes many ties.
+pub type Measure = absolute | squared | unlike
+
+pub fn Measure.between(self, a: Int, b: Int) -> Int {
+  match self {
+    :absolute => (a - b).abs()
+    :squared => (a - b) * (a - b)
+    :unlike => Int(a != b)
+  }
+}
+
 fn neighbor(sample: Grid<Int>, cell: Laid, right: Int, down: Int) -> Int? {
   (x, y) = ((try cell.source).x + right, (try cell.source).y + down)
   if sample.has(x, y) and sample.at(x, y) != poison { sample.at(x, y) } else { none }
 }
 
-// The second cell is `right` columns and `down` rows from the first.
-pub fn join_cost(sample: Grid<Int>, first: Laid, second: Laid, right: Int, down: Int) -> Int {
+pub fn join_cost(
+  sample: Grid<Int>,
+  measure: Measure,
+  pair: Pair,
+  first: Laid,
+  second: Laid,
+) -> Int {
   if first.source is none and second.source is none { return 0 }
   var gaps = List<Int>()
-  if neighbor(sample, first, right, down) is some(value) { gaps.push(value - second.value) }
-  if neighbor(sample, second, -right, -down) is some(value) { gaps.push(value - first.value) }
-  if gaps.is_empty() { gaps.push(first.value - second.value) }
-  2 * gaps.sum(gap => gap.abs()) / gaps.size
+  if neighbor(sample, first, pair.right, pair.down) is some(value) {
+    gaps.push(measure.between(value, second.value))
+  }
+
+  if neighbor(sample, second, -pair.right, -pair.down) is some(value) {
+    gaps.push(measure.between(value, first.value))
+  }
+
+  if gaps.is_empty() { gaps.push(measure.between(first.value, second.value)) }
+  2 * gaps.sum() / gaps.size
 }
 
+// The second cell is `right` columns and `down` rows from the first.
 pub data Pair { first: Position, second: Position, right: Int, down: Int }
 
 pub fn neighboring_pairs(width: Int, height: Int, wraps_x: Bool, wraps_y: Bool) -> List<Pair> {

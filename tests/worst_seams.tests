@@ -30,7 +30,7 @@ test "every join that shows is in one seam, which names the patches on its sides
   expected = model.neighboring_pairs(made.grid.width, made.grid.height, wraps_x, wraps_y)
     .map(pair => {
       (first, second) = (laid(made, pair.first), laid(made, pair.second))
-      mismatch = model.join_cost(job.sample, first, second, pair.right, pair.down)
+      mismatch = model.join_cost(job.sample, job.measure, pair, first, second)
       Join { first: pair.first, second: pair.second, mismatch }
     })
     .filter(join => join.mismatch > 0)

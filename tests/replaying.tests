@@ -1,0 +1,193 @@
+// Makes each quilt again, slowly and plainly. All that this takes from the package's result is
+// which block was drawn and picked for each patch, and everything else has to come out the same.
+import quilt { Grid, Join, Options, Patch, Position, Seam }
+import random
+import ./jobs { Job, random_job }
+import ./model { Laid, Pair, poison }
+import ./plain_cut { Overlap }
+
+// The columns or the rows of the output that a patch covers, and those of them that it has to fill.
+data Stretch { covers: List<Int>, core: List<Int> }
+data Place { columns: Stretch, rows: Stretch }
+
+fn numbers(start: Int, end: Int) -> List<Int> {
+  List.filled_by(max(0, end - start), n => start + n)
+}
+
+fn positions(columns: [Int], rows: [Int]) -> List<Position> {
+  rows.flat_map(y => columns.map(x => Position { x, y }))
+}
+
+fn Job.stretches(self, length: Int, is_joined: Bool) -> List<Stretch> {
+  asked = @options.patch_size
+  overlap = @options.overlap else ((asked + 1) / 4)
+  wraps = is_joined and length > 1
+  size = min(asked, if wraps { length - 1 } else { length })
+  count =
+    length.ceil_div(if wraps { size - 2 * (overlap * size / asked) } else { asked - 2 * overlap })
+  numbers(0, count).map(index => {
+    core = numbers(index * length / count, (index + 1) * length / count)
+    centered = core[0] - (size - core.size) / 2
+    start = if wraps { centered } else { centered.clamp(0, length - size) }
+    Stretch { covers: numbers(start, start + size).map(n => n.floor_mod(length)), core }
+  })
+}
+
+// They spread out from those that cover the most fixed cells.
+fn Job.places(self) -> List<Place> {
+  columns = @stretches(@target.width, @options.wrap is :horizontal | :both)
+  rows = @stretches(@target.height, @options.wrap is :vertical | :both)
+  fixed_counts = Grid<Int>.filled_by(columns.size, rows.size, (x, y) => {
+    positions(columns[x].covers, rows[y].covers).count(at => @target.at(at.x, at.y) is not none)
+  })
+
+  var queue = positions(numbers(0, columns.size), numbers(0, rows.size))
+    .filter(tile => fixed_counts.at(tile.x, tile.y) > 0)
+    .sorted_by(tile => -fixed_counts.at(tile.x, tile.y))
+  if queue.is_empty() { queue.push(Position { x: 0, y: 0 }) }
+  for next in 0..fixed_counts.cells.size {
+    for (right, down) in [(1, 0), (0, 1), (-1, 0), (0, -1)] {
+      (x, y) = (queue[next].x + right, queue[next].y + down)
+      if fixed_counts.has(x, y) { _ = queue.push_unique(Position { x, y }) }
+    }
+  }
+
+  queue.map(tile => Place { columns: columns[tile.x], rows: rows[tile.y] }).filter(place => {
+    positions(place.columns.core, place.rows.core).any(at => @target.at(at.x, at.y) is none)
+  })
+}
+
+fn Job.blocks(self, width: Int, height: Int) -> List<Position> {
+  corners =
+    positions(numbers(0, @sample.width - width + 1), numbers(0, @sample.height - height + 1))
+  corners.filter(corner => {
+    positions(numbers(corner.x, corner.x + width), numbers(corner.y, corner.y + height))
+      .all(at => @sample.at(at.x, at.y) != poison)
+  })
+}
+
+// Pairs each cell of the output under a place with the cell of a block that would land on it.
+fn Job.landings(self, place: Place, block: Position) -> List<(Position, Laid)> {
+  var landings = List<(Position, Laid)>()
+  for down, y in place.rows.covers {
+    for right, x in place.columns.covers {
+      source = Position { x: block.x + right, y: block.y + down }
+      landings.push((Position { x, y }, Laid { value: @sample.at(source.x, source.y), source }))
+    }
+  }
+
+  landings
+}
+
+fn Job.score(self, cells: Grid<Laid?>, place: Place, block: Position) -> Int {
+  @landings(place, block).sum(((at, fresh)) => {
+    cells.at(at.x, at.y).map(cell => @measure.between(cell.value, fresh.value)) else 0
+  })
+}
+
+fn Job.check_choice(self, cells: Grid<Laid?>, place: Place, patch: Patch) {
+  expect patch.at == Position { x: place.columns.covers[0], y: place.rows.covers[0] }
+  expect patch.width == place.columns.covers.size and patch.height == place.rows.covers.size
+  expect patch.score == @score(cells, place, patch.source)
+  expect patch.score * 100 <= patch.best_score * (100 + Int(@options.tolerance_percent))
+
+  // Which blocks were drawn isn't known, but none of them beat the best. Usually that's all of
+  // them.
+  blocks = @blocks(patch.width, patch.height)
+  scores = blocks.map(block => @score(cells, place, block))
+  expect blocks.has(patch.source) and scores.has(patch.best_score)
+  expect patch.examined == min(blocks.size, @options.max_candidates)
+  expect scores.count(score => score >= patch.best_score) >= patch.examined
+}
+
+// Returns the cells that the patch took.
+fn Job.lay(
+  self,
+  edit cells: Grid<Laid?>,
+  place: Place,
+  block: Position,
+  pairs: [Pair],
+) -> List<Position> {
+  width = place.columns.covers.size
+  var overlap = Overlap { kept: cells, taken: cells, contested: [], width }
+  var filled = List<Position>()
+  for (at, fresh) in @landings(place, block) {
+    if cells.at(at.x, at.y) is some(cell) {
+      if cell.source is none { continue }
+      overlap.contested.push(at)
+    } else {
+      if not (place.columns.core.has(at.x) and place.rows.core.has(at.y)) { continue }
+      overlap.kept.set(at.x, at.y, fresh)
+      filled.push(at)
+    }
+
+    overlap.taken.set(at.x, at.y, fresh)
+  }
+
+  taken = filled + overlap.least_cut(@sample, @measure, pairs)
+  for at in taken { cells.set(at.x, at.y, overlap.taken.at(at.x, at.y)) }
+  taken
+}
+
+fn Job.worst_seams(self, cells: Grid<Laid?>, owners: Grid<Size?>, pairs: [Pair]) -> List<Seam> {
+  var seams = Map<(Size?, Size), Seam>()
+  for pair in pairs {
+    (first, second) = (pair.first, pair.second)
+    one = cells.at(first.x, first.y) else panic("a cell was left empty")
+    other = cells.at(second.x, second.y) else panic("a cell was left empty")
+    mismatch = model.join_cost(@sample, @measure, pair, one, other)
+    if mismatch == 0 { continue }
+
+    sides = [first, second].filter_map(at => owners.at(at.x, at.y)).sorted()
+    earlier_patch = if sides.size == 2 { some(sides[0]) } else { none }
+    later_patch = sides[sides.size - 1]
+    edit seam = seams.get_or_insert((earlier_patch, later_patch), Seam {
+      earlier_patch,
+      later_patch,
+      joins: [],
+      mismatch: 0,
+    })
+
+    seam.joins.push(Join { first, second, mismatch })
+    seam.mismatch += mismatch
+  }
+
+  copy seams.values().sorted_by(seam => -seam.mismatch).first_items(@options.max_seams)
+}
+
+fn Job.replay(self) {
+  made = @run()
+  (width, height, wrap) = (@target.width, @target.height, @options.wrap)
+  pairs =
+    model.neighboring_pairs(width, height, wrap is :horizontal | :both, wrap is :vertical | :both)
+  var cells = @target.map(cell => cell.map(value => Laid { value, source: none }))
+  var owners = Grid<Size?>.filled(width, height, none)
+  places = @places()
+  expect made.patches.size == places.size
+  for number, patch in made.patches {
+    @check_choice(cells, places[number], patch)
+    for at in @lay(edit cells, places[number], patch.source, pairs) {
+      owners.set(at.x, at.y, number)
+    }
+  }
+
+  expect made.sources == cells.map(cell => cell?.source)
+  expect made.grid.map(value => some(value)) == cells.map(cell => cell?.value)
+  expect made.worst_seams == @worst_seams(cells, owners, pairs)
+}
+
+test "every place, score, cut and seam is what a plain model gives" (seed: Int) {
+  random_job(seed).replay()
+}
+
+test "so are those of larger patches, with squared differences and excluded cells" (seed: Int) {
+  var rng = random.new(seed)
+  sample = Grid<Int>.filled_by(14, 13, (x, y) => {
+    if (x < 2 or y < 2) and rng.chance(0.1) { poison } else { rng.below(256) }
+  })
+
+  target =
+    Grid<Int?>.filled_by(15, 15, (_, _) => if rng.chance(0.02) { rng.below(256) } else { none })
+  options = Options { patch_size: 9, wrap: :both, excluded: sample.map(cell => cell == poison) }
+  Job { sample, target, options, measure: :squared, seed }.replay()
+}
