@@ -1,6 +1,7 @@
 # Notes
 
 ## Open questions about the spec
+- **May a repair blend into an excluded cell?** Such a cell is both a part of the sample that's "never used" and a fixed cell of the output. It's never copied, but a patch that reaches it is compared with it there. Otherwise, excluding all but one area to copy from would leave nothing to match the hole with. Rule 3 is read as being about the sample alone.
 - **What is "the stated tolerance"?** It's taken to be a percentage above the best score. So when some candidate matches exactly, only an exact match can be chosen.
 - **What is one seam?** It's taken to be the whole border between two patches, or between a patch and the fixed cells. The worst is the one whose mismatch adds up to the most.
 - **What kind of number is a difference?** It's taken to be a whole number, a u32, so that scores and cuts are exact. A caller with floats scales and rounds them.

@@ -39,7 +39,7 @@ Make a `Grid` with `of_rows`, `of_cells`, `filled` or `filled_by`, and read it w
 | `patch_size` | | The side of a patch, with its overlaps. Try three times the size of the sample's features, and well under the sample's own size. |
 | `overlap` | About a quarter of that | How far a patch reaches over its neighbors on each side. It has to be under half of `patch_size`. |
 | `tolerance_percent` | 10 | A patch is picked at random from the candidates that score no more than this above the best. |
-| `max_candidates` | 2000 | How many blocks of the sample are drawn and examined for each patch. Raise it for closer matches from a large sample. |
+| `max_candidates` | 2000 | How many blocks of the sample are drawn and examined for each patch. Raise it for closer matches from a large sample, or for a regular pattern (see below). |
 | `wrap` | `:neither` | Or `:horizontal`, `:vertical` or `:both`, for an output that tiles. |
 | `excluded` | none | A `Grid<Bool>` of the sample's size, true where the sample must not be used. |
 | `max_seams` | 10 | How many seams to report. |
@@ -53,6 +53,15 @@ A call fails with a `Problem` if the overlap is too large, a mask is the wrong s
 
 On one core, the gravel demo makes 512 by 512 pixels in about a second, and 4096 by 4096 in about 50 seconds and 750 MB. A sample of millions of cells is several times slower.
 
+## Regular patterns
+A pattern that repeats exactly comes out without a flaw only if a block that lines up is examined for every patch. That's so when:
+- `max_candidates` is at least the number of blocks in the sample. The sample's number of cells is always enough.
+- The usable part of the sample is at least a patch plus one repeat, less a cell, both ways.
+- The overlap is wide enough to tell the pattern's alignments apart.
+- A side that wraps is a whole number of repeats, and is longer than a patch.
+
+The default of 2000 candidates is too few for a long repeat. One of 40 by 40 cells has 1600 alignments, so about one draw in four lacks the right one, and that flaw spreads to later patches. With a 160 by 160 sample and a patch of 32, most patches of a 256 by 256 output don't match. Raise `max_candidates`, or crop the sample.
+
 ## What's proved
 For every `extend`, `fill` or `repair` that returns a result:
 - The output has the size that you asked for. Each fixed cell is unchanged, and every other cell is an exact copy of its recorded source.
@@ -63,8 +72,8 @@ The proofs are checked for Int cells with any `difference`, and for the demos' c
 
 ## What's only tested
 - A valid request succeeds. That no cell is left empty is also checked on every call.
-- Excluded cells are never passed to `difference`.
+- Holes, and excluded cells of the sample, are never passed to `difference`. But in a repair, an excluded cell that isn't a hole stays in the output, and a patch that reaches it is compared with it like any fixed cell.
 - No other cut leaves less mismatch, across wrapped edges too. This is compared with trying every cut of small overlaps. While cutting, an old join that could be covered over counts for no more than the two joins that could replace it.
 - The reported seams are the worst, and are measured as described.
-- Regular patterns are continued and repaired without a flaw, and line up with a fixed cell.
+- Regular patterns are continued and repaired without a flaw, and line up with a fixed cell, within the limits above.
 - The same inputs and random numbers give the same result.

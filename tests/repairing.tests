@@ -47,3 +47,36 @@ test "a repair needs masks that fit, and something to copy" {
   ) fails :mask_size_differs
   expect quilt.repair(picture, fits, options, edit rng, distance) fails :no_room_for_patch(3, 3)
 }
+
+test "nothing that's made depends on what was in the holes, or in a part that's excluded" (
+  seed: Int,
+) {
+  var rng = random.new(seed)
+  picture = Grid<Int>.filled_by(20, 12, (_, _) => rng.below(50))
+  holes = Grid<Bool>.filled_by(20, 12, (x, y) => 5 <= x < 9 and 4 <= y < 8)
+  excluded = Grid<Bool>.filled_by(20, 12, (x, _) => x >= 13)
+  is_hidden = holes.combine(excluded, (is_hole, is_excluded) => is_hole or is_excluded)
+  other = picture.combine(is_hidden, (cell, hides) => if hides { 1000 } else { cell })
+
+  options = Options { patch_size: 4, excluded }
+  var twin = copy rng
+  first = quilt.repair(picture, holes, options, edit rng, distance)
+  second = quilt.repair(other, holes, options, edit twin, (a, b) => {
+    if a == 1000 or b == 1000 { panic("a hole or an excluded cell was compared") }
+    distance(a, b)
+  })
+
+  expect first == quilt.Quilt { ..second, grid: first.grid }
+}
+
+test "a repair blends into the excluded cells around a hole, since they stay in the output" (
+  seed: Int,
+) {
+  var rng = random.new(seed)
+  picture = Grid<Int>.filled_by(24, 12, bricks)
+  holes = Grid<Bool>.filled_by(24, 12, (x, y) => 17 <= x < 21 and 4 <= y < 8)
+  options = Options { patch_size: 5, excluded: Grid<Bool>.filled_by(24, 12, (x, _) => x >= 10) }
+  made = quilt.repair(picture, holes, options, edit rng, distance)
+  expect made.grid == picture
+  expect made.sources.cells.all(source => (source?.x else 0) < 10)
+}

@@ -1,0 +1,61 @@
+// The limits within which README.md says that a regular pattern comes out without a flaw.
+import quilt { Grid, Options, Quilt, Wrap }
+import random
+import ./jobs { distance }
+
+// A pattern that has no two cells alike within one repeat.
+data Repeat { width: Int, height: Int }
+
+fn Repeat.grid(self, width: Size, height: Size, first: Int = 0) -> Grid<Int> {
+  Grid<Int>.filled_by(width, height, (x, y) => {
+    (x + first) % @width + @width * ((y + first / @width) % @height)
+  })
+}
+
+fn Repeat.is_continued_by(self, made: Quilt<Int>) -> Bool {
+  made.grid == @grid(made.grid.width, made.grid.height, made.grid.at(0, 0))
+    and made.worst_seams.is_empty()
+    and made.patches.all(patch => patch.score == 0)
+}
+
+test "a pattern has no flaw if the sample has each alignment of it, and all are examined" (
+  seed: Int,
+) {
+  var rng = random.new(seed)
+  repeat = Repeat { width: rng.between(1, 6), height: rng.between(1, 6) }
+  patch_size = rng.between(3, 9)
+  sample = repeat.grid(patch_size + repeat.width - 1, patch_size + repeat.height - 1)
+  options = Options {
+    patch_size,
+    overlap: Size(rng.between(1, (patch_size - 1) / 2)),
+    tolerance_percent: u32(rng.below(1000)),
+    max_candidates: repeat.width * repeat.height,
+    wrap: Wrap.all[rng.below(4)],
+  }
+
+  (width, height) = (patch_size + rng.between(1, 12), patch_size + rng.between(1, 12))
+  made = quilt.extend(
+    sample,
+    if options.wrap.joins_sides { width.round_up(repeat.width) } else { width },
+    if options.wrap.joins_top_and_bottom { height.round_up(repeat.height) } else { height },
+    options,
+    edit rng,
+    distance,
+  )
+  expect repeat.is_continued_by(made)
+}
+
+test "a long repeat in a large sample needs more candidates than the default" {
+  set_time_limit(120s)
+  var rng = random.new(1)
+  repeat = Repeat { width: 40, height: 40 }
+  sample = repeat.grid(160, 160)
+  drawn = quilt.extend(sample, 256, 256, Options { patch_size: 32 }, edit rng, distance)
+  expect not repeat.is_continued_by(drawn)
+
+  // The flaws aren't hidden from the caller.
+  expect drawn.patches.any(patch => patch.score > 0) and not drawn.worst_seams.is_empty()
+
+  options = Options { patch_size: 32, max_candidates: sample.cells.size }
+  expect repeat.is_continued_by(quilt.extend(sample, 256, 256, options, edit rng, distance))
+}
