@@ -3,6 +3,8 @@
 
 pub module
 
+part terms
+
 import random
 import ./canvas { Canvas, Tile }
 import ./grid
@@ -112,6 +114,20 @@ pub fn extend<T: Owned + Copy>(
   edit rng: random.Rng,
   difference: fn(T, T) -> u32,
 ) -> Quilt<T> fails Problem {
+  spec shape = options.shape(width, height)
+
+  claim if width * height > 1 << 48 {
+    fails :too_many_cells
+  } else if not options.has_valid_overlap() {
+    fails :overlap_too_large
+  } else if not options.has_mask_for(sample) {
+    fails :mask_size_differs
+  } else if width > 0 and height > 0 and not options.has_room(sample, none, shape) {
+    fails :no_room_for_patch(across, down) and (across, down) == shape
+  } else {
+    succeeds
+  }
+
   claim if succeeds { result.has_size(width, height) }
   claim if succeeds {
     every index in 0..width * height { result.copies(index, sample) }
@@ -135,6 +151,18 @@ pub fn fill<T: Owned + Copy>(
   edit rng: random.Rng,
   difference: fn(T, T) -> u32,
 ) -> Quilt<T> fails Problem {
+  spec shape = options.shape(target.width, target.height)
+
+  claim if not options.has_valid_overlap() {
+    fails :overlap_too_large
+  } else if not options.has_mask_for(sample) {
+    fails :mask_size_differs
+  } else if target.cells.any(cell => cell is none) and not options.has_room(sample, none, shape) {
+    fails :no_room_for_patch(across, down) and (across, down) == shape
+  } else {
+    succeeds
+  }
+
   claim if succeeds { result.has_size(target.width, target.height) }
   claim if succeeds {
     every index, cell in target.cells {
@@ -156,8 +184,19 @@ pub fn fill<T: Owned + Copy>(
 
   columns = Axis.new(target.width, options.wrap.joins_sides, options.patch_size, overlap)
   rows = Axis.new(target.height, options.wrap.joins_top_and_bottom, options.patch_size, overlap)
-  var output = Canvas<T>.new(Swatch { grid: sample, excluded }, target, columns, rows)
-  patches = lay_patches(edit output, options, edit rng, difference)
+  swatch = Swatch { grid: sample, excluded }
+  blocks = swatch.clear_blocks(columns.patch_size, rows.patch_size)
+  prove (columns.patch_size, rows.patch_size) == shape
+  prove every corner: Position {
+    swatch.is_clear(corner, columns.patch_size, rows.patch_size)
+      == options.allows(sample, none, corner, shape)
+  }
+
+  if blocks.is_empty() { fail :no_room_for_patch(columns.patch_size, rows.patch_size) }
+  prove options.allows(sample, none, blocks[0], shape)
+
+  var output = Canvas<T>.new(swatch, target, columns, rows)
+  patches = lay_patches(edit output, blocks, options, edit rng, difference)
   worst_seams = seams.worst(output, options.max_seams, difference)
   (values, sources) = output.finish()
   Quilt { grid: values, sources, patches, worst_seams }
@@ -172,6 +211,19 @@ pub fn repair<T: Owned + Copy>(
   edit rng: random.Rng,
   difference: fn(T, T) -> u32,
 ) -> Quilt<T> fails Problem {
+  spec shape = options.shape(picture.width, picture.height)
+
+  claim if not options.has_mask_for(picture)
+      or (holes.width, holes.height) != (picture.width, picture.height) {
+    fails :mask_size_differs
+  } else if not options.has_valid_overlap() {
+    fails :overlap_too_large
+  } else if holes.cells.has(true) and not options.has_room(picture, holes, shape) {
+    fails :no_room_for_patch(across, down) and (across, down) == shape
+  } else {
+    succeeds
+  }
+
   claim if succeeds {
     result.has_size(picture.width, picture.height) and holes.is_same_size(picture)
   }
@@ -214,17 +266,16 @@ fn unchanged<T: Owned + Copy>(target: Grid<T?>) -> Quilt<T> {
 
 fn lay_patches<T: Owned + Copy>(
   edit output: Canvas<T>,
+  blocks: [Position],
   options: Options,
   edit rng: random.Rng,
   difference: fn(T, T) -> u32,
-) -> List<Patch> fails Problem {
-  claim if succeeds {
-    every patch in result { patch.is_within(options.tolerance_percent) }
+) -> List<Patch> {
+  proved require every corner in blocks {
+    output.swatch.is_clear(corner, output.columns.patch_size, output.rows.patch_size)
   }
 
-  (width, height) = (output.columns.patch_size, output.rows.patch_size)
-  blocks = output.swatch.clear_blocks(width, height)
-  if blocks.is_empty() { fail :no_room_for_patch(width, height) }
+  claim every patch in result { patch.is_within(options.tolerance_percent) }
 
   var patches = List<Patch>()
   for number, tile in order.tiles_to_fill(output) {
@@ -283,37 +334,4 @@ fn lay_patch<T: Owned + Copy>(
     best_score: choice.best_score,
     examined: candidates.size,
   }
-}
-
-// The claims above are written in these terms.
-
-pub spec fn Quilt.has_size(self, width: Int, height: Int) -> Bool {
-  @grid.width == width
-    and @grid.height == height
-    and @sources.width == width
-    and @sources.height == height
-}
-
-// The cell has this value, and is recorded as fixed.
-pub spec fn Quilt.keeps(self, index: Int, value: T) -> Bool {
-  @sources.cells[index] is none and identical(@grid.cells[index], value)
-}
-
-// The cell has a source in the sample, and is exactly what's there.
-pub spec fn Quilt.copies(self, index: Int, sample: Grid<T>) -> Bool {
-  @sources.cells[index] is some(source)
-    and 0 <= source.x < sample.width
-    and 0 <= source.y < sample.height
-    and identical(@grid.cells[index], sample.cells[source.y * sample.width + source.x])
-}
-
-// No cell comes from a place where the mask is true.
-pub spec fn Quilt.avoids(self, mask: Grid<Bool>) -> Bool {
-  every cell in @sources.cells {
-    if cell is some(source) { mask.cells.get(source.y * mask.width + source.x) == false }
-  }
-}
-
-pub spec fn Patch.is_within(self, tolerance_percent: Int) -> Bool {
-  @best_score <= @score and 100 * @score <= (100 + tolerance_percent) * @best_score
 }

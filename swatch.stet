@@ -11,8 +11,21 @@ pub fn Swatch.is_usable(self, x: Int, y: Int) -> Bool { @grid.has(x, y) and not 
 pub fn Swatch.clear_blocks(self, width: Size, height: Size) -> List<Position> {
   require width >= 1, height >= 1
   claim every corner in result { @is_clear(corner, width, height) }
+  claim every corner: Position {
+    if @is_clear(corner, width, height) { result.has(corner) }
+  }
+
+  claim every j in 0..result.size {
+    every i in 0..j { result[i] != result[j] }
+  }
 
   // A sample with no cells may still have a side that's far too long to scan.
+  prove every corner: Position {
+    if @is_clear(corner, width, height) {
+      @allows(corner.x, corner.y) and @allows(corner.x + width - 1, corner.y + height - 1)
+    }
+  }
+
   if width > @grid.width or height > @grid.height { return [] }
 
   var corners = List<Position>()
@@ -20,17 +33,45 @@ pub fn Swatch.clear_blocks(self, width: Size, height: Size) -> List<Position> {
   // For each column, how many rows in a row have had `width` usable cells ending there.
   var clear_rows = List.filled(@grid.width, 0)
   for y in 0..@grid.height {
+    invariant clear_rows.size == @grid.width
     invariant every column in 0..@grid.width {
-      @is_clear_up_to(column + 1, y, width, clear_rows[column])
+      @has_clear_rows(column + 1, y, width, clear_rows[column])
+    }
+
+    invariant every corner in corners { corner.y + height <= y }
+    invariant every corner: Position {
+      if @is_clear(corner, width, height) and corner.y + height <= y { corners.has(corner) }
     }
 
     var clear_cells = 0
     for x in 0..@grid.width {
+      invariant clear_rows.size == @grid.width
       invariant every corner in corners { @is_clear(corner, width, height) }
       invariant every column in x - clear_cells..x { @allows(column, y) }
+      invariant clear_cells >= 0 and not @allows(x - clear_cells - 1, y)
+      invariant every column in 0..x {
+        @has_clear_rows(column + 1, y + 1, width, clear_rows[column])
+      }
+
+      invariant every column in x..@grid.width {
+        @has_clear_rows(column + 1, y, width, clear_rows[column])
+      }
+
+      invariant every corner in corners { ends_before(corner, width, height, x, y) }
+      invariant every j in 0..corners.size {
+        every i in 0..j { corners[i] != corners[j] }
+      }
+
+      invariant every corner: Position {
+        if @is_clear(corner, width, height) and ends_before(corner, width, height, x, y) {
+          corners.has(corner)
+        }
+      }
 
       clear_cells = if @is_usable(x, y) { clear_cells + 1 } else { 0 }
       clear_rows[x] = if clear_cells >= width { clear_rows[x] + 1 } else { 0 }
+      prove @has_clear_rows(x + 1, y + 1, width, clear_rows[x])
+      prove (clear_rows[x] >= height) == @is_clear_up_to(x + 1, y + 1, width, height)
       if clear_rows[x] >= height {
         corners.push(Position { x: x + 1 - width, y: y + 1 - height })
       }
@@ -55,4 +96,16 @@ pub spec fn Swatch.is_clear_up_to(self, right: Int, bottom: Int, width: Int, hei
   every y in bottom - height..bottom {
     every x in right - width..right { @allows(x, y) }
   }
+}
+
+// Going up from just above `bottom`, exactly this many rows are clear across the width.
+spec fn Swatch.has_clear_rows(self, right: Int, bottom: Int, width: Int, count: Int) -> Bool {
+  count >= 0
+    and @is_clear_up_to(right, bottom, width, count)
+    and any x in right - width..right { not @allows(x, bottom - count - 1) }
+}
+
+// The block's last cell comes before this one, in reading order.
+spec fn ends_before(corner: Position, width: Int, height: Int, x: Int, y: Int) -> Bool {
+  corner.y + height <= y or (corner.y + height == y + 1 and corner.x + width <= x)
 }

@@ -1,0 +1,86 @@
+// The terms that the claims of `extend`, `fill` and `repair` are written in.
+
+part of quilt
+
+pub spec fn Quilt.has_size(self, width: Int, height: Int) -> Bool {
+  @grid.width == width
+    and @grid.height == height
+    and @sources.width == width
+    and @sources.height == height
+}
+
+// The cell has this value, and is recorded as fixed.
+pub spec fn Quilt.keeps(self, index: Int, value: T) -> Bool {
+  @sources.cells[index] is none and identical(@grid.cells[index], value)
+}
+
+// The cell has a source in the sample, and is exactly what's there.
+pub spec fn Quilt.copies(self, index: Int, sample: Grid<T>) -> Bool {
+  @sources.cells[index] is some(source)
+    and 0 <= source.x < sample.width
+    and 0 <= source.y < sample.height
+    and identical(@grid.cells[index], sample.cells[source.y * sample.width + source.x])
+}
+
+// No cell comes from a place where the mask is true.
+pub spec fn Quilt.avoids(self, mask: Grid<Bool>) -> Bool {
+  every cell in @sources.cells {
+    if cell is some(source) { mask.cells.get(source.y * mask.width + source.x) == false }
+  }
+}
+
+pub spec fn Patch.is_within(self, tolerance_percent: Int) -> Bool {
+  @best_score <= @score and 100 * @score <= (100 + tolerance_percent) * @best_score
+}
+
+// The overlap is under half of a patch. The default always is.
+pub spec fn Options.has_valid_overlap(self) -> Bool {
+  if @overlap is some(overlap) { 2 * overlap < @patch_size }
+}
+
+pub spec fn Options.has_mask_for<T: Owned + Copy>(self, sample: Grid<T>) -> Bool {
+  if @excluded is some(mask) { mask.width == sample.width and mask.height == sample.height }
+}
+
+// The width and the height of each patch, in an output of this size.
+pub spec fn Options.shape(self, width: Int, height: Int) -> (Int, Int) {
+  (
+    patch_side(@patch_size, width, @wrap is :horizontal | :both),
+    patch_side(@patch_size, height, @wrap is :vertical | :both),
+  )
+}
+
+pub spec fn patch_side(patch_size: Int, length: Int, wraps: Bool) -> Int {
+  min(patch_size, if wraps and length > 1 { length - 1 } else { length })
+}
+
+// The block of this shape lies in the sample, and has no hole and no excluded cell.
+pub spec fn Options.allows<T: Owned + Copy>(
+  self,
+  sample: Grid<T>,
+  holes: Grid<Bool>?,
+  corner: Position,
+  shape: (Int, Int),
+) -> Bool {
+  every y in corner.y..corner.y + shape.1 {
+    every x in corner.x..corner.x + shape.0 {
+      0 <= x < sample.width
+        and 0 <= y < sample.height
+        and not is_marked(@excluded, x, y)
+        and not is_marked(holes, x, y)
+    }
+  }
+}
+
+pub spec fn Options.has_room<T: Owned + Copy>(
+  self,
+  sample: Grid<T>,
+  holes: Grid<Bool>?,
+  shape: (Int, Int),
+) -> Bool {
+  any corner: Position { @allows(sample, holes, corner, shape) }
+}
+
+pub spec fn is_marked(mask: Grid<Bool>?, x: Int, y: Int) -> Bool {
+  mask is some(marks) and marks.cells.get(y * marks.width + x) == true
+}
