@@ -24,7 +24,9 @@ pub type Canvas<T: Owned + Copy> {
   pub readonly columns: Axis,
   pub readonly rows: Axis,
   pub readonly copied: Grid<Copied?>,
-} where copied.width == fixed.width and copied.height == fixed.height
+}
+  where copied.width == fixed.width == columns.length
+    and copied.height == fixed.height == rows.length
   claim every cell in @copied.cells {
     if cell is some(copied) { @swatch.allows(copied.source.x, copied.source.y) }
   }
@@ -48,6 +50,8 @@ pub fn Canvas.new(
 
 // Returns none if the cell is still empty.
 pub fn Canvas.cell(self, at: Position) -> Cell<T>? {
+  claim (result is not none) == @is_filled(at.x, at.y)
+
   if @fixed.at(at.x, at.y) is some(value) { return Cell { value, source: none } }
   source = (try @copied.at(at.x, at.y)).source
   Cell { value: @swatch.grid.at(source.x, source.y), source }
@@ -68,11 +72,40 @@ pub fn Canvas.locate(self, x: Int, y: Int) -> Position? {
 
 // Lists the cells under a tile's patch, a row at a time.
 pub fn Canvas.covered(self, tile: Tile) -> List<Covered> {
-  claim every spot in result { @is_in_patch(spot) }
+  proved require @has_tile(tile)
+  claim result.size == @columns.patch_size * @rows.patch_size
+  claim every spot in result { @is_under(tile, spot) }
+  claim every index, spot in result { index == spot.down * @columns.patch_size + spot.right }
+  claim every at: Position {
+    if tile.has_in_core(at) {
+      any spot in result { spot.at == at }
+    }
+  }
 
   var covered = List<Covered>()
   for down in 0..@rows.patch_size {
+    invariant covered.size == down * @columns.patch_size
+    invariant every at: Position {
+      if tile.has_in_core(at) and at.y < tile.rows.start + down {
+        any spot in covered { spot.at == at }
+      }
+    }
+
     for right in 0..@columns.patch_size {
+      invariant covered.size == down * @columns.patch_size + right
+      invariant every spot in covered { @is_under(tile, spot) }
+      invariant every index, spot in covered {
+        index == spot.down * @columns.patch_size + spot.right
+      }
+
+      invariant every at: Position {
+        if tile.has_in_core(at)
+            and (at.y < tile.rows.start + down
+              or (at.y == tile.rows.start + down and at.x < tile.columns.start + right)) {
+          any spot in covered { spot.at == at }
+        }
+      }
+
       at = @locate(tile.columns.start + right, tile.rows.start + down)
         else panic("a patch lies within the output")
       covered.push(Covered { at, right, down })
@@ -106,8 +139,17 @@ pub fn Canvas.overlap(self, covered: [Covered]) -> List<Run<T>> {
 pub fn Canvas.paste(edit self, taken: [Covered], corner: Position, patch: Size) {
   proved require @swatch.is_clear(corner, @columns.patch_size, @rows.patch_size)
   proved require every spot in taken { @is_in_patch(spot) }
+  claim every spot in taken { @is_filled(spot.at.x, spot.at.y) }
+  claim every x: Int, y: Int {
+    if (old self).is_filled(x, y) { @is_filled(x, y) }
+  }
 
-  for spot in taken {
+  for done, spot in taken {
+    invariant every earlier in taken[..done] { @is_filled(earlier.at.x, earlier.at.y) }
+    invariant every x: Int, y: Int {
+      if (old self).is_filled(x, y) { @is_filled(x, y) }
+    }
+
     source = Position { x: corner.x + spot.right, y: corner.y + spot.down }
     @copied.set(spot.at.x, spot.at.y, Copied { source, patch })
   }
@@ -115,6 +157,9 @@ pub fn Canvas.paste(edit self, taken: [Covered], corner: Position, patch: Size) 
 
 // Returns every cell's value and source, once every tile has been laid.
 pub fn Canvas.finish(self) -> (Grid<T>, Grid<Position?>) {
+  // No cell is left empty.
+  proved require @is_complete()
+  claim never panics
   claim result.0.is_same_size(@fixed) and result.1.is_same_size(@fixed)
   claim every index in 0..@fixed.cells.size {
     @is_finished_as(index, result.0.cells[index], result.1.cells[index])
@@ -124,6 +169,7 @@ pub fn Canvas.finish(self) -> (Grid<T>, Grid<Position?>) {
   for index, fixed in @fixed.cells {
     invariant values.size == index and sources.size == index
 
+    prove @is_filled(index % @fixed.width, index / @fixed.width)
     if fixed is some(value) {
       values.push(value)
       sources.push(none)
@@ -135,6 +181,35 @@ pub fn Canvas.finish(self) -> (Grid<T>, Grid<Position?>) {
   }
 
   (@fixed.with_cells(values), @fixed.with_cells(sources))
+}
+
+// The cell is in the output, and is fixed or has been copied.
+pub spec fn Canvas.is_filled(self, x: Int, y: Int) -> Bool {
+  0 <= x < @fixed.width
+    and 0 <= y < @fixed.height
+    and (@fixed.cells[y * @fixed.width + x] is not none
+      or @copied.cells[y * @fixed.width + x] is not none)
+}
+
+pub spec fn Canvas.is_complete(self) -> Bool {
+  every y in 0..@fixed.height {
+    every x in 0..@fixed.width { @is_filled(x, y) }
+  }
+}
+
+pub spec fn Canvas.has_tile(self, tile: Tile) -> Bool {
+  tile.columns.fits(@columns.length, @columns.wraps, @columns.patch_size)
+    and tile.rows.fits(@rows.length, @rows.wraps, @rows.patch_size)
+}
+
+pub spec fn Canvas.is_under(self, tile: Tile, spot: Covered) -> Bool {
+  opaque
+
+  claim if result { @is_in_patch(spot) }
+
+  @is_in_patch(spot)
+    and spot.at.x == (tile.columns.start + spot.right).floor_mod(@columns.length)
+    and spot.at.y == (tile.rows.start + spot.down).floor_mod(@rows.length)
 }
 
 pub spec fn Canvas.is_in_patch(self, spot: Covered) -> Bool {

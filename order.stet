@@ -1,13 +1,22 @@
 // The order in which patches are laid.
 
+part proofs/order
+
 import ./canvas { Canvas, Tile }
+import ./grid { Position }
 
 // Lists the tiles that have a cell to fill. They spread out from the fixed cells, so that a regular
 // pattern takes its alignment from those and doesn't arrive at them out of step. With no fixed
 // cells, they spread from the top left corner.
 pub fn tiles_to_fill<T: Owned + Copy>(output: Canvas<T>) -> List<Tile> {
-  tiles =
-    output.rows.spans.flat_map(rows => output.columns.spans.map(columns => Tile { columns, rows }))
+  claim every tile in result { output.has_tile(tile) }
+  claim every at: Position {
+    if output.fixed.has(at.x, at.y) and not output.is_filled(at.x, at.y) {
+      any tile in result { tile.has_in_core(at) }
+    }
+  }
+
+  tiles = all_tiles(output)
   if tiles.is_empty() { return [] }
 
   fixed_counts =
@@ -16,29 +25,132 @@ pub fn tiles_to_fill<T: Owned + Copy>(output: Canvas<T>) -> List<Tile> {
   starts.sort_by(index => -fixed_counts[index])
   if starts.is_empty() { starts.push(0) }
 
-  breadth_first(starts, output.columns.spans.size, output.rows.spans.size)
+  ordered = breadth_first(starts, output.columns.spans.size, output.rows.spans.size)
     .map(index => tiles[index])
-    .filter(tile => has_gap(output, tile))
+  prove every tile in tiles { ordered.has(tile) }
+  unfilled = ordered.filter(tile => has_gap(output, tile))
+  prove every tile in tiles, at: Position {
+    if tile.has_in_core(at) and not output.is_filled(at.x, at.y) { unfilled.has(tile) }
+  } by {
+    prove ordered.has(tile)
+    prove has_gap(output, tile)
+  }
+
+  unfilled
+}
+
+// Lists the tiles a row at a time.
+fn all_tiles<T: Owned + Copy>(output: Canvas<T>) -> List<Tile> {
+  claim result.size == output.columns.spans.size * output.rows.spans.size
+  claim every tile in result { output.has_tile(tile) }
+  claim every at: Position {
+    if output.fixed.has(at.x, at.y) {
+      any tile in result { tile.has_in_core(at) }
+    }
+  }
+
+  (columns, rows) = (output.columns.spans, output.rows.spans)
+  tiles = List.filled_by(columns.size * rows.size, index => {
+    Tile { columns: columns[index % columns.size], rows: rows[index / columns.size] }
+  })
+
+  prove every at: Position {
+    if output.fixed.has(at.x, at.y) {
+      any tile in tiles { tile.has_in_core(at) }
+    }
+  } by {
+    x = output.columns.span_at(at.x)
+    y = output.rows.span_at(at.y)
+    index = y * columns.size + x
+    prove 0 <= index < tiles.size and index % columns.size == x and index / columns.size == y
+    prove tiles[index].has_in_core(at)
+  }
+
+  tiles
 }
 
 fn has_gap<T: Owned + Copy>(output: Canvas<T>, tile: Tile) -> Bool {
+  proved require output.has_tile(tile)
+  claim every at: Position {
+    if tile.has_in_core(at) and not output.is_filled(at.x, at.y) { result }
+  }
+
   output.covered(tile).any(spot => tile.has_in_core(spot.at) and output.cell(spot.at) is none)
 }
 
 // Lists every index of a grid by its distance from the nearest of the starts.
 fn breadth_first(starts: [Int], width: Size, height: Size) -> List<Int> {
-  var queue = copy starts, is_queued = List.filled(width * height, false)
-  for start in starts { is_queued[start] = true }
+  require not starts.is_empty(), every start in starts { 0 <= start < width * height }
+  claim every index in result { 0 <= index < width * height }
+  claim every index in 0..width * height { result.has(index) }
 
-  for next in 0..width * height {
+  var queue = copy starts, is_queued = List.filled(width * height, false), next = 0
+  for done, start in starts {
+    invariant is_queued.size == width * height
+    invariant every index in 0..width * height { is_queued[index] == starts[..done].has(index) }
+
+    is_queued[start] = true
+  }
+
+  while next < queue.size {
+    invariant is_queued.size == width * height and is_queued[starts[0]] and 0 <= next <= queue.size
+    invariant every index in queue { 0 <= index < width * height }
+    invariant every index in 0..width * height {
+      if is_queued[index] { queue.has(index) }
+    }
+
+    invariant every index in queue[..next] {
+      is_surrounded(is_queued, width, height, index % width, index / width)
+    }
+
     (x, y) = (queue[next] % width, queue[next] / width)
-    for (column, row) in [(x + 1, y), (x, y + 1), (x - 1, y), (x, y - 1)] {
+    spec before = is_queued
+    spec earlier = queue
+    neighbors = [(x + 1, y), (x, y + 1), (x - 1, y), (x, y - 1)]
+    for done, (column, row) in neighbors {
+      invariant is_queued.size == width * height and earlier.is_prefix_of(queue)
+      invariant every index in queue { 0 <= index < width * height }
+      invariant every index in 0..width * height {
+        if is_queued[index] { queue.has(index) }
+      }
+
+      invariant every index in 0..width * height {
+        if before[index] { is_queued[index] }
+      }
+
+      invariant every i in 0..done {
+        is_marked_or_outside(is_queued, width, height, neighbors[i].0, neighbors[i].1)
+      }
+
       index = row * width + column
       if 0 <= column < width and 0 <= row < height and not is_queued[index] {
         is_queued[index] = true
         queue.push(index)
       }
     }
+
+    prove is_surrounded(is_queued, width, height, x, y)
+    next += 1
+  }
+
+  prove every y in 0..height {
+    every x in 0..width {
+      if is_queued[y * width + x] { is_surrounded(is_queued, width, height, x, y) }
+    }
+  } by {
+    prove (y * width + x) % width == x and (y * width + x) / width == y
+  }
+
+  prove every index in 0..width * height { is_queued[index] } by {
+    spreads(
+      is_queued,
+      width,
+      height,
+      starts[0] % width,
+      starts[0] / width,
+      index % width,
+      index / width,
+    )
   }
 
   queue

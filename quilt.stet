@@ -276,9 +276,17 @@ fn lay_patches<T: Owned + Copy>(
   }
 
   claim every patch in result { patch.is_within(options.tolerance_percent) }
+  claim output.is_complete()
 
   var patches = List<Patch>()
-  for number, tile in order.tiles_to_fill(output) {
+  tiles = order.tiles_to_fill(output)
+  for number, tile in tiles {
+    invariant every at: Position {
+      if output.fixed.has(at.x, at.y) and not output.is_filled(at.x, at.y) {
+        any later in number..tiles.size { tiles[later].has_in_core(at) }
+      }
+    }
+
     candidates = rng.sample(blocks, options.max_candidates)
     patches.push(
       lay_patch(
@@ -291,6 +299,12 @@ fn lay_patches<T: Owned + Copy>(
         difference,
       )
     )
+  }
+
+  prove every y in 0..output.fixed.height {
+    every x in 0..output.fixed.width {
+      output.fixed.has(Position { x, y }.x, Position { x, y }.y) and output.is_filled(x, y)
+    }
   }
 
   patches
@@ -309,7 +323,11 @@ fn lay_patch<T: Owned + Copy>(
     output.swatch.is_clear(corner, output.columns.patch_size, output.rows.patch_size)
   }
 
+  proved require output.has_tile(tile)
   claim result.is_within(tolerance_percent)
+  claim every at: Position {
+    if tile.has_in_core(at) or (old output).is_filled(at.x, at.y) { output.is_filled(at.x, at.y) }
+  }
 
   covered = output.covered(tile)
   sample = output.swatch.grid

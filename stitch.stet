@@ -20,7 +20,13 @@ pub fn cells_to_take<T: Owned + Copy>(
   corner: Position,
   difference: fn(T, T) -> u32,
 ) -> List<Covered> {
-  claim every spot in result { output.is_in_patch(spot) }
+  proved require output.has_tile(tile)
+  claim every spot in result { output.is_under(tile, spot) }
+  claim every at: Position {
+    if tile.has_in_core(at) and not output.is_filled(at.x, at.y) {
+      any spot in result { spot.at == at }
+    }
+  }
 
   // The cells just outside the patch can't change, but its joins with them count.
   stride = output.columns.patch_size + 2
@@ -34,16 +40,25 @@ pub fn cells_to_take<T: Owned + Copy>(
   }
 
   var taken = List<Covered>(), contested = List<Covered>()
-  for spot in output.covered(tile) {
+  covered = output.covered(tile)
+  for done, spot in covered {
+    invariant every chosen in taken { output.is_under(tile, chosen) }
+    invariant every open in contested { output.is_under(tile, open) }
+    invariant every earlier in covered[..done] {
+      if tile.has_in_core(earlier.at) and not output.is_filled(earlier.at.x, earlier.at.y) {
+        taken.has(earlier)
+      }
+    }
+
     source = Position { x: corner.x + spot.right, y: corner.y + spot.down }
     fresh = Cell<T> { value: output.swatch.grid.at(source.x, source.y), source }
     index = (spot.down + 1) * stride + spot.right + 1
-    match fates[index] {
-      :stays_empty if tile.has_in_core(spot.at) => {
+    match output.cell(spot.at) {
+      none if tile.has_in_core(spot.at) => {
         fates[index] = :settled(fresh)
         taken.push(spot)
       }
-      :settled(cell) if cell.source is not none => {
+      some(cell) if cell.source is not none => {
         fates[index] = :contested(contested.size, cell, fresh)
         contested.push(spot)
       }
@@ -63,6 +78,8 @@ pub fn cells_to_take<T: Owned + Copy>(
   }
 
   for node, is_taken in network.cheapest_cut() {
+    invariant every spot in taken { output.is_under(tile, spot) }
+
     if is_taken { taken.push(contested[node]) }
   }
 

@@ -1,0 +1,31 @@
+// Why dividing a length evenly leaves no gap, and no core that's empty or too long.
+
+part of layout
+
+// Where a core starts, and the one before it ends.
+spec fn boundary(index: Int, length: Int, count: Int) -> Int {
+  require count >= 1
+
+  index * length / count
+}
+
+// The index of the core that has this column or row.
+spec fn core_of(n: Int, length: Int, count: Int) -> Int {
+  require length >= 1
+
+  ((n + 1) * count - 1) / length
+}
+
+proof fn cores_are_even(index: Int, length: Int, count: Int, longest_core: Int) {
+  require 0 <= index < count <= length <= count * longest_core
+  claim 0 <= boundary(index, length, count) < boundary(index + 1, length, count) <= length
+  claim boundary(index + 1, length, count) - boundary(index, length, count) <= longest_core
+}
+
+proof fn core_has(n: Int, length: Int, count: Int) {
+  require 0 <= n < length, count >= 1
+
+  spec index = core_of(n, length, count)
+  claim 0 <= index < count
+  claim boundary(index, length, count) <= n < boundary(index + 1, length, count)
+}
