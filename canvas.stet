@@ -51,6 +51,11 @@ pub fn Canvas.new(
 // Returns none if the cell is still empty.
 pub fn Canvas.cell(self, at: Position) -> Cell<T>? {
   claim (result is not none) == @is_filled(at.x, at.y)
+  claim if result is some(cell) {
+    @value(@index_of(at)) is some(value) and identical(value, cell.value)
+  } else {
+    @value(@index_of(at)) is none
+  }
 
   if @fixed.at(at.x, at.y) is some(value) { return Cell { value, source: none } }
   source = (try @copied.at(at.x, at.y)).source
@@ -120,15 +125,33 @@ pub fn Tile.has_in_core(self, at: Position) -> Bool {
 }
 
 // Lists the cells under a patch that have values, which are what its score is measured against.
-pub fn Canvas.overlap(self, covered: [Covered]) -> List<Run<T>> {
+// Only the claim uses `_difference`.
+pub fn Canvas.overlap(self, covered: [Covered], _difference: fn(T, T) -> u32) -> List<Run<T>> {
+  claim every corner: Size {
+    search.full_score(@swatch.grid.cells, corner, result, _difference)
+      == covered.sum(spot => @spot_score(spot, corner, _difference))
+  }
+
   var runs = List<Run<T>>()
-  for spot in covered {
+  for done, spot in covered {
+    invariant every corner: Size {
+      search.full_score(@swatch.grid.cells, corner, runs, _difference)
+        == covered[..done].sum(earlier => @spot_score(earlier, corner, _difference))
+    }
+
     cell = @cell(spot.at) else continue
     offset = spot.down * @swatch.grid.width + spot.right
+    spec before = runs
     if edit runs.last() is some(run) and run.offset + run.values.size == offset {
       run.values.push(cell.value)
     } else {
       runs.push(Run { offset, values: [cell.value] })
+    }
+
+    prove every corner: Size {
+      search.full_score(@swatch.grid.cells, corner, runs, _difference)
+        == search.full_score(@swatch.grid.cells, corner, before, _difference)
+          + @spot_score(spot, corner, _difference)
     }
   }
 
@@ -140,11 +163,21 @@ pub fn Canvas.paste(edit self, taken: [Covered], corner: Position, patch: Size) 
   proved require @swatch.is_clear(corner, @columns.patch_size, @rows.patch_size)
   proved require every spot in taken { @is_in_patch(spot) }
   claim every spot in taken { @is_filled(spot.at.x, spot.at.y) }
+  claim every index in 0..@fixed.cells.size {
+    identical(@value(index), (old self).value(index))
+      or any spot in taken { @is_pasted(index, spot, corner) }
+  }
+
   claim every x: Int, y: Int {
     if (old self).is_filled(x, y) { @is_filled(x, y) }
   }
 
   for done, spot in taken {
+    invariant every index in 0..@fixed.cells.size {
+      identical(@value(index), (old self).value(index))
+        or any each in taken { @is_pasted(index, each, corner) }
+    }
+
     invariant every earlier in taken[..done] { @is_filled(earlier.at.x, earlier.at.y) }
     invariant every x: Int, y: Int {
       if (old self).is_filled(x, y) { @is_filled(x, y) }
@@ -189,6 +222,42 @@ pub spec fn Canvas.is_filled(self, x: Int, y: Int) -> Bool {
     and 0 <= y < @fixed.height
     and (@fixed.cells[y * @fixed.width + x] is not none
       or @copied.cells[y * @fixed.width + x] is not none)
+}
+
+pub spec fn Canvas.index_of(self, at: Position) -> Int { at.y * @fixed.width + at.x }
+
+// The value of a cell, by its index in reading order, or none if it's empty.
+pub spec fn Canvas.value(self, index: Int) -> T? {
+  if not (0 <= index < @fixed.cells.size) { return none }
+  if @fixed.cells[index] is some(value) { return value }
+  source = (try @copied.cells[index]).source
+  @swatch.grid.cells.get(source.y * @swatch.grid.width + source.x)
+}
+
+pub spec fn Canvas.values(self) -> [T?] {
+  opaque
+
+  claim result.size == @fixed.cells.size
+  claim every index in 0..result.size { identical(result[index], @value(index)) }
+
+  range_list(0, @fixed.cells.size).map(index => @value(index))
+}
+
+// The cell with this index is the spot, and has the value that this block has there.
+pub spec fn Canvas.is_pasted(self, index: Int, spot: Covered, corner: Position) -> Bool {
+  source = (corner.y + spot.down) * @swatch.grid.width + corner.x + spot.right
+  index == @index_of(spot.at) and identical(@value(index), @swatch.grid.cells.get(source))
+}
+
+// What a cell under a patch adds to the score of the block whose corner has this index.
+pub spec fn Canvas.spot_score(
+  self,
+  spot: Covered,
+  corner: Int,
+  difference: fn(T, T) -> u32,
+) -> Int {
+  landing = corner + spot.down * @swatch.grid.width + spot.right
+  search.cell_score(@swatch.grid.cells, landing, @value(@index_of(spot.at)), difference)
 }
 
 pub spec fn Canvas.is_complete(self) -> Bool {

@@ -3,10 +3,10 @@
 
 pub module
 
-part terms
+part terms, proofs/quilt
 
 import random
-import ./canvas { Canvas, Tile }
+import ./canvas { Canvas, Covered, Tile }
 import ./grid
 import ./layout { Axis }
 import ./order
@@ -325,6 +325,9 @@ fn lay_patch<T: Owned + Copy>(
 
   proved require output.has_tile(tile)
   claim result.is_within(tolerance_percent)
+  claim (result.width, result.height) == (output.columns.patch_size, output.rows.patch_size)
+  claim stage_of(old output).ranks(result, candidates, output.swatch.grid, difference)
+  claim stage_of(old output).leads_to(stage_of(output), result, output.swatch.grid)
   claim every at: Position {
     if tile.has_in_core(at) or (old output).is_filled(at.x, at.y) { output.is_filled(at.x, at.y) }
   }
@@ -335,15 +338,13 @@ fn lay_patch<T: Owned + Copy>(
   choice = search.choose(
     sample.cells,
     corners,
-    output.overlap(covered),
+    output.overlap(covered, difference),
     tolerance_percent,
     edit rng,
     difference,
   )
   source = candidates[choice.candidate]
-  output.paste(stitch.cells_to_take(output, tile, source, difference), source, number)
-
-  Patch {
+  patch = Patch {
     at: covered[0].at,
     source,
     width: output.columns.patch_size,
@@ -352,4 +353,23 @@ fn lay_patch<T: Owned + Copy>(
     best_score: choice.best_score,
     examined: candidates.size,
   }
+
+  spec before = output
+  prove covered[0].right == 0 and covered[0].down == 0
+  prove is_placed(output, tile, patch) by { unfold output.is_under(tile, covered[0]) }
+  prove every n, block in candidates {
+    stage_of(output).score(patch, block, sample, difference)
+      == covered.sum(spot => output.spot_score(spot, corners[n], difference))
+  } by {
+    scores_agree(output, tile, patch, covered, block, corners[n], difference)
+  }
+
+  prove stage_of(output).ranks(patch, candidates, sample, difference) by {
+    unfold stage_of(output).ranks(patch, candidates, sample, difference)
+  }
+
+  taken = stitch.cells_to_take(output, tile, source, difference)
+  output.paste(taken, source, number)
+  proof pasting_leads_on(before, output, tile, patch, taken)
+  patch
 }

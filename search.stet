@@ -28,12 +28,22 @@ pub fn choose<T: Owned + Copy>(
     result.best_score <= full_score(sample, corner, overlap, difference)
   }
 
+  claim any corner in candidates {
+    result.best_score == full_score(sample, corner, overlap, difference)
+  }
+
   claim result.best_score <= result.score
   claim 100 * result.score <= (100 + tolerance_percent) * result.best_score
 
   var best = Int.max_value(), limit = Int.max_value(), contenders = List<Contender>()
   for candidate, corner in candidates {
     invariant 0 <= best <= limit
+    invariant if contenders.is_empty() {
+      best == Int.max_value()
+    } else {
+      any earlier in candidates { best == full_score(sample, earlier, overlap, difference) }
+    }
+
     invariant 100 * limit <= (100 + tolerance_percent) * best
 
     // A candidate that was given up on is over the limit, so it can't have been the best.
@@ -107,7 +117,7 @@ simd fn score_up_to<T: Owned + Copy>(
 }
 
 // The sum of the differences across the whole overlap, for the block that has this corner.
-spec fn full_score<T: Owned + Copy>(
+pub spec fn full_score<T: Owned + Copy>(
   sample: [T],
   corner: Int,
   overlap: [Run<T>],
@@ -116,7 +126,7 @@ spec fn full_score<T: Owned + Copy>(
   overlap.sum(run => run_score(sample, corner + run.offset, run.values, difference))
 }
 
-spec fn run_score<T: Owned + Copy>(
+pub spec fn run_score<T: Owned + Copy>(
   sample: [T],
   start: Int,
   values: [T],
@@ -125,6 +135,20 @@ spec fn run_score<T: Owned + Copy>(
   claim result >= 0
 
   value = values.last() else return 0
-  landing = sample.get(start + values.size - 1) else return 0
-  run_score(sample, start, values[..values.size - 1], difference) + difference(value, landing)
+  run_score(sample, start, values[..values.size - 1], difference)
+    + cell_score(sample, start + values.size - 1, value, difference)
+}
+
+// What it costs for a cell of the sample to land on a cell of the output, which may be empty.
+pub spec fn cell_score<T: Owned + Copy>(
+  sample: [T],
+  index: Int,
+  laid: T?,
+  difference: fn(T, T) -> u32,
+) -> Int {
+  if laid is some(value) and sample.get(index) is some(landing) {
+    difference(value, landing)
+  } else {
+    0
+  }
 }

@@ -33,6 +33,81 @@ pub spec fn Patch.is_within(self, tolerance_percent: Int) -> Bool {
   @best_score <= @score and 100 * @score <= (100 + tolerance_percent) * @best_score
 }
 
+// The output between two patches. A cell is none while it's empty.
+pub spec data Stage<T: Owned + Copy> { width: Int, height: Int, cells: List<T?> }
+
+// The index of the cell under a patch's nth, in reading order. It may be across an edge that wraps.
+pub spec fn Stage.under(self, patch: Patch, n: Int) -> Int {
+  if @width <= 0 or @height <= 0 or patch.width == 0 { return 0 }
+  (x, y) = (patch.at.x + n % patch.width, patch.at.y + n / patch.width)
+  y.floor_mod(@height) * @width + x.floor_mod(@width)
+}
+
+// The index in the sample of the nth cell of a block that's the size of this patch.
+pub spec fn Patch.in_block(self, corner: Position, n: Int, sample_width: Int) -> Int {
+  if @width == 0 { return 0 }
+  (corner.y + n / @width) * sample_width + corner.x + n % @width
+}
+
+// What a block scores in a patch's place: the sum of its differences from all that's under it.
+pub spec fn Stage.score(
+  self,
+  patch: Patch,
+  block: Position,
+  sample: Grid<T>,
+  difference: fn(T, T) -> u32,
+) -> Int {
+  opaque
+
+  range_list(0, patch.width * patch.height)
+    .sum(n => @nth_score(patch, block, n, sample, difference))
+}
+
+pub spec fn Stage.nth_score(
+  self,
+  patch: Patch,
+  block: Position,
+  n: Int,
+  sample: Grid<T>,
+  difference: fn(T, T) -> u32,
+) -> Int {
+  cell = @cells.get(@under(patch, n)) else return 0
+  laid = cell else return 0
+  landing = sample.cells.get(patch.in_block(block, n, sample.width)) else return 0
+  difference(laid, landing)
+}
+
+// The patch is one of the candidates. Its score is what it truly scores, and its best score is the
+// least that any of them does.
+pub spec fn Stage.ranks(
+  self,
+  patch: Patch,
+  candidates: [Position],
+  sample: Grid<T>,
+  difference: fn(T, T) -> u32,
+) -> Bool {
+  opaque
+
+  candidates.size == patch.examined
+    and candidates.has(patch.source)
+    and patch.score == @score(patch, patch.source, sample, difference)
+    and every block in candidates { patch.best_score <= @score(patch, block, sample, difference) }
+    and any block in candidates { patch.best_score == @score(patch, block, sample, difference) }
+}
+
+// Each cell of the next stage is as it was, or is the cell of the patch's block that lands on it.
+pub spec fn Stage.leads_to(self, next: Stage<T>, patch: Patch, sample: Grid<T>) -> Bool {
+  opaque
+
+  (next.width, next.height, next.cells.size) == (@width, @height, @cells.size)
+    and every index, cell in next.cells {
+      identical(cell, @cells[index]) or any n in 0..patch.width * patch.height {
+        index == @under(patch, n)
+          and identical(cell, sample.cells.get(patch.in_block(patch.source, n, sample.width)))
+      }
+    }
+}
+
 // The overlap is under half of a patch. The default always is.
 pub spec fn Options.has_valid_overlap(self) -> Bool {
   if @overlap is some(overlap) { 2 * overlap < @patch_size }

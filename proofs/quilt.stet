@@ -1,0 +1,106 @@
+// Why what's proved of the canvas holds of the stages that the public claims are about.
+
+part of quilt
+
+spec fn stage_of<T: Owned + Copy>(output: Canvas<T>) -> Stage<T> {
+  Stage { width: output.fixed.width, height: output.fixed.height, cells: output.values() }
+}
+
+// The patch's record has the tile's place and size.
+spec fn is_placed<T: Owned + Copy>(output: Canvas<T>, tile: Tile, patch: Patch) -> Bool {
+  output.has_tile(tile)
+    and patch.width == output.columns.patch_size
+    and patch.height == output.rows.patch_size
+    and patch.at.x == tile.columns.start.floor_mod(output.columns.length)
+    and patch.at.y == tile.rows.start.floor_mod(output.rows.length)
+}
+
+proof fn wraps_once(start: Int, offset: Int, length: Int) {
+  require length >= 1
+  claim (start.floor_mod(length) + offset).floor_mod(length) == (start + offset).floor_mod(length)
+}
+
+proof fn spot_is_nth<T: Owned + Copy>(output: Canvas<T>, tile: Tile, patch: Patch, spot: Covered) {
+  spec n = spot.down * patch.width + spot.right
+
+  require is_placed(output, tile, patch), output.is_under(tile, spot)
+
+  claim 0 <= n < patch.width * patch.height
+  claim n % patch.width == spot.right and n / patch.width == spot.down
+  claim stage_of(output).under(patch, n) == output.index_of(spot.at)
+
+  unfold output.is_under(tile, spot)
+  prove n % patch.width == spot.right and n / patch.width == spot.down
+  wraps_once(tile.columns.start, spot.right, output.columns.length)
+  wraps_once(tile.rows.start, spot.down, output.rows.length)
+}
+
+proof fn scores_agree<T: Owned + Copy>(
+  output: Canvas<T>,
+  tile: Tile,
+  patch: Patch,
+  covered: [Covered],
+  block: Position,
+  corner: Int,
+  difference: fn(T, T) -> u32,
+) {
+  spec sample = output.swatch.grid
+
+  require is_placed(output, tile, patch), corner == block.y * sample.width + block.x
+  require covered.size == patch.width * patch.height
+  require every spot in covered { output.is_under(tile, spot) }
+  require every n, spot in covered { n == spot.down * patch.width + spot.right }
+
+  claim stage_of(output).score(patch, block, sample, difference)
+    == covered.sum(spot => output.spot_score(spot, corner, difference))
+
+  prove every n, spot in covered {
+    stage_of(output).nth_score(patch, block, n, sample, difference)
+      == output.spot_score(spot, corner, difference)
+  } by {
+    spot_is_nth(output, tile, patch, spot)
+  }
+
+  unfold stage_of(output).score(patch, block, sample, difference)
+}
+
+proof fn pasting_leads_on<T: Owned + Copy>(
+  before: Canvas<T>,
+  after: Canvas<T>,
+  tile: Tile,
+  patch: Patch,
+  taken: [Covered],
+) {
+  spec sample = before.swatch.grid
+
+  require is_placed(before, tile, patch), every spot in taken { before.is_under(tile, spot) }
+  require after.fixed.is_same_size(before.fixed), identical(after.swatch.grid, sample)
+  require every index in 0..after.fixed.cells.size {
+    identical(after.value(index), before.value(index))
+      or any spot in taken { after.is_pasted(index, spot, patch.source) }
+  }
+
+  claim stage_of(before).leads_to(stage_of(after), patch, sample)
+
+  prove every spot in taken, index in 0..after.fixed.cells.size {
+    if after.is_pasted(index, spot, patch.source) {
+      any n in 0..patch.width * patch.height {
+        index == stage_of(before).under(patch, n)
+          and identical(
+            after.value(index),
+            sample.cells.get(patch.in_block(patch.source, n, sample.width)),
+          )
+      }
+    }
+  } by {
+    spot_is_nth(before, tile, patch, spot)
+    prove identical(
+      after.value(index),
+      sample.cells.get(
+        patch.in_block(patch.source, spot.down * patch.width + spot.right, sample.width)
+      ),
+    )
+  }
+
+  unfold stage_of(before).leads_to(stage_of(after), patch, sample)
+}
