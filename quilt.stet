@@ -138,6 +138,8 @@ pub fn extend<T: Owned + Copy>(
     every patch in result.patches { patch.is_within(options.tolerance_percent) }
   }
 
+  claim if succeeds { result.has_true_scores(sample, none, options, difference) }
+
   if i128(width) * height > longest_list { fail :too_many_cells }
   fill(sample, Grid<T?>.filled(width, height, none), options, edit rng, difference)
 }
@@ -175,12 +177,27 @@ pub fn fill<T: Owned + Copy>(
     every patch in result.patches { patch.is_within(options.tolerance_percent) }
   }
 
+  claim if succeeds { result.has_true_scores(sample, none, options, difference) }
+
   overlap = options.overlap else ((options.patch_size + 1) / 4)
   if 2 * overlap >= options.patch_size { fail :overlap_too_large }
   excluded = excluded_from(sample, options)
 
   // A target with no cells may still have a side that's far too long to divide into patches.
-  if target.cells.all(cell => cell is not none) { return unchanged(target) }
+  if target.cells.all(cell => cell is not none) {
+    made = unchanged(target)
+    spec history = History<T> {
+      steps: [],
+      last: Stage<T> { width: target.width, height: target.height, cells: target.cells },
+    }
+
+    prove history.explains(made.patches, sample, difference)
+        and made.runs_between(history.before(0), history.last) by {
+      unfold made.runs_between(history.before(0), history.last)
+    }
+
+    return made
+  }
 
   columns = Axis.new(target.width, options.wrap.joins_sides, options.patch_size, overlap)
   rows = Axis.new(target.height, options.wrap.joins_top_and_bottom, options.patch_size, overlap)
@@ -196,10 +213,22 @@ pub fn fill<T: Owned + Copy>(
   prove options.allows(sample, none, blocks[0], shape)
 
   var output = Canvas<T>.new(swatch, target, columns, rows)
+  spec first = stage_of(output)
   patches = lay_patches(edit output, blocks, options, edit rng, difference)
   worst_seams = seams.worst(output, options.max_seams, difference)
   (values, sources) = output.finish()
-  Quilt { grid: values, sources, patches, worst_seams }
+  made = Quilt { grid: values, sources, patches, worst_seams }
+  prove made.runs_between(first, stage_of(output)) by {
+    unfold made.runs_between(first, stage_of(output))
+  }
+
+  prove every step: Step<T> {
+    if is_drawn_from(step.candidates, blocks, options.max_candidates) {
+      options.could_draw(step.candidates, sample, none, shape)
+    }
+  }
+
+  made
 }
 
 // Fills the holes in a picture from the rest of it. `holes` is true at each cell to replace, and
@@ -240,12 +269,19 @@ pub fn repair<T: Owned + Copy>(
     every patch in result.patches { patch.is_within(options.tolerance_percent) }
   }
 
+  claim if succeeds { result.has_true_scores(picture, holes, options, difference) }
+
   excluded = excluded_from(picture, options)
   if not holes.is_same_size(picture) { fail :mask_size_differs }
 
   target = picture.combine(holes, (cell, is_hole) => if is_hole { none } else { some(cell) })
   unusable = excluded.combine(holes, (is_excluded, is_hole) => is_excluded or is_hole)
-  fill(picture, target, Options { ..options, excluded: unusable }, edit rng, difference)
+  stricter = Options { ..options, excluded: unusable }
+  prove every corner: Position {
+    stricter.allows(picture, none, corner, shape) == options.allows(picture, holes, corner, shape)
+  }
+
+  fill(picture, target, stricter, edit rng, difference)
 }
 
 fn excluded_from<T: Owned + Copy>(sample: Grid<T>, options: Options) -> Grid<Bool> fails Problem {
@@ -275,10 +311,24 @@ fn lay_patches<T: Owned + Copy>(
     output.swatch.is_clear(corner, output.columns.patch_size, output.rows.patch_size)
   }
 
+  proved require blocks.all_distinct(block => block)
   claim every patch in result { patch.is_within(options.tolerance_percent) }
   claim output.is_complete()
+  claim every patch in result {
+    (patch.width, patch.height) == (output.columns.patch_size, output.rows.patch_size)
+  }
+
+  claim any history: History<T> {
+    history.explains(result, output.swatch.grid, difference)
+      and identical(history.before(0), stage_of(old output))
+      and identical(history.last, stage_of(output))
+      and every step in history.steps {
+        is_drawn_from(step.candidates, blocks, options.max_candidates)
+      }
+  }
 
   var patches = List<Patch>()
+  spec var history = History<T> { steps: [], last: stage_of(output) }
   tiles = order.tiles_to_fill(output)
   for number, tile in tiles {
     invariant every at: Position {
@@ -287,7 +337,23 @@ fn lay_patches<T: Owned + Copy>(
       }
     }
 
+    invariant every patch in patches {
+      (patch.width, patch.height) == (output.columns.patch_size, output.rows.patch_size)
+    }
+
+    invariant history.explains(patches, output.swatch.grid, difference)
+    invariant identical(history.before(0), stage_of(old output))
+    invariant identical(history.last, stage_of(output))
+    invariant every step in history.steps {
+      is_drawn_from(step.candidates, blocks, options.max_candidates)
+    }
+
     candidates = rng.sample(blocks, options.max_candidates)
+    prove is_drawn_from(candidates, blocks, options.max_candidates) by {
+      prove candidates.all_distinct(block => block)
+      pigeonhole(candidates, block => block, blocks)
+    }
+
     patches.push(
       lay_patch(
         edit output,
@@ -299,6 +365,11 @@ fn lay_patches<T: Owned + Copy>(
         difference,
       )
     )
+
+    spec history = History<T> {
+      steps: history.steps + [Step<T> { before: history.last, candidates }],
+      last: stage_of(output),
+    }
   }
 
   prove every y in 0..output.fixed.height {

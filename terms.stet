@@ -33,6 +33,76 @@ pub spec fn Patch.is_within(self, tolerance_percent: Int) -> Bool {
   @best_score <= @score and 100 * @score <= (100 + tolerance_percent) * @best_score
 }
 
+// The patches' records are a true account of how the quilt was made. Starting from the fixed cells,
+// each was ranked among its candidates and then laid, and that led to the finished grid.
+pub spec fn Quilt.has_true_scores(
+  self,
+  sample: Grid<T>,
+  holes: Grid<Bool>?,
+  options: Options,
+  difference: fn(T, T) -> u32,
+) -> Bool {
+  shape = options.shape(@grid.width, @grid.height)
+  every patch in @patches { (patch.width, patch.height) == shape } and any history: History<T> {
+    history.explains(@patches, sample, difference)
+      and @runs_between(history.before(0), history.last)
+      and every step in history.steps { options.could_draw(step.candidates, sample, holes, shape) }
+  }
+}
+
+// What each patch found and examined, and what the last one left. The code doesn't keep these.
+pub spec data History<T: Owned + Copy> { steps: List<Step<T>>, last: Stage<T> }
+pub spec data Step<T: Owned + Copy> { before: Stage<T>, candidates: List<Position> }
+
+pub spec fn History.before(self, number: Int) -> Stage<T> {
+  if 0 <= number < @steps.size { @steps[number].before } else { @last }
+}
+
+pub spec fn History.explains(
+  self,
+  patches: [Patch],
+  sample: Grid<T>,
+  difference: fn(T, T) -> u32,
+) -> Bool {
+  @steps.size == patches.size and every number, step in @steps {
+    step.before.ranks(patches[number], step.candidates, sample, difference)
+      and step.before.leads_to(@before(number + 1), patches[number], sample)
+  }
+}
+
+// The first stage has just the fixed cells, and the last is the finished grid.
+pub spec fn Quilt.runs_between(self, first: Stage<T>, last: Stage<T>) -> Bool {
+  opaque
+
+  (first.width, first.height) == (@grid.width, @grid.height)
+    and first.cells.size == last.cells.size == @grid.cells.size == @sources.cells.size
+    and every index, value in @grid.cells {
+      identical(last.cells[index], some(value))
+        and if @sources.cells[index] is none {
+          identical(first.cells[index], some(value))
+        } else {
+          first.cells[index] is none
+        }
+    }
+}
+
+// The candidates are different blocks that may be used. There are `max_candidates` of them, or else
+// they're all that the sample has.
+pub spec fn Options.could_draw<T: Owned + Copy>(
+  self,
+  candidates: [Position],
+  sample: Grid<T>,
+  holes: Grid<Bool>?,
+  shape: (Int, Int),
+) -> Bool {
+  candidates.size <= @max_candidates
+    and candidates.all_distinct(block => block)
+    and every block in candidates { @allows(sample, holes, block, shape) }
+    and (candidates.size == @max_candidates or every block: Position {
+      if @allows(sample, holes, block, shape) { candidates.has(block) }
+    })
+}
+
 // The output between two patches. A cell is none while it's empty.
 pub spec data Stage<T: Owned + Copy> { width: Int, height: Int, cells: List<T?> }
 

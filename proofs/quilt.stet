@@ -104,3 +104,10 @@ proof fn pasting_leads_on<T: Owned + Copy>(
 
   unfold stage_of(before).leads_to(stage_of(after), patch, sample)
 }
+
+spec fn is_drawn_from(candidates: [Position], blocks: [Position], count: Int) -> Bool {
+  candidates.size <= count
+    and candidates.all_distinct(block => block)
+    and every block in candidates { blocks.has(block) }
+    and (candidates.size == count or every block in blocks { candidates.has(block) })
+}
