@@ -113,7 +113,7 @@ pub fn extend<T: Owned + Copy>(
   options: Options,
   edit rng: random.Rng,
   difference: fn(T, T) -> u32,
-) -> Quilt<T> fails Problem {
+) -> Quilt<T> fails Problem uses nothing {
   spec shape = options.shape(width, height)
 
   claim if width * height > 1 << 48 {
@@ -152,7 +152,7 @@ pub fn fill<T: Owned + Copy>(
   options: Options,
   edit rng: random.Rng,
   difference: fn(T, T) -> u32,
-) -> Quilt<T> fails Problem {
+) -> Quilt<T> fails Problem uses nothing {
   spec shape = options.shape(target.width, target.height)
 
   claim if not options.has_valid_overlap() {
@@ -239,7 +239,7 @@ pub fn repair<T: Owned + Copy>(
   options: Options,
   edit rng: random.Rng,
   difference: fn(T, T) -> u32,
-) -> Quilt<T> fails Problem {
+) -> Quilt<T> fails Problem uses nothing {
   spec shape = options.shape(picture.width, picture.height)
 
   claim if not options.has_mask_for(picture)
