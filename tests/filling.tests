@@ -140,3 +140,37 @@ test "a size that overflows is refused" {
     distance,
   ) fails :too_many_cells
 }
+
+test "each refusal says what's wrong" {
+  problems: List<quilt.Problem> = [
+    :overlap_too_large,
+    :mask_size_differs,
+    :too_many_cells,
+    :no_room_for_patch(5, 2),
+  ]
+  expect problems.map(problem => "{problem}") == [
+    "the overlap has to be less than half of patch_size",
+    "the mask isn't the same size as the sample",
+    "the output has more cells than a list can hold",
+    "the sample has no usable block of 5 by 2 cells, so try a smaller patch_size",
+  ]
+}
+
+test "the largest differences and options don't overflow" (seed: Int) {
+  // Scaling every difference by the same amount changes no choice.
+  job = random_job(seed)
+  most = u32.max_value()
+  options = Options {
+    ..job.options,
+    tolerance_percent: most,
+    max_candidates: 1 << 56,
+    max_seams: 1 << 56,
+  }
+
+  var rng = random.new(seed), twin = random.new(seed)
+  small = quilt.fill(job.sample, job.target, options, edit rng, (a, b) => u32(a != b))
+  large = quilt.fill(job.sample, job.target, options, edit twin, (a, b) => most * u32(a != b))
+  expect large.sources == small.sources
+  expect large.worst_seams.map(seam => seam.mismatch)
+    == small.worst_seams.map(seam => seam.mismatch * most)
+}

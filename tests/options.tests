@@ -1,7 +1,8 @@
 // Each option has to reach the code that it controls, so these go through the public calls.
 import quilt { Grid, Options, Patch, Position }
 import random
-import ./jobs { distance }
+import ./jobs { distance, random_job }
+import ./model { poison }
 
 fn patches_on_flat_sample(width: Size, height: Size, options: Options) -> List<Patch> {
   var rng = random.new(1)
@@ -81,4 +82,27 @@ test chosen_with {
   9   => [100, 105]
   10  => [100, 105, 110]
   100 => [100, 105, 110, 111, 200]
+}
+
+test "extend is a fill with no fixed cells, whatever the options" (seed: Int) {
+  job = random_job(seed)
+  options = Options { ..job.options, max_seams: each(1, 1000) }
+  var rng = random.new(seed), twin = random.new(seed)
+  blank = Grid<Int?>.filled(job.target.width, job.target.height, none)
+  expect quilt.extend(job.sample, blank.width, blank.height, options, edit rng, distance)
+    == quilt.fill(job.sample, blank, options, edit twin, distance)
+}
+
+test "repair is a fill of the holes that excludes them too, whatever the options" (seed: Int) {
+  // Half of the cells that the job excludes become holes, so there's still room for a patch.
+  job = random_job(seed)
+  picture = job.sample
+  var rng = random.new(seed)
+  holes = picture.map(cell => cell == poison and rng.chance(0.5))
+  excluded = picture.combine(holes, (cell, is_hole) => cell == poison and not is_hole)
+  target = picture.combine(holes, (cell, is_hole) => if is_hole { none } else { some(cell) })
+  options = Options { ..job.options, max_seams: each(1, 1000) }
+  var twin = copy rng
+  expect quilt.repair(picture, holes, Options { ..options, excluded }, edit rng, distance)
+    == quilt.fill(picture, target, options, edit twin, distance)
 }
