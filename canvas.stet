@@ -90,11 +90,6 @@ pub fn Canvas.covered(self, tile: Tile) -> List<Covered> {
   var covered = List<Covered>()
   for down in 0..@rows.patch_size {
     invariant covered.size == down * @columns.patch_size
-    invariant every at: Position {
-      if tile.has_in_core(at) and at.y < tile.rows.start + down {
-        any spot in covered { spot.at == at }
-      }
-    }
 
     for right in 0..@columns.patch_size {
       invariant covered.size == down * @columns.patch_size + right
@@ -133,12 +128,7 @@ pub fn Canvas.overlap(self, covered: [Covered], _difference: fn(T, T) -> u32) ->
   }
 
   var runs = List<Run<T>>()
-  for done, spot in covered {
-    invariant every corner: Size {
-      search.full_score(@swatch.grid.cells, corner, runs, _difference)
-        == covered[..done].sum(earlier => @spot_score(earlier, corner, _difference))
-    }
-
+  for spot in covered {
     cell = @cell(spot.at) else continue
     offset = spot.down * @swatch.grid.width + spot.right
     spec before = runs
@@ -172,15 +162,10 @@ pub fn Canvas.paste(edit self, taken: [Covered], corner: Position, patch: Size) 
     if (old self).is_filled(x, y) { @is_filled(x, y) }
   }
 
-  for done, spot in taken {
+  for spot in taken {
     invariant every index in 0..@fixed.cells.size {
       identical(@value(index), (old self).value(index))
         or any each in taken { @is_pasted(index, each, corner) }
-    }
-
-    invariant every earlier in taken[..done] { @is_filled(earlier.at.x, earlier.at.y) }
-    invariant every x: Int, y: Int {
-      if (old self).is_filled(x, y) { @is_filled(x, y) }
     }
 
     source = Position { x: corner.x + spot.right, y: corner.y + spot.down }

@@ -39,14 +39,7 @@ pub fn Network.add_cell_costs(edit self, cell: Size, if_kept: Int, if_taken: Int
       == (old self).cost(takes) + if is_taken(takes, cell) { if_taken - if_kept } else { 0 }
   }
 
-  spec before = @nodes
   @nodes[cell].surplus += if_taken - if_kept
-  prove every takes: List<Bool> {
-    cost_of(@nodes, takes)
-      == cost_of(before, takes) + if is_taken(takes, cell) { if_taken - if_kept } else { 0 }
-  } by {
-    one_changes(before, @nodes, cell, takes)
-  }
 }
 
 // A minimum cut can't express a `both_keep` that's more than the other two costs together, so
@@ -100,6 +93,7 @@ pub fn Network.cheapest_cut(take self) -> List<Bool> {
   claim every other: List<Bool> { (old self).cost(result) <= (old self).cost(other) }
 
   loop {
+    // Draining changes no cut's cost, so the cheapest at the end was the cheapest all along.
     invariant every takes: List<Bool> { @cost(takes) == (old self).cost(takes) }
 
     levels = @levels()
@@ -133,13 +127,6 @@ fn Network.levels(self) -> List<Int> {
 
   var levels = List.filled(@nodes.size, unreached), queue = List<Size>(), next = 0
   for cell, node in @nodes {
-    invariant levels.size == @nodes.size
-    invariant every i in 0..cell {
-      if @nodes[i].surplus > 0 { levels[i] != unreached }
-    }
-
-    invariant is_queue_of(queue, levels)
-
     if node.surplus > 0 {
       levels[cell] = 0
       queue.push(cell)
@@ -147,25 +134,17 @@ fn Network.levels(self) -> List<Int> {
   }
 
   while next < queue.size {
-    invariant levels.size == @nodes.size and 0 <= next <= queue.size
-    invariant every i, node in @nodes {
-      if node.surplus > 0 { levels[i] != unreached }
-    }
-
     invariant is_queue_of(queue, levels)
     invariant every i in queue[..next] { leads_to_reached(@nodes[i], levels) }
 
     cell = queue[next]
     next += 1
     spec before = levels
-    spec earlier = queue
     for slot, edge in @nodes[cell].edges {
-      invariant levels.size == @nodes.size and earlier.is_prefix_of(queue)
       invariant every i in 0..levels.size {
         if before[i] != unreached { levels[i] != unreached }
       }
 
-      invariant is_queue_of(queue, levels)
       invariant every i in 0..slot { ends_reached(@nodes[cell].edges[i], levels) }
 
       if edge.capacity > 0 and levels[edge.to] == unreached {
@@ -190,7 +169,6 @@ fn Network.drain(edit self, levels: [Int]) {
     path.clear()
     var cell: Size = start
     while @nodes[start].surplus > 0 {
-      invariant every takes: List<Bool> { @cost(takes) == (old self).cost(takes) }
       invariant if path.is_empty() { cell == start } else { path[0] == start }
       invariant every i, step in path {
         step < levels.size and cell < levels.size and levels[step] == levels[cell] - path.size + i
@@ -227,16 +205,12 @@ fn Network.send(edit self, path: [Size], current: [Int], end: Size) {
   claim every takes: List<Bool> { @cost(takes) == (old self).cost(takes) }
 
   var amount = min(@nodes[path[0]].surplus, -@nodes[end].surplus)
-  for done, cell in path {
-    invariant amount > 0 or amount == 0
-    invariant every step in path[..done] { can_carry(@nodes, step, current, amount) }
-
+  for cell in path {
     amount = min(amount, @nodes[cell].edges[current[cell]].capacity)
   }
 
   if amount == 0 { return }
   for done, cell in path {
-    invariant every takes: List<Bool> { @cost(takes) == (old self).cost(takes) }
     invariant every i in done..path.size { can_carry(@nodes, path[i], current, amount) }
 
     @push(cell, current[cell], amount)

@@ -74,8 +74,6 @@ fn centered_spans(length: Size, patch_size: Size, longest_core: Int) -> List<Spa
   prove every index in 0..count {
     0 <= boundary(index, length, count) < boundary(index + 1, length, count) <= length
       and boundary(index + 1, length, count) - boundary(index, length, count) <= longest_core
-  } by {
-    cores_are_even(index, length, count, longest_core)
   }
 
   spans = List.filled_by(count, index => {

@@ -63,7 +63,6 @@ fn all_tiles<T: Owned + Copy>(output: Canvas<T>) -> List<Tile> {
     y = output.rows.span_at(at.y)
     index = y * columns.size + x
     prove 0 <= index < tiles.size and index % columns.size == x and index / columns.size == y
-    prove tiles[index].has_in_core(at)
   }
 
   tiles

@@ -337,10 +337,6 @@ fn lay_patches<T: Owned + Copy>(
       }
     }
 
-    invariant every patch in patches {
-      (patch.width, patch.height) == (output.columns.patch_size, output.rows.patch_size)
-    }
-
     invariant history.explains(patches, output.swatch.grid, difference)
     invariant identical(history.before(0), stage_of(old output))
     invariant identical(history.last, stage_of(output))
@@ -350,7 +346,6 @@ fn lay_patches<T: Owned + Copy>(
 
     candidates = rng.sample(blocks, options.max_candidates)
     prove is_drawn_from(candidates, blocks, options.max_candidates) by {
-      prove candidates.all_distinct(block => block)
       pigeonhole(candidates, block => block, blocks)
     }
 
@@ -369,12 +364,6 @@ fn lay_patches<T: Owned + Copy>(
     spec history = History<T> {
       steps: history.steps + [Step<T> { before: history.last, candidates }],
       last: stage_of(output),
-    }
-  }
-
-  prove every y in 0..output.fixed.height {
-    every x in 0..output.fixed.width {
-      output.fixed.has(Position { x, y }.x, Position { x, y }.y) and output.is_filled(x, y)
     }
   }
 

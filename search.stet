@@ -98,9 +98,7 @@ simd fn score_up_to<T: Owned + Copy>(
   }
 
   var score = 0
-  for number, run in overlap {
-    invariant 0 <= score == full_score(sample, corner, overlap[..number], difference)
-
+  for run in overlap {
     spec before = score
     landing = sample[corner + run.offset..][..run.values.size]
     for index, value in run.values {

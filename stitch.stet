@@ -42,7 +42,6 @@ pub fn cells_to_take<T: Owned + Copy>(
   var taken = List<Covered>(), contested = List<Covered>()
   covered = output.covered(tile)
   for done, spot in covered {
-    invariant every chosen in taken { output.is_under(tile, chosen) }
     invariant every open in contested { output.is_under(tile, open) }
     invariant every earlier in covered[..done] {
       if tile.has_in_core(earlier.at) and not output.is_filled(earlier.at.x, earlier.at.y) {
@@ -78,8 +77,6 @@ pub fn cells_to_take<T: Owned + Copy>(
   }
 
   for node, is_taken in network.cheapest_cut() {
-    invariant every spot in taken { output.is_under(tile, spot) }
-
     if is_taken { taken.push(contested[node]) }
   }
 

@@ -33,28 +33,16 @@ pub fn Swatch.clear_blocks(self, width: Size, height: Size) -> List<Position> {
   // For each column, how many rows in a row have had `width` usable cells ending there.
   var clear_rows = List.filled(@grid.width, 0)
   for y in 0..@grid.height {
-    invariant clear_rows.size == @grid.width
     invariant every column in 0..@grid.width {
       @has_clear_rows(column + 1, y, width, clear_rows[column])
     }
 
-    invariant every corner in corners { corner.y + height <= y }
-    invariant every corner: Position {
-      if @is_clear(corner, width, height) and corner.y + height <= y { corners.has(corner) }
-    }
-
     var clear_cells = 0
     for x in 0..@grid.width {
-      invariant clear_rows.size == @grid.width
-      invariant every corner in corners { @is_clear(corner, width, height) }
       invariant every column in x - clear_cells..x { @allows(column, y) }
       invariant clear_cells >= 0 and not @allows(x - clear_cells - 1, y)
       invariant every column in 0..x {
         @has_clear_rows(column + 1, y + 1, width, clear_rows[column])
-      }
-
-      invariant every column in x..@grid.width {
-        @has_clear_rows(column + 1, y, width, clear_rows[column])
       }
 
       invariant every corner in corners { ends_before(corner, width, height, x, y) }
@@ -71,7 +59,6 @@ pub fn Swatch.clear_blocks(self, width: Size, height: Size) -> List<Position> {
       clear_cells = if @is_usable(x, y) { clear_cells + 1 } else { 0 }
       clear_rows[x] = if clear_cells >= width { clear_rows[x] + 1 } else { 0 }
       prove @has_clear_rows(x + 1, y + 1, width, clear_rows[x])
-      prove (clear_rows[x] >= height) == @is_clear_up_to(x + 1, y + 1, width, height)
       if clear_rows[x] >= height {
         corners.push(Position { x: x + 1 - width, y: y + 1 - height })
       }

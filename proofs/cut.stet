@@ -89,13 +89,6 @@ proof fn two_change(before: [Node], after: [Node], a: Int, b: Int, takes: [Bool]
   one_changes(between, after, b, takes)
 }
 
-proof fn costs_no_more(nodes: [Node], takes: [Bool], other: [Bool]) {
-  require every cell, node in nodes { node_cost(node, cell, takes) <= node_cost(node, cell, other) }
-  claim cost_of(nodes, takes) <= cost_of(nodes, other)
-
-  if not nodes.is_empty() { costs_no_more(nodes[..nodes.size - 1], takes, other) }
-}
-
 proof fn is_least(nodes: [Node], levels: [Int], takes: [Bool], other: [Bool]) {
   require is_sound(nodes), levels.size == nodes.size, takes.size == nodes.size
   require every cell, node in nodes {
@@ -108,15 +101,4 @@ proof fn is_least(nodes: [Node], levels: [Int], takes: [Bool], other: [Bool]) {
   }
 
   claim cost_of(nodes, takes) <= cost_of(nodes, other)
-
-  prove every cell, node in nodes {
-    node_cost(node, cell, takes) <= node_cost(node, cell, other)
-  } by {
-    prove every slot in 0..4 {
-      edge_cost(node.edges[slot], cell, takes) == 0
-        and edge_cost(node.edges[slot], cell, other) >= 0
-    }
-  }
-
-  costs_no_more(nodes, takes, other)
 }

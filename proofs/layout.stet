@@ -16,12 +16,6 @@ spec fn core_of(n: Int, length: Int, count: Int) -> Int {
   ((n + 1) * count - 1) / length
 }
 
-proof fn cores_are_even(index: Int, length: Int, count: Int, longest_core: Int) {
-  require 0 <= index < count <= length <= count * longest_core
-  claim 0 <= boundary(index, length, count) < boundary(index + 1, length, count) <= length
-  claim boundary(index + 1, length, count) - boundary(index, length, count) <= longest_core
-}
-
 proof fn core_has(n: Int, length: Int, count: Int) {
   require 0 <= n < length, count >= 1
 

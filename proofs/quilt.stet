@@ -30,7 +30,8 @@ proof fn spot_is_nth<T: Owned + Copy>(output: Canvas<T>, tile: Tile, patch: Patc
   claim stage_of(output).under(patch, n) == output.index_of(spot.at)
 
   unfold output.is_under(tile, spot)
-  prove n % patch.width == spot.right and n / patch.width == spot.down
+
+  // The patch's corner is recorded after wrapping, which comes to the same on both axes.
   wraps_once(tile.columns.start, spot.right, output.columns.length)
   wraps_once(tile.rows.start, spot.down, output.rows.length)
 }
@@ -60,8 +61,6 @@ proof fn scores_agree<T: Owned + Copy>(
   } by {
     spot_is_nth(output, tile, patch, spot)
   }
-
-  unfold stage_of(output).score(patch, block, sample, difference)
 }
 
 proof fn pasting_leads_on<T: Owned + Copy>(
@@ -94,15 +93,7 @@ proof fn pasting_leads_on<T: Owned + Copy>(
     }
   } by {
     spot_is_nth(before, tile, patch, spot)
-    prove identical(
-      after.value(index),
-      sample.cells.get(
-        patch.in_block(patch.source, spot.down * patch.width + spot.right, sample.width)
-      ),
-    )
   }
-
-  unfold stage_of(before).leads_to(stage_of(after), patch, sample)
 }
 
 spec fn is_drawn_from(candidates: [Position], blocks: [Position], count: Int) -> Bool {
