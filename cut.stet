@@ -169,6 +169,7 @@ fn Network.drain(edit self, levels: [Int]) {
     path.clear()
     var cell: Size = start
     while @nodes[start].surplus > 0 {
+      invariant every step in path { can_carry(@nodes, step, current, 1) }
       invariant if path.is_empty() { cell == start } else { path[0] == start }
       invariant every i, step in path {
         step < levels.size and cell < levels.size and levels[step] == levels[cell] - path.size + i
@@ -197,6 +198,7 @@ fn Network.drain(edit self, levels: [Int]) {
 // Sends as much as will fit from the path's first cell to `end`, which follows its last.
 fn Network.send(edit self, path: [Size], current: [Int], end: Size) {
   proved require path.all_distinct(cell => cell)
+  proved require every cell in path { can_carry(@nodes, cell, current, 1) }
   proved require not path.is_empty()
     and path[0] < @nodes.size
     and end < @nodes.size
@@ -209,7 +211,6 @@ fn Network.send(edit self, path: [Size], current: [Int], end: Size) {
     amount = min(amount, @nodes[cell].edges[current[cell]].capacity)
   }
 
-  if amount == 0 { return }
   for done, cell in path {
     invariant every i in done..path.size { can_carry(@nodes, path[i], current, amount) }
 

@@ -36,6 +36,7 @@ pub fn Axis.new(length: Size, wraps: Bool, patch_size: Size, overlap: Size) -> A
 
 fn bounded(length: Size, patch_size: Size, overlap: Size) -> Axis {
   require 2 * overlap < patch_size
+  claim result.patch_size == min(patch_size, length)
 
   size = min(patch_size, length)
   var spans = centered_spans(length, size, patch_size - 2 * overlap)

@@ -92,29 +92,18 @@ fn breadth_first(starts: [Int], width: Size, height: Size) -> List<Int> {
   }
 
   while next < queue.size {
-    invariant is_queued.size == width * height and is_queued[starts[0]] and 0 <= next <= queue.size
-    invariant every index in queue { 0 <= index < width * height }
-    invariant every index in 0..width * height {
-      if is_queued[index] { queue.has(index) }
-    }
-
+    invariant is_queue_of(queue, is_queued, width * height) and is_queued[starts[0]]
     invariant every index in queue[..next] {
       is_surrounded(is_queued, width, height, index % width, index / width)
     }
 
     (x, y) = (queue[next] % width, queue[next] / width)
-    spec before = is_queued
-    spec earlier = queue
+    spec (earlier, was_queued) = (queue, is_queued)
     neighbors = [(x + 1, y), (x, y + 1), (x - 1, y), (x, y - 1)]
     for done, (column, row) in neighbors {
-      invariant is_queued.size == width * height and earlier.is_prefix_of(queue)
-      invariant every index in queue { 0 <= index < width * height }
+      invariant is_queue_of(queue, is_queued, width * height) and earlier.is_prefix_of(queue)
       invariant every index in 0..width * height {
-        if is_queued[index] { queue.has(index) }
-      }
-
-      invariant every index in 0..width * height {
-        if before[index] { is_queued[index] }
+        if was_queued[index] { is_queued[index] }
       }
 
       invariant every i in 0..done {
@@ -132,25 +121,6 @@ fn breadth_first(starts: [Int], width: Size, height: Size) -> List<Int> {
     next += 1
   }
 
-  prove every y in 0..height {
-    every x in 0..width {
-      if is_queued[y * width + x] { is_surrounded(is_queued, width, height, x, y) }
-    }
-  } by {
-    prove (y * width + x) % width == x and (y * width + x) / width == y
-  }
-
-  prove every index in 0..width * height { is_queued[index] } by {
-    spreads(
-      is_queued,
-      width,
-      height,
-      starts[0] % width,
-      starts[0] / width,
-      index % width,
-      index / width,
-    )
-  }
-
+  proof all_are_marked(is_queued, width, height, starts[0])
   queue
 }

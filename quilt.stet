@@ -186,16 +186,7 @@ pub fn fill<T: Owned + Copy>(
   // A target with no cells may still have a side that's far too long to divide into patches.
   if target.cells.all(cell => cell is not none) {
     made = unchanged(target)
-    spec history = History<T> {
-      steps: [],
-      last: Stage<T> { width: target.width, height: target.height, cells: target.cells },
-    }
-
-    prove history.explains(made.patches, sample, difference)
-        and made.runs_between(history.before(0), history.last) by {
-      unfold made.runs_between(history.before(0), history.last)
-    }
-
+    proof needs_no_history(made, sample, options, difference)
     return made
   }
 
@@ -203,14 +194,8 @@ pub fn fill<T: Owned + Copy>(
   rows = Axis.new(target.height, options.wrap.joins_top_and_bottom, options.patch_size, overlap)
   swatch = Swatch { grid: sample, excluded }
   blocks = swatch.clear_blocks(columns.patch_size, rows.patch_size)
-  prove (columns.patch_size, rows.patch_size) == shape
-  prove every corner: Position {
-    swatch.is_clear(corner, columns.patch_size, rows.patch_size)
-      == options.allows(sample, none, corner, shape)
-  }
-
+  proof blocks_are_allowed(blocks, swatch, options, shape)
   if blocks.is_empty() { fail :no_room_for_patch(columns.patch_size, rows.patch_size) }
-  prove options.allows(sample, none, blocks[0], shape)
 
   var output = Canvas<T>.new(swatch, target, columns, rows)
   spec first = stage_of(output)
@@ -218,16 +203,7 @@ pub fn fill<T: Owned + Copy>(
   worst_seams = seams.worst(output, options.max_seams, difference)
   (values, sources) = output.finish()
   made = Quilt { grid: values, sources, patches, worst_seams }
-  prove made.runs_between(first, stage_of(output)) by {
-    unfold made.runs_between(first, stage_of(output))
-  }
-
-  prove every step: Step<T> {
-    if is_drawn_from(step.candidates, blocks, options.max_candidates) {
-      options.could_draw(step.candidates, sample, none, shape)
-    }
-  }
-
+  prove made.runs_between(first, stage_of(output))
   made
 }
 
@@ -319,12 +295,7 @@ fn lay_patches<T: Owned + Copy>(
   }
 
   claim any history: History<T> {
-    history.explains(result, output.swatch.grid, difference)
-      and identical(history.before(0), stage_of(old output))
-      and identical(history.last, stage_of(output))
-      and every step in history.steps {
-        is_drawn_from(step.candidates, blocks, options.max_candidates)
-      }
+    history.records(old output, output, result, blocks, options.max_candidates, difference)
   }
 
   var patches = List<Patch>()
@@ -337,12 +308,14 @@ fn lay_patches<T: Owned + Copy>(
       }
     }
 
-    invariant history.explains(patches, output.swatch.grid, difference)
-    invariant identical(history.before(0), stage_of(old output))
-    invariant identical(history.last, stage_of(output))
-    invariant every step in history.steps {
-      is_drawn_from(step.candidates, blocks, options.max_candidates)
-    }
+    invariant history.records(
+      old output,
+      output,
+      patches,
+      blocks,
+      options.max_candidates,
+      difference,
+    )
 
     candidates = rng.sample(blocks, options.max_candidates)
     prove is_drawn_from(candidates, blocks, options.max_candidates) by {
@@ -415,8 +388,7 @@ fn lay_patch<T: Owned + Copy>(
   }
 
   spec before = output
-  prove covered[0].right == 0 and covered[0].down == 0
-  prove is_placed(output, tile, patch) by { unfold output.is_under(tile, covered[0]) }
+  proof first_spot_places(output, tile, patch, covered[0])
   prove every n, block in candidates {
     stage_of(output).score(patch, block, sample, difference)
       == covered.sum(spot => output.spot_score(spot, corners[n], difference))
@@ -424,10 +396,7 @@ fn lay_patch<T: Owned + Copy>(
     scores_agree(output, tile, patch, covered, block, corners[n], difference)
   }
 
-  prove stage_of(output).ranks(patch, candidates, sample, difference) by {
-    unfold stage_of(output).ranks(patch, candidates, sample, difference)
-  }
-
+  prove stage_of(output).ranks(patch, candidates, sample, difference)
   taken = stitch.cells_to_take(output, tile, source, difference)
   output.paste(taken, source, number)
   proof pasting_leads_on(before, output, tile, patch, taken)

@@ -19,13 +19,13 @@ pub fn Swatch.clear_blocks(self, width: Size, height: Size) -> List<Position> {
     every i in 0..j { result[i] != result[j] }
   }
 
-  // A sample with no cells may still have a side that's far too long to scan.
   prove every corner: Position {
     if @is_clear(corner, width, height) {
       @allows(corner.x, corner.y) and @allows(corner.x + width - 1, corner.y + height - 1)
     }
   }
 
+  // A sample with no cells may still have a side that's far too long to scan.
   if width > @grid.width or height > @grid.height { return [] }
 
   var corners = List<Position>()

@@ -15,6 +15,20 @@ spec fn is_placed<T: Owned + Copy>(output: Canvas<T>, tile: Tile, patch: Patch) 
     and patch.at.y == tile.rows.start.floor_mod(output.rows.length)
 }
 
+proof fn first_spot_places<T: Owned + Copy>(
+  output: Canvas<T>,
+  tile: Tile,
+  patch: Patch,
+  spot: Covered,
+) {
+  require output.has_tile(tile), output.is_under(tile, spot), patch.at == spot.at
+  require patch.width == output.columns.patch_size, patch.height == output.rows.patch_size
+  require spot.down * patch.width + spot.right == 0
+  claim is_placed(output, tile, patch)
+
+  unfold output.is_under(tile, spot)
+}
+
 proof fn wraps_once(start: Int, offset: Int, length: Int) {
   require length >= 1
   claim (start.floor_mod(length) + offset).floor_mod(length) == (start + offset).floor_mod(length)
@@ -101,4 +115,71 @@ spec fn is_drawn_from(candidates: [Position], blocks: [Position], count: Int) ->
     and candidates.all_distinct(block => block)
     and every block in candidates { blocks.has(block) }
     and (candidates.size == count or every block in blocks { candidates.has(block) })
+}
+
+// The history leads from one canvas to the other by these patches.
+spec fn History.records(
+  self,
+  start: Canvas<T>,
+  end: Canvas<T>,
+  patches: [Patch],
+  blocks: [Position],
+  max_candidates: Int,
+  difference: fn(T, T) -> u32,
+) -> Bool {
+  @explains(patches, end.swatch.grid, difference)
+    and identical(@before(0), stage_of(start))
+    and identical(@last, stage_of(end))
+    and every step in @steps { is_drawn_from(step.candidates, blocks, max_candidates) }
+}
+
+// The swatch's clear blocks are just those that the options allow.
+proof fn blocks_are_allowed<T: Owned + Copy>(
+  blocks: [Position],
+  swatch: Swatch<T>,
+  options: Options,
+  shape: (Int, Int),
+) {
+  require every corner: Position {
+    blocks.has(corner) == swatch.is_clear(corner, shape.0, shape.1)
+  }
+
+  require if options.excluded is some(mask) {
+    identical(mask, swatch.excluded)
+  } else {
+    every is_excluded in swatch.excluded.cells { not is_excluded }
+  }
+
+  claim blocks.is_empty() != options.has_room(swatch.grid, none, shape)
+  claim every step: Step<T> {
+    if is_drawn_from(step.candidates, blocks, options.max_candidates) {
+      options.could_draw(step.candidates, swatch.grid, none, shape)
+    }
+  }
+
+  prove every corner: Position {
+    swatch.is_clear(corner, shape.0, shape.1) == options.allows(swatch.grid, none, corner, shape)
+  }
+
+  prove if not blocks.is_empty() { options.allows(swatch.grid, none, blocks[0], shape) }
+}
+
+proof fn needs_no_history<T: Owned + Copy>(
+  made: Quilt<T>,
+  sample: Grid<T>,
+  options: Options,
+  difference: fn(T, T) -> u32,
+) {
+  require made.patches.is_empty(), made.has_size(made.grid.width, made.grid.height)
+  require every source in made.sources.cells { source is none }
+  claim made.has_true_scores(sample, none, options, difference)
+
+  cells = made.grid.cells.map(value => some(value))
+  history = History<T> {
+    steps: [],
+    last: Stage<T> { width: made.grid.width, height: made.grid.height, cells },
+  }
+
+  prove history.explains(made.patches, sample, difference)
+    and made.runs_between(history.before(0), history.last)
 }
