@@ -89,14 +89,9 @@ pub fn Canvas.covered(self, tile: Tile) -> List<Covered> {
 
   var covered = List<Covered>()
   for down in 0..@rows.patch_size {
-    invariant covered.size == down * @columns.patch_size
-
     for right in 0..@columns.patch_size {
       invariant covered.size == down * @columns.patch_size + right
       invariant every spot in covered { @is_under(tile, spot) }
-      invariant every index, spot in covered {
-        index == spot.down * @columns.patch_size + spot.right
-      }
 
       invariant every at: Position {
         if tile.has_in_core(at)

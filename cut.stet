@@ -169,7 +169,6 @@ fn Network.drain(edit self, levels: [Int]) {
     path.clear()
     var cell: Size = start
     while @nodes[start].surplus > 0 {
-      invariant every step in path { can_carry(@nodes, step, current, 1) }
       invariant if path.is_empty() { cell == start } else { path[0] == start }
       invariant every i, step in path {
         step < levels.size and cell < levels.size and levels[step] == levels[cell] - path.size + i

@@ -40,11 +40,7 @@ fn bounded(length: Size, patch_size: Size, overlap: Size) -> Axis {
 
   size = min(patch_size, length)
   var spans = centered_spans(length, size, patch_size - 2 * overlap)
-  spec centered = spans
   for edit span in spans { span.start = span.start.clamp(0, length - size) }
-  prove spans.size == centered.size and every i in 0..spans.size {
-    spans[i].core_start == centered[i].core_start and spans[i].core_end == centered[i].core_end
-  }
 
   Axis { length, wraps: false, patch_size: size, spans }
 }

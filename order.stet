@@ -85,7 +85,6 @@ fn breadth_first(starts: [Int], width: Size, height: Size) -> List<Int> {
 
   var queue = copy starts, is_queued = List.filled(width * height, false), next = 0
   for done, start in starts {
-    invariant is_queued.size == width * height
     invariant every index in 0..width * height { is_queued[index] == starts[..done].has(index) }
 
     is_queued[start] = true
@@ -98,10 +97,9 @@ fn breadth_first(starts: [Int], width: Size, height: Size) -> List<Int> {
     }
 
     (x, y) = (queue[next] % width, queue[next] / width)
-    spec (earlier, was_queued) = (queue, is_queued)
+    spec was_queued = is_queued
     neighbors = [(x + 1, y), (x, y + 1), (x - 1, y), (x, y - 1)]
     for done, (column, row) in neighbors {
-      invariant is_queue_of(queue, is_queued, width * height) and earlier.is_prefix_of(queue)
       invariant every index in 0..width * height {
         if was_queued[index] { is_queued[index] }
       }
@@ -117,7 +115,6 @@ fn breadth_first(starts: [Int], width: Size, height: Size) -> List<Int> {
       }
     }
 
-    prove is_surrounded(is_queued, width, height, x, y)
     next += 1
   }
 

@@ -46,9 +46,6 @@ pub fn Swatch.clear_blocks(self, width: Size, height: Size) -> List<Position> {
       }
 
       invariant every corner in corners { ends_before(corner, width, height, x, y) }
-      invariant every j in 0..corners.size {
-        every i in 0..j { corners[i] != corners[j] }
-      }
 
       invariant every corner: Position {
         if @is_clear(corner, width, height) and ends_before(corner, width, height, x, y) {

@@ -54,14 +54,6 @@ proof fn all_are_marked(marks: [Bool], width: Int, height: Int, start: Int) {
 
   claim every index in 0..marks.size { marks[index] }
 
-  prove every y in 0..height {
-    every x in 0..width {
-      if marks[y * width + x] { is_surrounded(marks, width, height, x, y) }
-    }
-  } by {
-    prove (y * width + x) % width == x and (y * width + x) / width == y
-  }
-
   prove every index in 0..marks.size { marks[index] } by {
     spreads(marks, width, height, start % width, start / width, index % width, index / width)
   }

@@ -25,8 +25,6 @@ proof fn first_spot_places<T: Owned + Copy>(
   require patch.width == output.columns.patch_size, patch.height == output.rows.patch_size
   require spot.down * patch.width + spot.right == 0
   claim is_placed(output, tile, patch)
-
-  unfold output.is_under(tile, spot)
 }
 
 proof fn wraps_once(start: Int, offset: Int, length: Int) {
@@ -45,8 +43,10 @@ proof fn spot_is_nth<T: Owned + Copy>(output: Canvas<T>, tile: Tile, patch: Patc
 
   unfold output.is_under(tile, spot)
 
-  // The patch's corner is recorded after wrapping, which comes to the same on both axes.
+  // The patch's corner is recorded after wrapping, and wrapping again comes to the same column.
   wraps_once(tile.columns.start, spot.right, output.columns.length)
+
+  // The rows go the same way.
   wraps_once(tile.rows.start, spot.down, output.rows.length)
 }
 
@@ -156,12 +156,6 @@ proof fn blocks_are_allowed<T: Owned + Copy>(
       options.could_draw(step.candidates, swatch.grid, none, shape)
     }
   }
-
-  prove every corner: Position {
-    swatch.is_clear(corner, shape.0, shape.1) == options.allows(swatch.grid, none, corner, shape)
-  }
-
-  prove if not blocks.is_empty() { options.allows(swatch.grid, none, blocks[0], shape) }
 }
 
 proof fn needs_no_history<T: Owned + Copy>(
