@@ -1,6 +1,7 @@
 # Notes
 
 ## Open questions about the spec
+- **Is a cut that's nearly always the least good enough?** Rule 5 isn't kept exactly. A minimum cut can't count an old join for more than the two joins that could replace it, which happens with squared differences, or beside an edge or an excluded cell of the sample. The cut may then keep an old join that was worth covering. An exact search would take time that can double with each such join, so the fast one is kept. README.md has how often it matters.
 - **May a repair blend into an excluded cell?** Such a cell is both a part of the sample that's "never used" and a fixed cell of the output. It's never copied, but a patch that reaches it is compared with it there. Otherwise, excluding all but one area to copy from would leave nothing to match the hole with. Rule 3 is read as being about the sample alone.
 - **What is "the stated tolerance"?** It's taken to be a percentage above the best score. So when some candidate matches exactly, only an exact match can be chosen.
 - **What is one seam?** It's taken to be the whole border between two patches, or between a patch and the fixed cells. The worst is the one whose mismatch adds up to the most.
@@ -19,7 +20,9 @@
 - A patch is shrunk to fit a smaller output, so a sample of one row can make an output of one row. Along an axis that wraps, it's at least one cell shorter than the output, and its overlap shrinks in proportion.
 - An axis that's one cell long doesn't wrap.
 - Only whole blocks with no excluded cell are used, so a usable strip that's narrower than a patch is never copied.
-- An output with nothing to fill succeeds, however small the sample is. Its options are still checked.
+- An output with nothing to fill succeeds, however small the sample is, and so does one with no cells, however long its other side is. Its options are still checked.
+- If a request has several problems, too many cells is reported first and no room for a patch last. Between those, `repair` checks the masks before the overlap, and the other calls check the overlap first.
+- The default overlap is the whole number nearest to a quarter of the patch, and a tie rounds down.
 - Patches spread outward from the fixed cells, or from the top left corner if there are none.
 - Where keeping an earlier patch's cell and taking the new one's cost the same, the new one's is taken.
 - A join between two fixed cells is never a seam.

@@ -49,7 +49,7 @@ The result has:
 - `worst_seams`, the worst first. A seam is the border between two patches, or between a patch and fixed cells. It lists the pairs of cells along it that mismatch. To measure that, each cell is compared with what its neighbor had beside it in the sample, so an edge that belongs to the texture doesn't count.
 - `patches`, with each one's place, source and score, and the best score that was seen. A score is the sum of the differences from the cells that were already under the patch.
 
-A call fails with a `Problem` if the overlap is too large, a mask is the wrong size, the output has more cells than a list can hold, or the sample has no patch-sized block that's free of excluded cells.
+A call fails with a `Problem` if the overlap is too large, a mask is the wrong size, the output has more cells than a list can hold (2^48), or the sample has no patch-sized block that's free of excluded cells.
 
 On one core, the gravel demo makes 512 by 512 pixels in about a second, and 4096 by 4096 in about 50 seconds and 750 MB. A sample of millions of cells is several times slower.
 
@@ -63,17 +63,28 @@ A pattern that repeats exactly comes out without a flaw only if a block that lin
 The default of 2000 candidates is too few for a long repeat. One of 40 by 40 cells has 1600 alignments, so about one draw in four lacks the right one, and that flaw spreads to later patches. With a 160 by 160 sample and a patch of 32, most patches of a 256 by 256 output don't match. Raise `max_candidates`, or crop the sample.
 
 ## What's proved
-For every `extend`, `fill` or `repair` that returns a result:
-- The output has the size that you asked for. Each fixed cell is unchanged, and every other cell is an exact copy of its recorded source.
+These hold for every `extend`, `fill` or `repair` that comes to an end without a panic:
+- It fails exactly when one of the four problems above applies, and names that problem. Any other request succeeds. A block is only needed if there's a cell to fill.
+- The output has the size that you asked for, and no cell is left empty. Each fixed cell is unchanged, and every other cell is an exact copy of its recorded source.
 - No cell is copied from an excluded part of the sample, or from a hole that's being repaired.
-- Each patch's recorded score is within the tolerance of its recorded best. The search gives the true score of the block that it picks, and no candidate scores below that best. Gathering the cells to score against, and laying the block that was picked, are only tested.
+- Each patch scores within the tolerance of the best candidate examined. Its recorded score is the true sum of its differences from all the cells that were under it at the time, and its recorded best is the true least among its candidates. Those are `max_candidates` different blocks that may be used, or all that there are. Laying a patch changes a cell only to what that block has there.
 
-The proofs are checked for Int cells with any `difference`, and for the demos' cells.
+The search for a cut is proved too: given what each join would cost, no other cut costs less. Working out those costs from the cells, and taking the cells that the cut chose, are only tested.
+
+The compiler also checks that the three calls use no clock, file or other source of random numbers.
+
+The proofs are checked for Int cells with any `difference` that returns, and for the demos' cells. They rely on the claims of Stet's `random`. The claims are in quilt.stet and cut.stet, and terms.stet defines their words.
+
+It isn't proved that a call ends, or that it never panics. Indexes and sums that aren't proved safe are checked at run time. An output that's too large for memory isn't refused, and stops the program.
 
 ## What's only tested
-- A valid request succeeds. That no cell is left empty is also checked on every call.
+Thousands of small quilts are made again by a plain model, with absolute, squared and all-or-nothing differences, fixed and excluded cells, wrapped edges and patches of up to 9. These have to agree exactly:
+- Where the patches go, how far they overlap, and their order.
+- Each cut, which the model finds by trying every choice. In both, an old join that could be covered over counts for no more than the two joins that could replace it. So a cut can leave more mismatch than the true least. On random samples with squared differences, about one cut in a hundred did, by 18% at the worst. With absolute differences it was one in a thousand.
+- The reported seams: which they are, their mismatch and their order.
+
+Other tests check that:
+- Candidates are drawn afresh and evenly for each patch, and any within the tolerance can be picked.
 - Holes, and excluded cells of the sample, are never passed to `difference`. But in a repair, an excluded cell that isn't a hole stays in the output, and a patch that reaches it is compared with it like any fixed cell.
-- No other cut leaves less mismatch, across wrapped edges too. This is compared with trying every cut of small overlaps. While cutting, an old join that could be covered over counts for no more than the two joins that could replace it.
-- The reported seams are the worst, and are measured as described.
 - Regular patterns are continued and repaired without a flaw, and line up with a fixed cell, within the limits above.
 - The same inputs and random numbers give the same result.
