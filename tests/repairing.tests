@@ -80,3 +80,14 @@ test "a repair blends into the excluded cells around a hole, since they stay in 
   expect made.grid == picture
   expect made.sources.cells.all(source => (source?.x else 0) < 10)
 }
+
+// Mortar is 1 and brick is 0, so a single cell says little about where the courses run.
+fn wall(x: Int, y: Int) -> Int { Int(y % 2 == 0 or (x + 2 * (y / 2)) % 4 == 0) }
+
+test "a speck that survives in a hole doesn't put the pattern out of step" {
+  var rng = random.new(each(0..5))
+  picture = Grid<Int>.filled_by(60, 20, wall)
+  holes = Grid<Bool>.filled_by(60, 20, (x, y) => x >= 20 and (x, y) != (50, 11))
+  made = quilt.repair(picture, holes, Options { patch_size: 16 }, edit rng, distance)
+  expect made.grid == picture and made.worst_seams.is_empty()
+}
