@@ -59,3 +59,45 @@ test "a long repeat in a large sample needs more candidates than the default" {
   options = Options { patch_size: 32, max_candidates: sample.cells.size }
   expect repeat.is_continued_by(quilt.extend(sample, 256, 256, options, edit rng, distance))
 }
+
+// A pattern of two shades, so that it may take a whole repeat to tell its alignment.
+fn Repeat.two_toned(self, side: Size, edit rng: random.Rng) -> Grid<Int> {
+  shades = Grid<Int>.filled_by(@width, @height, (_, _) => rng.below(2))
+  Grid<Int>.filled_by(side, side, (x, y) => shades.at(x % @width, y % @height))
+}
+
+// Each overlap and each core is wide enough to hold a whole repeat.
+const roomy = Options { patch_size: 12, overlap: 3 }
+
+test "a pattern is restored exactly, whatever else survives beside an intact part" (seed: Int) {
+  var rng = random.new(seed)
+  picture = Repeat { width: rng.between(1, 3), height: rng.between(1, 3) }.two_toned(42, edit rng)
+  (left, top) = (rng.below(25), rng.below(25))
+  surviving_share = [0.002, 0.02, 0.3][rng.below(3)]
+  holes = Grid<Bool>.filled_by(42, 42, (x, y) => {
+    not (left <= x < left + 18 and top <= y < top + 18) and not rng.chance(surviving_share)
+  })
+
+  options = Options { ..roomy, wrap: Wrap.all[rng.below(4)] }
+  made = quilt.repair(picture, holes, options, edit rng, distance)
+  expect made.grid == picture and made.worst_seams.is_empty()
+}
+
+test "a pattern lines up with one fixed repeat, and so with any stray fixed cells" (seed: Int) {
+  var rng = random.new(seed), target = Grid<Int?>.filled(42, 42, none)
+  picture = Repeat { width: rng.between(1, 3), height: rng.between(1, 3) }.two_toned(42, edit rng)
+  (left, top) = (rng.below(40), rng.below(40))
+  for y in top..top + 3 {
+    for x in left..left + 3 { target.set(x, y, picture.at(x, y)) }
+  }
+
+  // No patch reaches both the repeat and a stray cell, even across an edge that wraps.
+  for _ in 0..rng.between(1, 8) {
+    (x, y) = ((left + rng.between(14, 30)) % 42, rng.below(42))
+    target.set(x, y, picture.at(x, y))
+  }
+
+  options = Options { ..roomy, wrap: Wrap.all[rng.below(4)] }
+  made = quilt.fill(picture, target, options, edit rng, distance)
+  expect made.grid == picture and made.worst_seams.is_empty()
+}
