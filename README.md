@@ -58,6 +58,7 @@ A pattern that repeats exactly comes out without a flaw only if a block that lin
 - `max_candidates` is at least the number of blocks in the sample. The sample's number of cells is always enough.
 - The usable part of the sample is at least a patch plus one repeat, less a cell, both ways.
 - The overlap is wide enough to tell the pattern's alignments apart.
+- Any fixed cells belong to the pattern, and wherever a patch covers the most of them, those tell its alignment. An intact square that's two patches across is enough.
 - A side that wraps is a whole number of repeats, and is longer than a patch.
 
 The default of 2000 candidates is too few for a long repeat. One of 40 by 40 cells has 1600 alignments, so about one draw in four lacks the right one, and that flaw spreads to later patches. With a 160 by 160 sample and a patch of 32, most patches of a 256 by 256 output don't match. Raise `max_candidates`, or crop the sample.
@@ -86,5 +87,5 @@ Thousands of small quilts are made again by a plain model, with absolute, square
 Other tests check that:
 - Candidates are drawn afresh and evenly for each patch, and any within the tolerance can be picked.
 - Holes, and excluded cells of the sample, are never passed to `difference`. But in a repair, an excluded cell that isn't a hole stays in the output, and a patch that reaches it is compared with it like any fixed cell.
-- Regular patterns are continued and repaired without a flaw, and line up with a fixed cell, within the limits above.
+- Regular patterns are continued and repaired without a flaw, and line up with fixed cells, stray ones included, within the limits above.
 - The same inputs and random numbers give the same result.

@@ -5,9 +5,10 @@ part proofs/order
 import ./canvas { Canvas, Tile }
 import ./grid { Position }
 
-// Lists the tiles that have a cell to fill. They spread out from the fixed cells, so that a regular
-// pattern takes its alignment from those and doesn't arrive at them out of step. With no fixed
-// cells, they spread from the top left corner.
+// Lists the tiles that have a cell to fill. They spread out from those that cover the most fixed
+// cells, so that a regular pattern takes its alignment from there. Every other tile waits for a
+// neighbor, since a few stray fixed cells may fit the wrong alignment too. With no fixed cells,
+// they spread from the top left corner.
 pub fn tiles_to_fill<T: Owned + Copy>(output: Canvas<T>) -> List<Tile> {
   claim every tile in result { output.has_tile(tile) }
   claim every at: Position {
@@ -21,8 +22,10 @@ pub fn tiles_to_fill<T: Owned + Copy>(output: Canvas<T>) -> List<Tile> {
 
   fixed_counts =
     tiles.map(tile => output.covered(tile).count(spot => output.cell(spot.at) is not none))
-  var starts = List.filled_by(tiles.size, index => index).filter(index => fixed_counts[index] > 0)
-  starts.sort_by(index => -fixed_counts[index])
+  most = fixed_counts.max()
+  var starts = List
+    .filled_by(tiles.size, index => index)
+    .filter(index => fixed_counts[index] > 0 and fixed_counts[index] == most)
   if starts.is_empty() { starts.push(0) }
 
   ordered = breadth_first(starts, output.columns.spans.size, output.rows.spans.size)

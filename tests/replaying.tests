@@ -43,7 +43,7 @@ fn Job.places(self) -> List<Place> {
 
   var queue = positions(numbers(0, columns.size), numbers(0, rows.size))
     .filter(tile => fixed_counts.at(tile.x, tile.y) > 0)
-    .sorted_by(tile => -fixed_counts.at(tile.x, tile.y))
+    .filter(tile => fixed_counts.cells.all(count => count <= fixed_counts.at(tile.x, tile.y)))
   if queue.is_empty() { queue.push(Position { x: 0, y: 0 }) }
   for next in 0..fixed_counts.cells.size {
     for (right, down) in [(1, 0), (0, 1), (-1, 0), (0, -1)] {

@@ -81,7 +81,7 @@ test "seams that tie are listed in reading order, and not in the order of their 
   options = Options { patch_size: 6, overlap: 0, max_seams }
   made = quilt.fill(Grid<Int>.filled(8, 8, 10), target, options, edit rng, distance)
   listed = made.worst_seams.map(seam => (seam.later_patch, seam.mismatch))
-  expected: List<(Size, Int)> = [(1, 320), (0, 320)]
+  expected: List<(Size, Int)> = [(3, 320), (0, 320)]
   expect listed == expected.first_items(max_seams)
   expect made.worst_seams[0].joins[0].first == Position { x: 1, y: 0 }
 }
