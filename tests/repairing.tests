@@ -91,3 +91,12 @@ test "a speck that survives in a hole doesn't put the pattern out of step" {
   made = quilt.repair(picture, holes, Options { patch_size: 16 }, edit rng, distance)
   expect made.grid == picture and made.worst_seams.is_empty()
 }
+
+test "a wide overlap doesn't make one small hole slow to mend" {
+  var rng = random.new(1)
+  picture = Grid<Int>.filled_by(400, 400, bricks)
+  holes = Grid<Bool>.filled_by(400, 400, (x, y) => x == 200 and y == 200)
+  options = Options { patch_size: 129, overlap: 64, max_candidates: 100 }
+  made = quilt.repair(picture, holes, options, edit rng, distance)
+  expect made.grid == picture and made.patches.size == 1
+}
