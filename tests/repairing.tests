@@ -100,3 +100,16 @@ test "a wide overlap doesn't make one small hole slow to mend" {
   made = quilt.repair(picture, holes, options, edit rng, distance)
   expect made.grid == picture and made.patches.size == 1
 }
+
+// This fails by running out of steps, if the work for each intact cell grows with the patch.
+test "a large picture with one small hole is quick to mend, whatever its shape and options" {
+  var rng = random.new(1)
+  (width, height, patch_size) = each((400, 400, 129), (100_000, 1, 30_001), (1, 100_000, 30_001))
+  overlap = each(none, some(Size(patch_size / 2 - 1)), some(Size(patch_size / 2)))
+  picture = Grid<Int>.filled_by(width, height, bricks)
+  (left, top) = (rng.below(width), rng.below(height))
+  holes = Grid<Bool>.filled_by(width, height, (x, y) => x == left and y == top)
+  options = Options { patch_size, overlap, max_candidates: 100, wrap: each(:neither, :both) }
+  made = quilt.repair(picture, holes, options, edit rng, distance)
+  expect made.grid == picture and made.patches.size == 1
+}
