@@ -97,6 +97,23 @@ pub fn Axis.locate(self, coordinate: Int) -> Int? {
   if @wraps { coordinate.floor_mod(@length) } else { none }
 }
 
+// For each span, adds up a count over the columns or rows that its patch covers. It visits each of
+// those once, however many patches overlap there.
+pub fn Axis.patch_totals(self, count_at: fn(Int) -> Int) -> List<Int> {
+  var before = List.filled(@length + 1, 0)
+  for n in 0..@length { before[n + 1] = before[n] + count_at(n) }
+
+  @spans.map(span => {
+    start = span.start.floor_mod(@length)
+    end = start + @patch_size
+    if end <= @length {
+      before[end] - before[start]
+    } else {
+      before[@length] - before[start] + before[end - @length]
+    }
+  })
+}
+
 // The core lies in the axis and in the patch. So does the patch in the axis, unless that wraps.
 pub spec fn Span.fits(self, length: Int, wraps: Bool, patch_size: Int) -> Bool {
   0 <= @core_start < @core_end <= length

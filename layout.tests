@@ -37,3 +37,11 @@ test "only an axis that wraps has anything beyond its ends" {
   expect Axis.new(5, false, 3, 1).locate(-1) is none and Axis.new(5, false, 3, 1).locate(5) is none
   expect Axis.new(1, true, 3, 1).locate(1) is none
 }
+
+test "a patch's total is the sum of the counts that it covers" (counts: List<u8>, wraps: Bool) {
+  patch_size = each(1, 4, 9)
+  axis = Axis.new(counts.size, wraps, patch_size, each(0, (patch_size - 1) / 2))
+  expect axis.patch_totals(n => counts[n]) == axis.spans.map(span => {
+    List.filled_by(axis.patch_size, n => Int(counts[(span.start + n).floor_mod(counts.size)])).sum()
+  })
+}

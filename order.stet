@@ -3,7 +3,7 @@
 part proofs/order
 
 import ./canvas { Canvas, Tile }
-import ./grid { Position }
+import ./grid { Grid, Position }
 
 // Lists the tiles that have a cell to fill. They spread out from those that cover the most fixed
 // cells, so that a regular pattern takes its alignment from there. Every other tile waits for a
@@ -20,8 +20,7 @@ pub fn tiles_to_fill<T: Owned + Copy>(output: Canvas<T>) -> List<Tile> {
   tiles = all_tiles(output)
   if tiles.is_empty() { return [] }
 
-  fixed_counts =
-    tiles.map(tile => output.covered(tile).count(spot => output.cell(spot.at) is not none))
+  fixed_counts = count_fixed(output)
   most = fixed_counts.max()
   var starts = List
     .filled_by(tiles.size, index => index)
@@ -71,13 +70,29 @@ fn all_tiles<T: Owned + Copy>(output: Canvas<T>) -> List<Tile> {
   tiles
 }
 
+// Returns how many fixed cells each tile's patch covers, a row of tiles at a time.
+fn count_fixed<T: Owned + Copy>(output: Canvas<T>) -> List<Int> {
+  (columns, rows) = (output.columns, output.rows)
+  across = List.filled_by(rows.length, y => {
+    columns.patch_totals(x => Int(output.fixed.at(x, y) is not none))
+  })
+
+  down = List.filled_by(columns.spans.size, column => rows.patch_totals(y => across[y][column]))
+  Grid<Int>.filled_by(columns.spans.size, rows.spans.size, (column, row) => down[column][row]).cells
+}
+
 fn has_gap<T: Owned + Copy>(output: Canvas<T>, tile: Tile) -> Bool {
-  proved require output.has_tile(tile)
   claim every at: Position {
     if tile.has_in_core(at) and not output.is_filled(at.x, at.y) { result }
   }
 
-  output.covered(tile).any(spot => tile.has_in_core(spot.at) and output.cell(spot.at) is none)
+  for y in tile.rows.core_start..tile.rows.core_end {
+    for x in tile.columns.core_start..tile.columns.core_end {
+      if output.cell(Position { x, y }) is none { return true }
+    }
+  }
+
+  false
 }
 
 // Lists every index of a grid by its distance from the nearest of the starts.
