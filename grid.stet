@@ -20,6 +20,11 @@ pub fn Grid.of_cells(width: Size, height: Size, take cells: List<T>) -> Grid<T>?
 
 // Returns none unless all the rows are the same length.
 pub fn Grid.of_rows(rows: [List<T>]) -> Grid<T>? {
+  claim (result is not none) == every row in rows { row.size == rows[0].size }
+  claim if result is some(grid) {
+    grid.height == rows.size and every row in rows { row.size == grid.width }
+  }
+
   width = rows.first()?.size else 0
   if rows.any(row => row.size != width) { return none }
   Grid.filled_by(width, rows.size, (x, y) => rows[y][x])

@@ -8,6 +8,7 @@ test "cells are stored a row at a time" {
 
 test "cells that don't make a rectangle are refused" {
   expect Grid<Int>.of_rows([[1, 2], [3]]) is none
+  expect Grid<Int>.of_rows([[1], [2, 3]]) is none
   expect Grid<Int>.of_cells(2, 2, [1, 2, 3]) is none
   expect Grid<Int>.of_cells(1 << 32, 1 << 32, []) is none
 }
