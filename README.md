@@ -70,7 +70,7 @@ These hold for every `extend`, `fill` or `repair` that comes to an end without a
 - No cell is copied from an excluded part of the sample, or from a hole that's being repaired.
 - Each patch scores within the tolerance of the best candidate examined. Its recorded score is the true sum of its differences from all the cells that were under it at the time, and its recorded best is the true least among its candidates. Those are `max_candidates` different blocks that may be used, or all that there are. Laying a patch changes a cell only to what that block has there.
 
-The search for a cut is proved too: given what each join would cost, no other cut costs less. Working out those costs from the cells, and taking the cells that the cut chose, are only tested.
+The search for a cut is proved too: given what each join would cost, no other cut costs less, where an old join counts for no more than the two joins that could replace it. Working out those costs from the cells, and taking the cells that the cut chose, are only tested.
 
 The compiler also checks that the three calls use no clock, file or other source of random numbers.
 
@@ -81,10 +81,11 @@ It isn't proved that a call ends, or that it never panics. Indexes and sums that
 ## What's only tested
 Thousands of small quilts are made again by a plain model, with absolute, squared and all-or-nothing differences, fixed and excluded cells, wrapped edges and patches of up to 9. These have to agree exactly:
 - Where the patches go, how far they overlap, and their order.
-- Each cut, which the model finds by trying every choice. In both, an old join that could be covered over counts for no more than the two joins that could replace it. So a cut can leave more mismatch than the true least. On random samples with squared differences, about one cut in a hundred did, by 18% at the worst. With absolute differences it was one in a thousand.
+- Each cut, which the model finds by trying every choice. In both, an old join that could be covered over counts for no more than the two joins that could replace it. So a cut can leave more mismatch than the true least. Of 100,000 small random cuts with squared differences, 0.7% did, and the worst left 2.3 times the least. With absolute differences, 0.1% did, and the worst left 1.35 times. Those aren't limits.
 - The reported seams: which they are, their mismatch and their order.
 
 Other tests check that:
+- With old joins counted in full, a cut is never worse than keeping every old cell, and is flawless whenever some cut would be.
 - Candidates are drawn afresh and evenly for each patch, and any within the tolerance can be picked.
 - Holes, and excluded cells of the sample, are never passed to `difference`. But in a repair, an excluded cell that isn't a hole stays in the output, and a patch that reaches it is compared with it like any fixed cell.
 - Regular patterns are continued and repaired without a flaw, and line up with fixed cells, stray ones included, within the limits above.

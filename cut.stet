@@ -88,7 +88,8 @@ fn Node.add_edge(edit self, edge: Edge) {
   @edge_count += 1
 }
 
-// Returns whether each cell takes the patch. Where it makes no difference, it does.
+// Returns whether each cell takes the patch. Where it makes no difference, it does, which also
+// covers an old join that counted for nothing because it was free to replace.
 pub fn Network.cheapest_cut(take self) -> List<Bool> {
   claim every other: List<Bool> { (old self).cost(result) <= (old self).cost(other) }
 

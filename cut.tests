@@ -59,3 +59,52 @@ test "no other choice costs less" (seed: Int) {
 
   expect totals.min() == total_cost(network.cheapest_cut(), cells, pairs)
 }
+
+test "an old join that's dearer than its two replacements together may be kept at a loss" {
+  // Taking either cell would cost 6, but the join only counts for 2. NOTES.md asks about this.
+  var network = Network.new(2)
+  for cell in 0..2 { network.add_cell_costs(cell, if_kept: 0, if_taken: 5) }
+  network.add_pair_costs(0, 1, PairCosts { both_keep: 100, first_takes: 1, second_takes: 1 })
+  expect network.cheapest_cut() == [false, false]
+}
+
+// Counts each old join in full.
+fn true_cost(takes: [Bool], cells: [(Int, Int)], pairs: [Pair]) -> Int {
+  kept = pairs.filter(pair => not takes[pair.first] and not takes[pair.second])
+  total_cost(takes, cells, pairs) + kept.sum(pair => {
+    max(0, pair.costs.both_keep - pair.costs.first_takes - pair.costs.second_takes)
+  })
+}
+
+fn seldom_costly(edit rng: random.Rng) -> Int {
+  if rng.chance(0.7) { 0 } else { rng.below(50) }
+}
+
+test "a cut is never worse than keeping every cell, and is flawless if any is" (seed: Int) {
+  var rng = random.new(seed), network = Network.new(6), pairs = List<Pair>()
+  cells = List.filled_by(6, _ => {
+    if rng.chance(0.5) { (0, 0) } else { (seldom_costly(edit rng), seldom_costly(edit rng)) }
+  })
+
+  for cell in 0..6 {
+    network.add_cell_costs(cell, cells[cell].0, cells[cell].1)
+    for neighbor in [cell + 1, cell + 3] {
+      if neighbor >= 6 { continue }
+      costs = PairCosts {
+        both_keep: seldom_costly(edit rng),
+        first_takes: seldom_costly(edit rng),
+        second_takes: seldom_costly(edit rng),
+      }
+
+      network.add_pair_costs(cell, neighbor, costs)
+      pairs.push(Pair { first: cell, second: neighbor, costs })
+    }
+  }
+
+  totals = List.filled_by(1 << 6, bits => {
+    true_cost(List.filled_by(6, cell => ((bits >> cell) & 1) == 1), cells, pairs)
+  })
+
+  cost = true_cost(network.cheapest_cut(), cells, pairs)
+  expect cost <= totals[0] and (cost == 0) == totals.has(0)
+}
