@@ -24,7 +24,7 @@ fn main() {
 There are two demos. `stet build demo/main.stet -o tmp/map && tmp/map` prints a map that wraps around. `stet build demo/gravel.stet -o tmp/gravel && cd tmp && ./gravel` saves a swatch and a larger picture as BMP files.
 
 ## Calls
-Each also takes `options`, `edit rng` and `difference`. That should return 0 for cells that look alike, and for colors the sum of the channels' squared differences works well.
+Each also takes `options`, `edit rng` and `difference`. That should return 0 for cells that look alike, and the same for two cells in either order. For colors, the sum of the channels' squared differences works well.
 
 | Call | What it does |
 |-|-|
@@ -51,7 +51,7 @@ The result has:
 
 A call fails with a `Problem` if the overlap is too large, a mask is the wrong size, the output has more cells than a list can hold (2^48), or the sample has no patch-sized block that's free of excluded cells.
 
-On one core, the gravel demo makes 512 by 512 pixels in about a second, and 4096 by 4096 in about 50 seconds and 750 MB. A sample of millions of cells is several times slower.
+On one core, the gravel demo makes 512 by 512 pixels in about a second, and 4096 by 4096 in about 50 seconds and 750 MB. A sample of millions of cells is several times slower. So are large patches, whose cuts take longer for each cell: for 1024 by 1024 cells of noise, with 20 candidates, a patch of 32 took under a second, one of 256 took 7 seconds and one of 512 took 33.
 
 ## Regular patterns
 A pattern that repeats exactly comes out without a flaw only if a block that lines up is examined for every patch. That's so when:
@@ -72,11 +72,11 @@ These hold for every `extend`, `fill` or `repair` that comes to an end without a
 
 The search for a cut is proved too: given what each join would cost, no other cut costs less, where an old join counts for no more than the two joins that could replace it. Working out those costs from the cells, and taking the cells that the cut chose, are only tested.
 
-The compiler also checks that the three calls use no clock, file or other source of random numbers.
+The compiler also checks that the three calls use no clock, file or other source of random numbers, apart from what your `difference` does.
 
 The proofs are checked for Int cells with any `difference` that returns, and for the demos' cells. They rely on the claims of Stet's `random`. The claims are in quilt.stet and cut.stet, and terms.stet defines their words.
 
-It isn't proved that a call ends, or that it never panics. Indexes and sums that aren't proved safe are checked at run time. An output that's too large for memory isn't refused, and stops the program.
+It isn't proved that a call ends, or that it never panics. Indexes and sums that aren't proved safe are checked at run time. An output that's too large for memory isn't refused, and stops the program, even if the request has another problem too. To survive that, make the call inside `tasks.isolated` with a `memory` limit.
 
 ## What's only tested
 Thousands of small quilts are made again by a plain model, with absolute, squared and all-or-nothing differences, fixed and excluded cells, wrapped edges and patches of up to 9. These have to agree exactly:
