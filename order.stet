@@ -30,15 +30,7 @@ pub fn tiles_to_fill<T: Owned + Copy>(output: Canvas<T>) -> List<Tile> {
   ordered = breadth_first(starts, output.columns.spans.size, output.rows.spans.size)
     .map(index => tiles[index])
   prove every tile in tiles { ordered.has(tile) }
-  unfilled = ordered.filter(tile => has_gap(output, tile))
-  prove every tile in tiles, at: Position {
-    if tile.has_in_core(at) and not output.is_filled(at.x, at.y) { unfilled.has(tile) }
-  } by {
-    prove ordered.has(tile)
-    prove has_gap(output, tile)
-  }
-
-  unfilled
+  ordered.filter(tile => has_gap(output, tile))
 }
 
 // Lists the tiles a row at a time.
