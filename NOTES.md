@@ -1,33 +1,46 @@
 # Notes
 
 ## Open questions about the spec
-- **Is a cut that's nearly always the least good enough?** Rule 5 isn't kept exactly. A minimum cut can't count an old join for more than the two joins that could replace it, which happens with squared differences, or beside an edge or an excluded cell of the sample. The cut may then keep an old join that was worth covering. An exact search would take time that can double with each such join, so the fast one is kept. README.md has how often it matters, and by how much.
-- **May a repair blend into an excluded cell?** Such a cell is both a part of the sample that's "never used" and a fixed cell of the output. It's never copied, but a patch that reaches it is compared with it there. Otherwise, excluding all but one area to copy from would leave nothing to match the hole with. Rule 3 is read as being about the sample alone.
-- **Should every group of fixed cells start its own patches?** Only the places that cover the most do, since patches that start from a stray cell put a regular pattern out of step. The price is that a smaller group blends in less well: on gravel with four groups, the mismatch along them was about a third higher. An option could offer both.
-- **Should a wrapped side of two or three cells be refused?** Its patches are too short to overlap across it, so some are picked blind and even a regular pattern gets flaws. It's accepted, and the seams are reported.
-- **Should an output have a size limit?** The spec gives none, so one that's too large for memory stops the program. An option for the most cells could refuse it.
-- **What is "the stated tolerance"?** It's taken to be a percentage above the best score. So when some candidate matches exactly, only an exact match can be chosen.
-- **What is one seam?** It's taken to be the whole border between two patches, or between a patch and the fixed cells. The worst is the one whose mismatch adds up to the most.
-- **What kind of number is a difference?** It's taken to be a whole number, a u32, so that scores and cuts are exact. A caller with floats scales and rounds them.
+None.
 
 ## Rules that must always hold
-1. Every cell that was made for me is an exact copy of the sample's cell at its recorded source.
+1. Every cell that was made for me is an exact copy of the sample's cell at its recorded source, in every pose.
 2. A cell that I fixed never changes, and every other cell gets filled.
-3. A part of the sample that I excluded is never used: it isn't copied, and it isn't compared.
+3. A part of the sample that I excluded is never copied or compared, in any pose. But in a repair, an excluded cell that isn't a hole stays in the output, and may be compared there like any fixed cell.
 4. Each patch scores within my tolerance of the best candidate that was examined for its place.
-5. Each overlap is cut where the mismatch is least, across the edges of a wraparound output too.
+5. Each overlap is cut where the mismatch is least, across the edges of a wraparound output too, given that an old join counts for no more than the two joins that could replace it.
 6. The seams that I'm told of are the worst that are left.
 7. The same inputs and the same random numbers give me the same result.
+8. Unless a patch is marked as crowded, it's no earlier patch's twin, and doesn't repair from nearby. It's marked only if no candidate remained.
 
 ## Other rules that a user would notice
+- The tolerance is a percentage above the best score. So when some candidate matches exactly, only an exact match can be chosen.
+- A difference is a whole number, a u32, so that scores and cuts are exact. A caller with floats scales and rounds them.
+- One seam is the whole border between two patches, or between a patch and the fixed cells. The worst is the one whose mismatch adds up to the most.
+- An output has no size limit short of what a list can hold, so one that's too large for memory stops the program.
 - A patch is shrunk to fit a smaller output, so a sample of one row can make an output of one row. Along an axis that wraps, it's at least one cell shorter than the output, and its overlap shrinks in proportion, rounding down.
 - An axis that's one cell long doesn't wrap.
+- A wrapped side of two or three cells is accepted. Its patches are too short to overlap across it, so some are picked blind and even a regular pattern gets flaws, which are reported as seams.
 - Only whole blocks with no excluded cell are used, so a usable strip that's narrower than a patch is never copied.
 - An output with nothing to fill succeeds, however small the sample is, and so does one with no cells, however long its other side is. Its options are still checked.
-- If a request has several problems, too many cells is reported first and no room for a patch last. Between those, `repair` checks the masks before the overlap, and the other calls check the overlap first.
+- If a request has several problems, too many cells is reported first, then the overlap and the masks, then an empty list of poses, and no room for a patch last. `repair` checks the masks before the overlap, and the other calls check the overlap first.
 - The default overlap is the whole number nearest to a quarter of the patch, and a tie rounds down.
-- Patches spread outward from the places where one covers the most fixed cells, or from the top left corner if there are none. A smaller group of fixed cells is blended in when they reach it.
+- Patches spread outward from the places where one covers the most fixed cells, or from the top left corner if there are none. A smaller group of fixed cells starts no patches, and is blended in, less well, when they reach it.
 - Where keeping an earlier patch's cell and taking the new one's cost the same, the new one's is taken.
 - A join between two fixed cells is never a seam.
 - Where a cell is fixed, or its neighbor in the sample is missing or excluded, a join's other comparison counts twice. If neither can be made, the two cells' own difference counts twice.
 - Of two seams with the same mismatch, the one that starts first in reading order is listed first.
+
+### Poses
+- A block is mirrored left to right or not, and then turned clockwise by none to three quarters. The default is upright alone. The order of the list of poses, and any duplicates, make no difference.
+- A candidate is a usable block in an allowed pose. Each such pair counts once, even if it looks like another.
+- A patch that isn't square takes, for one or three quarter turns, a block with its width and height swapped. There's no room only if no allowed pose has a usable block, and the refusal gives the patch's size in the output.
+- A patch reports its pose, and its source is its block's top left corner in the sample. Values are copied as they are, and the result gives each generated cell's pose.
+- In scores, cuts and seams, what a cell had beside it in the sample follows that cell's own pose.
+
+### Spacing
+- Two places are near if their top left corners are less than the spacing apart, both across and down, measured the short way around where the output wraps. The default of 0 turns spacing off.
+- Two patches are twins if their places are near and their blocks share more than half of their cells, whatever their poses, unless every shared cell lands on the same output cell in both.
+- A candidate is set aside if it would be the twin of any earlier patch, even one that's crowded or has since been covered over. In a repair, so is one whose block's own place in the picture is near the patch's place.
+- Candidates are drawn evenly from those that remain, up to the usual limit. The best score, the tolerance and the number examined are about those drawn.
+- If none remains, the patch is chosen from all the candidates as if there were no spacing, and is marked as crowded. Spacing never makes a call fail.
