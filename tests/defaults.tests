@@ -1,0 +1,31 @@
+// People keep a seed in place of a picture, so a new option mustn't change what the defaults give.
+import quilt { Grid, Options, Quilt }
+import random
+import ./jobs { distance, random_job }
+
+fn numbers_in(made: Quilt<Int>) -> List<Int> {
+  made.sources.cells.flat_map(source => [source?.x else -1, source?.y else -1])
+    + made.patches.flat_map(patch => [patch.score, patch.best_score, Int(patch.examined)])
+    + made.worst_seams.map(seam => seam.mismatch)
+}
+
+fn fingerprint(numbers: [Int]) -> Int {
+  var hash = 0
+  for number in numbers { hash = (hash * 1009 + number).floor_mod(1_000_000_007) }
+  hash
+}
+
+test "small fills give what they did before there were poses and spacing" {
+  fingerprints = List.filled_by(200, seed => fingerprint(numbers_in(random_job(seed).run())))
+  expect fingerprint(fingerprints) == 624969397
+}
+
+test "so do extend and repair, and they use up the same random numbers" {
+  var rng = random.new(1)
+  sample = Grid<Int>.filled_by(60, 60, (_, _) => rng.below(100))
+  holes = Grid<Bool>.filled_by(60, 60, (x, y) => 20 <= x < 29 and 30 <= y < 37)
+  extended = quilt.extend(sample, 20, 15, Options { patch_size: 6 }, edit rng, distance)
+  repaired = quilt.repair(sample, holes, Options { patch_size: 6 }, edit rng, distance)
+  expect fingerprint(numbers_in(extended) + numbers_in(repaired) + [rng.below(1 << 30)])
+    == 166338587
+}
