@@ -3,19 +3,21 @@
 
 import ./grid { Grid, Position }
 import ./layout { Axis, Span }
+import ./pose { Candidate, Pose }
 import ./search { Run }
 import ./swatch { Swatch }
 
 // A cell of the output that was taken from the sample. Patches are numbered as they're laid.
-pub data Copied { source: Position, patch: Size }
+pub data Copied { source: Position, pose: Pose, patch: Size }
 
-// A cell that has a value. A fixed one has no source.
-pub data Cell<T: Owned + Copy> { value: read T, source: Position? }
+// A cell that has a value. A fixed one has no source, and stays upright.
+pub data Cell<T: Owned + Copy> { value: read T, source: Position?, pose: Pose = :upright }
 
 // The place for one patch.
 pub data Tile { columns: Span, rows: Span }
 
-// A cell of the output that lies under a patch, and how far it is from the patch's top left corner.
+// A cell of the output that lies under a patch. The block's cell that lands on it is this far from
+// the block's top left corner in the sample.
 pub data Covered { at: Position, right: Size, down: Size }
 
 pub type Canvas<T: Owned + Copy> {
@@ -58,8 +60,8 @@ pub fn Canvas.cell(self, at: Position) -> Cell<T>? {
   }
 
   if @fixed.at(at.x, at.y) is some(value) { return Cell { value, source: none } }
-  source = (try @copied.at(at.x, at.y)).source
-  Cell { value: @swatch.grid.at(source.x, source.y), source }
+  Copied { source, pose, .. } = try @copied.at(at.x, at.y)
+  Cell { value: @swatch.grid.at(source.x, source.y), source, pose }
 }
 
 // For use once every tile has been laid.
@@ -75,12 +77,18 @@ pub fn Canvas.locate(self, x: Int, y: Int) -> Position? {
   Position { x: try @columns.locate(x), y: try @rows.locate(y) }
 }
 
-// Lists the cells under a tile's patch, a row at a time.
-pub fn Canvas.covered(self, tile: Tile) -> List<Covered> {
+// Returns the top left corner of a tile's patch.
+pub fn Canvas.place_of(self, tile: Tile) -> Position {
+  @locate(tile.columns.start, tile.rows.start) else panic("a patch lies within the output")
+}
+
+// Lists the cells under a tile's patch, a row of its block at a time. So in any pose, cells that
+// follow each other here are scored against cells that follow each other in the sample.
+pub fn Canvas.covered(self, tile: Tile, pose: Pose) -> List<Covered> {
   proved require @has_tile(tile)
   claim result.size == @columns.patch_size * @rows.patch_size
-  claim every spot in result { @is_under(tile, spot) }
-  claim every index, spot in result { index == spot.down * @columns.patch_size + spot.right }
+  claim every spot in result { @is_under(tile, pose, spot) }
+  claim every index, spot in result { index == spot.down * @block_shape(pose).0 + spot.right }
   claim every at: Position {
     if tile.has_in_core(at) {
       any spot in result { spot.at == at }
@@ -88,20 +96,14 @@ pub fn Canvas.covered(self, tile: Tile) -> List<Covered> {
   }
 
   var covered = List<Covered>()
-  for down in 0..@rows.patch_size {
-    for right in 0..@columns.patch_size {
-      invariant covered.size == down * @columns.patch_size + right
-      invariant every spot in covered { @is_under(tile, spot) }
+  (width, height) = pose.block_size(@columns.patch_size, @rows.patch_size)
+  for down in 0..height {
+    for right in 0..width {
+      invariant covered.size == down * width + right
+      invariant every spot in covered { @is_under(tile, pose, spot) }
 
-      invariant every at: Position {
-        if tile.has_in_core(at)
-            and (at.y < tile.rows.start + down
-              or (at.y == tile.rows.start + down and at.x < tile.columns.start + right)) {
-          any spot in covered { spot.at == at }
-        }
-      }
-
-      at = @locate(tile.columns.start + right, tile.rows.start + down)
+      landing = pose.landing(right, down, @columns.patch_size, @rows.patch_size)
+      at = @locate(tile.columns.start + landing.x, tile.rows.start + landing.y)
         else panic("a patch lies within the output")
       covered.push(Covered { at, right, down })
     }
@@ -143,20 +145,21 @@ pub fn Canvas.overlap(self, covered: [Covered], _difference: fn(T, T) -> u32) ->
   runs
 }
 
-// Copies these cells from the block of the sample that has this top left corner.
-pub fn Canvas.paste(edit self, taken: [Covered], corner: Position, patch: Size) {
-  proved require @swatch.is_clear(corner, @columns.patch_size, @rows.patch_size)
-  proved require every spot in taken { @is_in_patch(spot) }
+// Copies these cells from a candidate's block.
+pub fn Canvas.paste(edit self, taken: [Covered], candidate: Candidate, patch: Size) {
+  proved require @can_use(candidate)
+  proved require every spot in taken { @is_in_block(candidate.pose, spot) }
   claim every spot in taken { @is_filled(spot.at.x, spot.at.y) }
   claim every index in 0..@fixed.cells.size {
     identical(@value(index), (old self).value(index))
-      or any spot in taken { @is_pasted(index, spot, corner) }
+      or any spot in taken { @is_pasted(index, spot, candidate.corner) }
   }
 
   claim every x: Int, y: Int {
     if (old self).is_filled(x, y) { @is_filled(x, y) }
   }
 
+  Candidate { corner, pose } = candidate
   for spot in taken {
     invariant every index in 0..@fixed.cells.size {
       identical(@value(index), (old self).value(index))
@@ -164,7 +167,7 @@ pub fn Canvas.paste(edit self, taken: [Covered], corner: Position, patch: Size) 
     }
 
     source = Position { x: corner.x + spot.right, y: corner.y + spot.down }
-    @copied.set(spot.at.x, spot.at.y, Copied { source, patch })
+    @copied.set(spot.at.x, spot.at.y, Copied { source, pose, patch })
   }
 }
 
@@ -195,6 +198,9 @@ pub fn Canvas.finish(self) -> (Grid<T>, Grid<Position?>) {
 
   (@fixed.with_cells(values), @fixed.with_cells(sources))
 }
+
+// Returns the pose of each cell that was taken from the sample.
+pub fn Canvas.poses(self) -> Grid<Pose?> { @copied.map(cell => cell?.pose) }
 
 // The cell is in the output, and is fixed or has been copied.
 pub spec fn Canvas.is_filled(self, x: Int, y: Int) -> Bool {
@@ -251,18 +257,28 @@ pub spec fn Canvas.has_tile(self, tile: Tile) -> Bool {
     and tile.rows.fits(@rows.length, @rows.wraps, @rows.patch_size)
 }
 
-pub spec fn Canvas.is_under(self, tile: Tile, spot: Covered) -> Bool {
-  opaque
+pub spec fn Canvas.patch_shape(self) -> (Int, Int) { (@columns.patch_size, @rows.patch_size) }
 
-  claim if result { @is_in_patch(spot) }
+pub spec fn Canvas.block_shape(self, pose: Pose) -> (Int, Int) { pose.turned_shape(@patch_shape()) }
 
-  @is_in_patch(spot)
-    and spot.at.x == (tile.columns.start + spot.right).floor_mod(@columns.length)
-    and spot.at.y == (tile.rows.start + spot.down).floor_mod(@rows.length)
+pub spec fn Canvas.can_use(self, candidate: Candidate) -> Bool {
+  (width, height) = @block_shape(candidate.pose)
+  @swatch.is_clear(candidate.corner, width, height)
 }
 
-pub spec fn Canvas.is_in_patch(self, spot: Covered) -> Bool {
-  spot.right < @columns.patch_size and spot.down < @rows.patch_size
+pub spec fn Canvas.is_under(self, tile: Tile, pose: Pose, spot: Covered) -> Bool {
+  opaque
+
+  claim if result { @is_in_block(pose, spot) }
+
+  (x, y) = pose.moved(spot.right, spot.down, @patch_shape())
+  @is_in_block(pose, spot)
+    and spot.at.x == (tile.columns.start + x).floor_mod(@columns.length)
+    and spot.at.y == (tile.rows.start + y).floor_mod(@rows.length)
+}
+
+pub spec fn Canvas.is_in_block(self, pose: Pose, spot: Covered) -> Bool {
+  spot.right < @block_shape(pose).0 and spot.down < @block_shape(pose).1
 }
 
 pub spec fn Canvas.is_finished_as(self, index: Int, value: T, source: Position?) -> Bool {

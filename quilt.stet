@@ -10,6 +10,7 @@ import ./canvas { Canvas, Covered, Tile }
 import ./grid
 import ./layout { Axis }
 import ./order
+import ./pose
 import ./search
 import ./seams
 import ./stitch
@@ -17,6 +18,8 @@ import ./swatch { Swatch }
 
 pub type Grid<T: Owned + Copy> = grid.Grid<T>
 pub type Position = grid.Position
+pub type Pose = pose.Pose
+pub type Candidate = pose.Candidate
 pub type Seam = seams.Seam
 pub type Join = seams.Join
 pub type Positive = Size where it >= 1
@@ -62,8 +65,11 @@ pub data Patch {
   // The top left corner in the output. In an output that wraps, the patch may run over the edge.
   at: Position,
 
-  // The top left corner in the sample.
+  // The top left corner of its block in the sample, and how that block was laid.
   source: Position,
+  pose: Pose,
+
+  // The size in the output. A block that's turned on its side has these swapped.
   width: Size,
   height: Size,
   score: Int,
@@ -78,6 +84,10 @@ pub data Quilt<T: Owned + Copy> {
 
   // Where in the sample each cell came from, or none for a fixed cell.
   sources: Grid<Position?>,
+
+  // The pose of the patch that each cell came from, or none for a fixed cell. Values are copied as
+  // they are, so one that has a direction, such as a road tile, is yours to turn.
+  poses: Grid<Pose?>,
 
   // In the order in which they were laid.
   patches: List<Patch>,
@@ -202,7 +212,7 @@ pub fn fill<T: Owned + Copy>(
   patches = lay_patches(edit output, blocks, options, edit rng, difference)
   worst_seams = seams.worst(output, options.max_seams, difference)
   (values, sources) = output.finish()
-  made = Quilt { grid: values, sources, patches, worst_seams }
+  made = Quilt { grid: values, sources, poses: output.poses(), patches, worst_seams }
   prove made.runs_between(first, stage_of(output))
   made
 }
@@ -271,6 +281,7 @@ fn unchanged<T: Owned + Copy>(target: Grid<T?>) -> Quilt<T> {
   Quilt {
     grid: target.map(cell => cell else panic("every cell is fixed")),
     sources: Grid<Position?>.filled(target.width, target.height, none),
+    poses: Grid<Pose?>.filled(target.width, target.height, none),
     patches: [],
     worst_seams: [],
   }
@@ -365,7 +376,7 @@ fn lay_patch<T: Owned + Copy>(
     if tile.has_in_core(at) or (old output).is_filled(at.x, at.y) { output.is_filled(at.x, at.y) }
   }
 
-  covered = output.covered(tile)
+  covered = output.covered(tile, :upright)
   sample = output.swatch.grid
   corners = candidates.map(corner => Size(corner.y * sample.width + corner.x))
   choice = search.choose(
@@ -376,10 +387,11 @@ fn lay_patch<T: Owned + Copy>(
     edit rng,
     difference,
   )
-  source = candidates[choice.candidate]
+  chosen = Candidate { corner: candidates[choice.candidate], pose: :upright }
   patch = Patch {
-    at: covered[0].at,
-    source,
+    at: output.place_of(tile),
+    source: chosen.corner,
+    pose: chosen.pose,
     width: output.columns.patch_size,
     height: output.rows.patch_size,
     score: choice.score,
@@ -388,7 +400,6 @@ fn lay_patch<T: Owned + Copy>(
   }
 
   spec before = output
-  proof first_spot_places(output, tile, patch, covered[0])
   prove every n, block in candidates {
     stage_of(output).score(patch, block, sample, difference)
       == covered.sum(spot => output.spot_score(spot, corners[n], difference))
@@ -397,8 +408,8 @@ fn lay_patch<T: Owned + Copy>(
   }
 
   prove stage_of(output).ranks(patch, candidates, sample, difference)
-  taken = stitch.cells_to_take(output, tile, source, difference)
-  output.paste(taken, source, number)
+  taken = stitch.cells_to_take(output, tile, chosen, difference)
+  output.paste(taken, chosen, number)
   proof pasting_leads_on(before, output, tile, patch, taken)
   patch
 }

@@ -99,15 +99,11 @@ pub fn mismatch<T: Owned + Copy>(
   direction: Direction,
   difference: fn(T, T) -> u32,
 ) -> Int {
-  if first.source is some(from)
-      and second.source is some(to)
-      and to.x == from.x + direction.x
-      and to.y == from.y + direction.y {
-    return 0
-  }
+  next = neighbor(first, direction.x, direction.y)
+  previous = neighbor(second, -direction.x, -direction.y)
+  if next is not none and next == second.source and previous == first.source { return 0 }
 
-  after_first = beside(swatch, first, direction.x, direction.y)
-  before_second = beside(swatch, second, -direction.x, -direction.y)
+  (after_first, before_second) = (usable_value(swatch, next), usable_value(swatch, previous))
   match (after_first, before_second) {
     (some(after), some(before)) =>
       Int(difference(second.value, after)) + difference(first.value, before)
@@ -117,9 +113,16 @@ pub fn mismatch<T: Owned + Copy>(
   }
 }
 
-// Returns what a cell had beside it in the sample, if that may be used.
-fn beside<T: Owned + Copy>(swatch: Swatch<T>, cell: Cell<T>, right: Int, down: Int) -> read T? {
+// Returns the place in the sample that would continue a cell, in its own pose, by a step in the
+// output.
+fn neighbor<T: Owned + Copy>(cell: Cell<T>, right: Int, down: Int) -> Position? {
   source = try cell.source
-  if not swatch.is_usable(source.x + right, source.y + down) { return none }
-  swatch.grid.at(source.x + right, source.y + down)
+  step = cell.pose.step_in_sample(right, down)
+  Position { x: source.x + step.x, y: source.y + step.y }
+}
+
+fn usable_value<T: Owned + Copy>(swatch: Swatch<T>, place: Position?) -> read T? {
+  at = try place
+  if not swatch.is_usable(at.x, at.y) { return none }
+  swatch.grid.at(at.x, at.y)
 }

@@ -1,4 +1,5 @@
 import ./grid { Grid, Position }
+import ./pose { Pose }
 
 fn distance(a: Int, b: Int) -> u32 { u32((a - b).abs()) }
 
@@ -22,4 +23,22 @@ test between {
   0, none => 80
   none, 2 => 80
   5, 0    => 20  // Both are at the sample's edge.
+}
+
+// The mismatch when a 2 has a 3 to its right, and both are from the sample 1 2 3 4.
+fn between_poses(first: Pose, second: Pose) -> Int {
+  sample = Grid<Int>.filled_by(4, 1, (x, _) => x + 1)
+  excluded = sample.map(_ => false)
+  two = Cell<Int> { value: sample.at(1, 0), source: Position { x: 1, y: 0 }, pose: first }
+  three = Cell<Int> { value: sample.at(2, 0), source: Position { x: 2, y: 0 }, pose: second }
+  mismatch(Swatch<Int> { grid: sample, excluded }, two, three, :right, distance)
+}
+
+test between_poses {
+  :upright, :upright            => 0
+  :upright, :mirrored_half_turn => 0  // A row is the same upside down.
+  :upright, :mirrored           => 2  // The 2 is where 4 was.
+  :mirrored, :upright           => 2  // The 3 is where 1 was.
+  :mirrored, :mirrored          => 4
+  :quarter_turn, :quarter_turn  => 2  // Neither had anything on that side.
 }

@@ -3,6 +3,7 @@
 import ./canvas { Canvas, Cell, Covered, Tile }
 import ./cut { Network, PairCosts }
 import ./grid { Position }
+import ./pose { Candidate }
 import ./seams { Direction }
 
 // What can become of a cell that's under the patch or next to it.
@@ -11,17 +12,16 @@ type Fate<T: Owned + Copy> =
   | settled(Cell<T>)
   | contested(node: Size, kept: Cell<T>, taken: Cell<T>)
 
-// Returns the cells to copy from the block of the sample that has this corner. They're the empty
-// cells of the tile's core, and those of earlier patches that are on the new patch's side of the
-// cut.
+// Returns the cells to copy from a candidate's block. They're the empty cells of the tile's core,
+// and those of earlier patches that are on the new patch's side of the cut.
 pub fn cells_to_take<T: Owned + Copy>(
   output: Canvas<T>,
   tile: Tile,
-  corner: Position,
+  candidate: Candidate,
   difference: fn(T, T) -> u32,
 ) -> List<Covered> {
   proved require output.has_tile(tile)
-  claim every spot in result { output.is_under(tile, spot) }
+  claim every spot in result { output.is_under(tile, candidate.pose, spot) }
   claim every at: Position {
     if tile.has_in_core(at) and not output.is_filled(at.x, at.y) {
       any spot in result { spot.at == at }
@@ -40,9 +40,10 @@ pub fn cells_to_take<T: Owned + Copy>(
   }
 
   var taken = List<Covered>(), contested = List<Covered>()
-  covered = output.covered(tile)
+  Candidate { corner, pose } = candidate
+  covered = output.covered(tile, pose)
   for done, spot in covered {
-    invariant every open in contested { output.is_under(tile, open) }
+    invariant every open in contested { output.is_under(tile, pose, open) }
     invariant every earlier in covered[..done] {
       if tile.has_in_core(earlier.at) and not output.is_filled(earlier.at.x, earlier.at.y) {
         taken.has(earlier)
@@ -50,8 +51,9 @@ pub fn cells_to_take<T: Owned + Copy>(
     }
 
     source = Position { x: corner.x + spot.right, y: corner.y + spot.down }
-    fresh = Cell<T> { value: output.swatch.grid.at(source.x, source.y), source }
-    index = (spot.down + 1) * stride + spot.right + 1
+    fresh = Cell<T> { value: output.swatch.grid.at(source.x, source.y), source, pose }
+    landing = pose.landing(spot.right, spot.down, output.columns.patch_size, output.rows.patch_size)
+    index = (landing.y + 1) * stride + landing.x + 1
     match output.cell(spot.at) {
       none if tile.has_in_core(spot.at) => {
         fates[index] = :settled(fresh)

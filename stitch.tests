@@ -2,13 +2,16 @@ import random
 import ./grid { Grid }
 import ./layout { Axis }
 import ./order
+import ./pose { Pose }
 import ./swatch { Swatch }
 import ./tests/jobs { distance }
 import ./tests/model { Laid, Pair }
 
 fn snapshot(output: Canvas<Int>) -> Grid<Laid?> {
   Grid<Laid?>.filled_by(output.fixed.width, output.fixed.height, (x, y) => {
-    output.cell(Position { x, y }).map(cell => Laid { value: cell.value, source: cell.source })
+    output.cell(Position { x, y }).map(cell => {
+      Laid { value: cell.value, source: cell.source, pose: cell.source.map(_ => cell.pose) }
+    })
   })
 }
 
@@ -16,12 +19,13 @@ fn pasted(
   before: Grid<Laid?>,
   sample: Grid<Int>,
   spots: [Covered],
-  corner: Position,
+  candidate: Candidate,
 ) -> Grid<Laid?> {
+  Candidate { corner, pose } = candidate
   var after = copy before
   for spot in spots {
     source = Position { x: corner.x + spot.right, y: corner.y + spot.down }
-    after.set(spot.at.x, spot.at.y, Laid { value: sample.at(source.x, source.y), source })
+    after.set(spot.at.x, spot.at.y, Laid { value: sample.at(source.x, source.y), source, pose })
   }
 
   after
@@ -38,7 +42,7 @@ fn pair_cost(
   model.join_cost(sample, :absolute, pair, first, second)
 }
 
-test "no other cut of an overlap leaves less mismatch" (seed: Int) {
+test "no other cut of an overlap leaves less mismatch, in any pose" (seed: Int) {
   var rng = random.new(seed)
   sample = Grid<Int>.filled_by(6, 6, (_, _) => rng.below(30))
   excluded = sample.map(_ => false)
@@ -53,13 +57,14 @@ test "no other cut of an overlap leaves less mismatch" (seed: Int) {
   var output = Canvas<Int>.new(Swatch { grid: sample, excluded }, fixed, columns, rows)
   for number, tile in order.tiles_to_fill(output) {
     corner = Position { x: rng.below(4), y: rng.below(4) }
+    candidate = Candidate { corner, pose: Pose.all[rng.below(8)] }
     before = snapshot(output)
-    covered = output.covered(tile)
+    covered = output.covered(tile, candidate.pose)
     empty =
       covered.filter(spot => tile.has_in_core(spot.at) and before.at(spot.at.x, spot.at.y) is none)
     contested = covered.filter(spot => before.at(spot.at.x, spot.at.y)?.source is not none)
-    least = pasted(before, sample, empty, corner)
-    most = pasted(least, sample, contested, corner)
+    least = pasted(before, sample, empty, candidate)
+    most = pasted(least, sample, contested, candidate)
 
     // An old join counts for no more than the two that could replace it.
     caps = pairs.map(pair => {
@@ -71,13 +76,13 @@ test "no other cut of an overlap leaves less mismatch" (seed: Int) {
     totals = List.filled_by(1 << contested.size, bits => {
       chosen =
         range_of(contested.size).filter(bit => ((bits >> bit) & 1) == 1).map(bit => contested[bit])
-      total_cost(sample, pairs, caps, pasted(least, sample, chosen, corner))
+      total_cost(sample, pairs, caps, pasted(least, sample, chosen, candidate))
     })
 
-    taken = cells_to_take(output, tile, corner, distance)
+    taken = cells_to_take(output, tile, candidate, distance)
     expect empty.all(spot => taken.has(spot))
     expect taken.all(spot => empty.has(spot) or contested.has(spot))
-    output.paste(taken, corner, number)
+    output.paste(taken, candidate, number)
     expect totals.min() == total_cost(sample, pairs, caps, snapshot(output))
   }
 }

@@ -15,18 +15,6 @@ spec fn is_placed<T: Owned + Copy>(output: Canvas<T>, tile: Tile, patch: Patch) 
     and patch.at.y == tile.rows.start.floor_mod(output.rows.length)
 }
 
-proof fn first_spot_places<T: Owned + Copy>(
-  output: Canvas<T>,
-  tile: Tile,
-  patch: Patch,
-  spot: Covered,
-) {
-  require output.has_tile(tile), output.is_under(tile, spot), patch.at == spot.at
-  require patch.width == output.columns.patch_size, patch.height == output.rows.patch_size
-  require spot.down * patch.width + spot.right == 0
-  claim is_placed(output, tile, patch)
-}
-
 proof fn wraps_once(start: Int, offset: Int, length: Int) {
   require length >= 1
   claim (start.floor_mod(length) + offset).floor_mod(length) == (start + offset).floor_mod(length)
@@ -35,13 +23,13 @@ proof fn wraps_once(start: Int, offset: Int, length: Int) {
 proof fn spot_is_nth<T: Owned + Copy>(output: Canvas<T>, tile: Tile, patch: Patch, spot: Covered) {
   spec n = spot.down * patch.width + spot.right
 
-  require is_placed(output, tile, patch), output.is_under(tile, spot)
+  require is_placed(output, tile, patch), output.is_under(tile, patch.pose, spot)
 
   claim 0 <= n < patch.width * patch.height
   claim n % patch.width == spot.right and n / patch.width == spot.down
   claim stage_of(output).under(patch, n) == output.index_of(spot.at)
 
-  unfold output.is_under(tile, spot)
+  unfold output.is_under(tile, patch.pose, spot)
 
   // The patch's corner is recorded after wrapping, and wrapping again comes to the same column.
   wraps_once(tile.columns.start, spot.right, output.columns.length)
@@ -63,7 +51,7 @@ proof fn scores_agree<T: Owned + Copy>(
 
   require is_placed(output, tile, patch), corner == block.y * sample.width + block.x
   require covered.size == patch.width * patch.height
-  require every spot in covered { output.is_under(tile, spot) }
+  require every spot in covered { output.is_under(tile, patch.pose, spot) }
   require every n, spot in covered { n == spot.down * patch.width + spot.right }
 
   claim stage_of(output).score(patch, block, sample, difference)
@@ -86,7 +74,8 @@ proof fn pasting_leads_on<T: Owned + Copy>(
 ) {
   spec sample = before.swatch.grid
 
-  require is_placed(before, tile, patch), every spot in taken { before.is_under(tile, spot) }
+  require is_placed(before, tile, patch),
+    every spot in taken { before.is_under(tile, patch.pose, spot) }
   require after.fixed.is_same_size(before.fixed), identical(after.swatch.grid, sample)
   require every index in 0..after.fixed.cells.size {
     identical(after.value(index), before.value(index))

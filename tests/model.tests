@@ -1,8 +1,27 @@
 // A slow, plain account of how much a join shows, which uses none of the package's own working.
-import quilt { Grid, Position }
+import quilt { Grid, Pose, Position }
 
-// A fixed cell has no source.
-pub data Laid { value: Int, source: Position? }
+// A fixed cell has no source and no pose.
+pub data Laid { value: Int, source: Position?, pose: Pose? }
+
+// The places in the sample of a block's cells, arranged as they'd be laid in a patch of this size.
+pub fn posed_block(corner: Position, pose: Pose, width: Size, height: Size) -> Grid<Position> {
+  (across, down) = if pose.quarter_turns % 2 == 0 { (width, height) } else { (height, width) }
+  var block = Grid<Position>.filled_by(across, down, (x, y) => {
+    Position { x: corner.x + if pose.is_mirrored { across - 1 - x } else { x }, y: corner.y + y }
+  })
+
+  // A clockwise turn makes the bottom row into the left column.
+  for _ in 0..pose.quarter_turns {
+    block = Grid<Position>.filled_by(
+      block.height,
+      block.width,
+      (x, y) => block.at(y, block.height - 1 - x),
+    )
+  }
+
+  block
+}
 
 // An excluded cell has this value, which no other cell has.
 pub const poison = -1
@@ -19,7 +38,9 @@ pub fn Measure.between(self, a: Int, b: Int) -> Int {
 }
 
 fn neighbor(sample: Grid<Int>, cell: Laid, right: Int, down: Int) -> Int? {
-  (x, y) = ((try cell.source).x + right, (try cell.source).y + down)
+  source = try cell.source
+  around = posed_block(Position { x: source.x - 1, y: source.y - 1 }, try cell.pose, 3, 3)
+  Position { x, y } = around.at(1 + right, 1 + down)
   if sample.has(x, y) and sample.at(x, y) != poison { sample.at(x, y) } else { none }
 }
 

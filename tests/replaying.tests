@@ -72,7 +72,9 @@ fn Job.landings(self, place: Place, block: Position) -> List<(Position, Laid)> {
   for down, y in place.rows.covers {
     for right, x in place.columns.covers {
       source = Position { x: block.x + right, y: block.y + down }
-      landings.push((Position { x, y }, Laid { value: @sample.at(source.x, source.y), source }))
+      landings.push(
+        (Position { x, y }, Laid { value: @sample.at(source.x, source.y), source, pose: :upright })
+      )
     }
   }
 
@@ -160,7 +162,7 @@ fn Job.replay(self) {
   (width, height, wrap) = (@target.width, @target.height, @options.wrap)
   pairs =
     model.neighboring_pairs(width, height, wrap is :horizontal | :both, wrap is :vertical | :both)
-  var cells = @target.map(cell => cell.map(value => Laid { value, source: none }))
+  var cells = @target.map(cell => cell.map(value => Laid { value, source: none, pose: none }))
   var owners = Grid<Size?>.filled(width, height, none)
   places = @places()
   expect made.patches.size == places.size
@@ -172,6 +174,7 @@ fn Job.replay(self) {
   }
 
   expect made.sources == cells.map(cell => cell?.source)
+  expect made.poses == cells.map(cell => cell?.pose)
   expect made.grid.map(value => some(value)) == cells.map(cell => cell?.value)
   expect made.worst_seams == @worst_seams(cells, owners, pairs)
 }

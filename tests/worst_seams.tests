@@ -8,7 +8,11 @@ fn with_max_seams(job: Job, max_seams: Size) -> Job {
 }
 
 fn laid(made: Quilt<Int>, at: Position) -> Laid {
-  Laid { value: made.grid.at(at.x, at.y), source: made.sources.at(at.x, at.y) }
+  Laid {
+    value: made.grid.at(at.x, at.y),
+    source: made.sources.at(at.x, at.y),
+    pose: made.poses.at(at.x, at.y),
+  }
 }
 
 // Whether a cell could have come from this patch, or is fixed if there's none.
