@@ -11,9 +11,10 @@ import ./grid
 import ./layout { Axis }
 import ./order
 import ./pose
-import ./search
+import ./search { Trial }
 import ./seams
 import ./stitch
+import ./stock { Stock }
 import ./swatch { Swatch }
 
 pub type Grid<T: Owned + Copy> = grid.Grid<T>
@@ -46,8 +47,8 @@ pub data Options {
   // How far above the best score a chosen patch's score may be. More gives more variety.
   tolerance_percent: u32 = 10,
 
-  // How many blocks of the sample are examined for each patch. If the sample has more than this,
-  // they're drawn afresh for each one.
+  // How many candidates are examined for each patch. One is a block of the sample in an allowed
+  // pose. If there are more than this, they're drawn afresh for each patch.
   max_candidates: Positive = 2000,
 
   wrap: Wrap = :neither,
@@ -57,6 +58,9 @@ pub data Options {
 
   // How many of the worst seams to report.
   max_seams: Size = 10,
+
+  // The ways in which a block may be laid, in any order. `Pose.all` has all eight.
+  poses: List<Pose> = [:upright],
 }
 
 // A patch that was laid. Its score is the sum of the differences between its cells and those that
@@ -100,6 +104,7 @@ pub type Problem =
   | overlap_too_large
   | mask_size_differs
   | too_many_cells
+  | no_poses
   | no_room_for_patch(width: Size, height: Size)
 
 Problem is Shown {
@@ -108,6 +113,7 @@ Problem is Shown {
       :overlap_too_large => "the overlap has to be less than half of patch_size"
       :mask_size_differs => "the mask isn't the same size as the sample"
       :too_many_cells => "the output has more cells than a list can hold"
+      :no_poses => "poses has to list at least one way to lay a block"
       :no_room_for_patch(width, height) =>
         "the sample has no usable block of {width} by {height} cells, so try a smaller patch_size"
     }
@@ -132,6 +138,8 @@ pub fn extend<T: Owned + Copy>(
     fails :overlap_too_large
   } else if not options.has_mask_for(sample) {
     fails :mask_size_differs
+  } else if options.poses.is_empty() {
+    fails :no_poses
   } else if width > 0 and height > 0 and not options.has_room(sample, none, shape) {
     fails :no_room_for_patch(across, down) and (across, down) == shape
   } else {
@@ -169,6 +177,8 @@ pub fn fill<T: Owned + Copy>(
     fails :overlap_too_large
   } else if not options.has_mask_for(sample) {
     fails :mask_size_differs
+  } else if options.poses.is_empty() {
+    fails :no_poses
   } else if target.cells.any(cell => cell is none) and not options.has_room(sample, none, shape) {
     fails :no_room_for_patch(across, down) and (across, down) == shape
   } else {
@@ -192,6 +202,7 @@ pub fn fill<T: Owned + Copy>(
   overlap = options.overlap else ((options.patch_size + 1) / 4)
   if 2 * overlap >= options.patch_size { fail :overlap_too_large }
   excluded = excluded_from(sample, options)
+  if options.poses.is_empty() { fail :no_poses }
 
   // A target with no cells may still have a side that's far too long to divide into patches.
   if target.cells.all(cell => cell is not none) {
@@ -203,13 +214,13 @@ pub fn fill<T: Owned + Copy>(
   columns = Axis.new(target.width, options.wrap.joins_sides, options.patch_size, overlap)
   rows = Axis.new(target.height, options.wrap.joins_top_and_bottom, options.patch_size, overlap)
   swatch = Swatch { grid: sample, excluded }
-  blocks = swatch.clear_blocks(columns.patch_size, rows.patch_size)
-  proof blocks_are_allowed(blocks, swatch, options, shape)
-  if blocks.is_empty() { fail :no_room_for_patch(columns.patch_size, rows.patch_size) }
+  stock = Stock.new(swatch, options.poses, columns.patch_size, rows.patch_size)
+  proof blocks_are_allowed(stock, swatch, options, shape)
+  if stock.poses.is_empty() { fail :no_room_for_patch(columns.patch_size, rows.patch_size) }
 
   var output = Canvas<T>.new(swatch, target, columns, rows)
   spec first = stage_of(output)
-  patches = lay_patches(edit output, blocks, options, edit rng, difference)
+  patches = lay_patches(edit output, stock, options, edit rng, difference)
   worst_seams = seams.worst(output, options.max_seams, difference)
   (values, sources) = output.finish()
   made = Quilt { grid: values, sources, poses: output.poses(), patches, worst_seams }
@@ -233,6 +244,8 @@ pub fn repair<T: Owned + Copy>(
     fails :mask_size_differs
   } else if not options.has_valid_overlap() {
     fails :overlap_too_large
+  } else if options.poses.is_empty() {
+    fails :no_poses
   } else if holes.cells.has(true) and not options.has_room(picture, holes, shape) {
     fails :no_room_for_patch(across, down) and (across, down) == shape
   } else {
@@ -263,8 +276,9 @@ pub fn repair<T: Owned + Copy>(
   target = picture.combine(holes, (cell, is_hole) => if is_hole { none } else { some(cell) })
   unusable = excluded.combine(holes, (is_excluded, is_hole) => is_excluded or is_hole)
   stricter = Options { ..options, excluded: unusable }
-  prove every corner: Position {
-    stricter.allows(picture, none, corner, shape) == options.allows(picture, holes, corner, shape)
+  prove every candidate: Candidate {
+    stricter.offers(picture, none, candidate, shape)
+      == options.offers(picture, holes, candidate, shape)
   }
 
   fill(picture, target, stricter, edit rng, difference)
@@ -289,16 +303,15 @@ fn unchanged<T: Owned + Copy>(target: Grid<T?>) -> Quilt<T> {
 
 fn lay_patches<T: Owned + Copy>(
   edit output: Canvas<T>,
-  blocks: [Position],
+  stock: Stock,
   options: Options,
   edit rng: random.Rng,
   difference: fn(T, T) -> u32,
 ) -> List<Patch> {
-  proved require every corner in blocks {
-    output.swatch.is_clear(corner, output.columns.patch_size, output.rows.patch_size)
+  proved require every candidate: Candidate {
+    if stock.has(candidate) { output.can_use(candidate) }
   }
 
-  proved require blocks.all_distinct(block => block)
   claim every patch in result { patch.is_within(options.tolerance_percent) }
   claim output.is_complete()
   claim every patch in result {
@@ -306,7 +319,7 @@ fn lay_patches<T: Owned + Copy>(
   }
 
   claim any history: History<T> {
-    history.records(old output, output, result, blocks, options.max_candidates, difference)
+    history.records(old output, output, result, stock, options.max_candidates, difference)
   }
 
   var patches = List<Patch>()
@@ -323,16 +336,12 @@ fn lay_patches<T: Owned + Copy>(
       old output,
       output,
       patches,
-      blocks,
+      stock,
       options.max_candidates,
       difference,
     )
 
-    candidates = rng.sample(blocks, options.max_candidates)
-    prove is_drawn_from(candidates, blocks, options.max_candidates) by {
-      pigeonhole(candidates, block => block, blocks)
-    }
-
+    candidates = stock.draw(options.max_candidates, edit rng)
     patches.push(
       lay_patch(
         edit output,
@@ -358,15 +367,12 @@ fn lay_patch<T: Owned + Copy>(
   edit output: Canvas<T>,
   tile: Tile,
   number: Size,
-  candidates: [Position],
+  candidates: [Candidate],
   tolerance_percent: u32,
   edit rng: random.Rng,
   difference: fn(T, T) -> u32,
 ) -> Patch {
-  proved require every corner in candidates {
-    output.swatch.is_clear(corner, output.columns.patch_size, output.rows.patch_size)
-  }
-
+  proved require every candidate in candidates { output.can_use(candidate) }
   proved require output.has_tile(tile)
   claim result.is_within(tolerance_percent)
   claim (result.width, result.height) == (output.columns.patch_size, output.rows.patch_size)
@@ -376,18 +382,19 @@ fn lay_patch<T: Owned + Copy>(
     if tile.has_in_core(at) or (old output).is_filled(at.x, at.y) { output.is_filled(at.x, at.y) }
   }
 
-  covered = output.covered(tile, :upright)
   sample = output.swatch.grid
-  corners = candidates.map(corner => Size(corner.y * sample.width + corner.x))
-  choice = search.choose(
-    sample.cells,
-    corners,
-    output.overlap(covered, difference),
-    tolerance_percent,
-    edit rng,
-    difference,
-  )
-  chosen = Candidate { corner: candidates[choice.candidate], pose: :upright }
+  trials = candidates.map(candidate => Trial {
+    corner: candidate.corner.y * sample.width + candidate.corner.x,
+    overlap: Int(candidate.pose),
+  })
+
+  overlaps = Pose.all.map(way => {
+    if not candidates.any(candidate => candidate.pose == way) { return [] }
+    output.overlap(output.covered(tile, way), difference)
+  })
+
+  choice = search.choose(sample.cells, trials, overlaps, tolerance_percent, edit rng, difference)
+  chosen = candidates[choice.candidate]
   patch = Patch {
     at: output.place_of(tile),
     source: chosen.corner,
@@ -400,11 +407,19 @@ fn lay_patch<T: Owned + Copy>(
   }
 
   spec before = output
-  prove every n, block in candidates {
-    stage_of(output).score(patch, block, sample, difference)
-      == covered.sum(spot => output.spot_score(spot, corners[n], difference))
+  prove every n, candidate in candidates {
+    stage_of(output).score(patch, candidate, sample, difference)
+      == search.trial_score(sample.cells, trials[n], overlaps, difference)
   } by {
-    scores_agree(output, tile, patch, covered, block, corners[n], difference)
+    scores_agree(
+      output,
+      tile,
+      patch,
+      output.covered(tile, candidate.pose),
+      candidate,
+      trials[n].corner,
+      difference,
+    )
   }
 
   prove stage_of(output).ranks(patch, candidates, sample, difference)

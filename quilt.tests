@@ -1,14 +1,19 @@
 import ./tests/jobs { distance, random_job }
+import ./tests/model
 
-// The score of a block in a tile's place, worked out a cell at a time.
-fn plain_score(output: Canvas<Int>, tile: Tile, block: Position) -> Int {
+// The score of a candidate in a tile's place, worked out a cell at a time.
+fn plain_score(output: Canvas<Int>, tile: Tile, candidate: Candidate) -> Int {
+  block = model.posed_block(
+    candidate.corner, candidate.pose, output.columns.patch_size, output.rows.patch_size,
+  )
   var score = 0
   for down in 0..output.rows.patch_size {
     for right in 0..output.columns.patch_size {
       x = (tile.columns.start + right).floor_mod(output.fixed.width)
       y = (tile.rows.start + down).floor_mod(output.fixed.height)
       if output.cell(Position { x, y }) is some(cell) {
-        score += (cell.value - output.swatch.grid.at(block.x + right, block.y + down)).abs()
+        source = block.at(right, down)
+        score += (cell.value - output.swatch.grid.at(source.x, source.y)).abs()
       }
     }
   }
@@ -24,12 +29,14 @@ test "a patch's scores are measured against all that lies under it" (seed: Int) 
   excluded = excluded_from(job.sample, job.options)
   var output = Canvas<Int>.new(Swatch { grid: job.sample, excluded }, job.target, columns, rows)
   var rng = random.new(seed)
-  blocks = output.swatch.clear_blocks(output.columns.patch_size, output.rows.patch_size)
+  stock =
+    Stock.new(output.swatch, job.options.poses, output.columns.patch_size, output.rows.patch_size)
   for number, tile in order.tiles_to_fill(output) {
-    candidates = rng.sample(blocks, 5)
-    scores = candidates.map(block => plain_score(output, tile, block))
+    candidates = stock.draw(5, edit rng)
+    scores = candidates.map(candidate => plain_score(output, tile, candidate))
     patch = lay_patch(edit output, tile, number, candidates, 20, edit rng, distance)
-    expect candidates.find(patch.source) is some(chosen) and patch.score == scores[chosen]
+    expect candidates.find(Candidate { corner: patch.source, pose: patch.pose }) is some(chosen)
+      and patch.score == scores[chosen]
     expect scores.min() == patch.best_score and patch.examined == candidates.size
   }
 }

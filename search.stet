@@ -6,59 +6,63 @@ import random
 // left corner in the sample to the index of the cell that would land on the first of them.
 pub data Run<T: Owned + Copy> { offset: Size, values: List<T> }
 
+// A candidate to score: the index in the sample of its block's top left corner, and the position in
+// the list of overlaps of the one that's arranged for its pose.
+pub data Trial { corner: Size, overlap: Size }
+
 // `candidate` is a position in the list of candidates.
 pub data Choice { candidate: Size, score: Int, best_score: Int }
 
 type Contender { candidate: Size, score: Int }
 
-// Picks at random among the candidates that score within the tolerance of the best one. Each
-// candidate is the index in `sample` of a block's top left corner.
+// Picks at random among the candidates that score within the tolerance of the best one.
 pub fn choose<T: Owned + Copy>(
   sample: [T],
-  candidates: [Size],
-  overlap: [Run<T>],
+  candidates: [Trial],
+  overlaps: [List<Run<T>>],
   tolerance_percent: u32,
   edit rng: random.Rng,
   difference: fn(T, T) -> u32,
 ) -> Choice {
-  require candidates.max() is some(furthest) and furthest + reach(overlap) <= sample.size
+  require not candidates.is_empty(), all_fit(candidates, overlaps, sample.size)
   claim result.candidate < candidates.size
-  claim result.score == full_score(sample, candidates[result.candidate], overlap, difference)
-  claim every corner in candidates {
-    result.best_score <= full_score(sample, corner, overlap, difference)
+  claim result.score == trial_score(sample, candidates[result.candidate], overlaps, difference)
+  claim every trial in candidates {
+    result.best_score <= trial_score(sample, trial, overlaps, difference)
   }
 
-  claim any corner in candidates {
-    result.best_score == full_score(sample, corner, overlap, difference)
+  claim any trial in candidates {
+    result.best_score == trial_score(sample, trial, overlaps, difference)
   }
 
   claim result.best_score <= result.score
   claim 100 * result.score <= (100 + tolerance_percent) * result.best_score
 
   var best = Int.max_value(), limit = Int.max_value(), contenders = List<Contender>()
-  for candidate, corner in candidates {
+  for candidate, trial in candidates {
     invariant 0 <= best <= limit
     invariant if contenders.is_empty() {
       best == Int.max_value()
     } else {
-      any earlier in candidates { best == full_score(sample, earlier, overlap, difference) }
+      any earlier in candidates { best == trial_score(sample, earlier, overlaps, difference) }
     }
 
     invariant 100 * limit <= (100 + tolerance_percent) * best
 
     // A candidate that was given up on is over the limit, so it can't have been the best.
     invariant every earlier in candidates[..candidate] {
-      best <= full_score(sample, earlier, overlap, difference)
+      best <= trial_score(sample, earlier, overlaps, difference)
     }
 
     invariant every contender in contenders {
       contender.candidate < candidate
         and best <= contender.score
         and contender.score
-          == full_score(sample, candidates[contender.candidate], overlap, difference)
+          == trial_score(sample, candidates[contender.candidate], overlaps, difference)
     }
 
-    score = score_up_to(limit, sample, corner, overlap, difference) else continue
+    score =
+      score_up_to(limit, sample, trial.corner, overlaps[trial.overlap], difference) else continue
     if score < best {
       best = score
       limit = highest_allowed(best, tolerance_percent)
@@ -70,6 +74,15 @@ pub fn choose<T: Owned + Copy>(
   contenders.retain(contender => contender.score <= limit)
   winner = contenders[rng.below(contenders.size)]
   Choice { candidate: winner.candidate, score: winner.score, best_score: best }
+}
+
+fn all_fit<T: Owned + Copy>(
+  candidates: [Trial],
+  overlaps: [List<Run<T>>],
+  sample_size: Size,
+) -> Bool {
+  reaches = overlaps.map(overlap => reach(overlap))
+  candidates.all(trial => trial.corner + reaches[trial.overlap] <= sample_size)
 }
 
 // How many cells of the sample an overlap spans, from a block's top left corner.
@@ -112,6 +125,16 @@ simd fn score_up_to<T: Owned + Copy>(
   }
 
   score
+}
+
+pub spec fn trial_score<T: Owned + Copy>(
+  sample: [T],
+  trial: Trial,
+  overlaps: [List<Run<T>>],
+  difference: fn(T, T) -> u32,
+) -> Int {
+  if trial.overlap >= overlaps.size { return 0 }
+  full_score(sample, trial.corner, overlaps[trial.overlap], difference)
 }
 
 // The sum of the differences across the whole overlap, for the block that has this corner.

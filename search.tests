@@ -5,11 +5,11 @@ fn distance(a: u8, b: u8) -> u32 { u32((Int(a) - Int(b)).abs()) }
 // The cells that are picked from a sample by 200 searches for a single 0.
 fn picks(sample: [u8], tolerance_percent: u32) -> List<u8> {
   var rng = random.new(1), picked = Set<u8>()
-  candidates: List<Size> = List.filled_by(sample.size, index => Size(index))
-  overlap = [Run<u8> { offset: 0, values: [0] }]
+  candidates = List.filled_by(sample.size, index => Trial { corner: index, overlap: 0 })
+  overlaps: List<List<Run<u8>>> = [[Run<u8> { offset: 0, values: [0] }]]
   for _ in 0..200 {
     picked.add(
-      sample[choose(sample, candidates, overlap, tolerance_percent, edit rng, distance).candidate]
+      sample[choose(sample, candidates, overlaps, tolerance_percent, edit rng, distance).candidate]
     )
   }
 
@@ -28,18 +28,19 @@ test "a huge tolerance of a huge score doesn't overflow" {
 
 test "stopping early changes no score" (sample: [u8; 12], laid: [u8; 3], tolerance: u8, seed: Int) {
   var rng = random.new(seed)
-  candidates: List<Size> = [7, 0, 3, 1, 6, 2, 5, 4]
-  overlap = [
+  corners: List<Size> = [7, 0, 3, 1, 6, 2, 5, 4]
+  overlap: List<Run<u8>> = [
     Run<u8> { offset: 0, values: [laid[0]] },
     Run<u8> { offset: 3, values: [laid[1], laid[2]] },
   ]
-  scores = candidates.map(corner => {
+  scores = corners.map(corner => {
     [(0, 0), (1, 3), (2, 4)].sum(
       ((cell, offset)) => (Int(laid[cell]) - Int(sample[corner + offset])).abs()
     )
   })
 
-  choice = choose(sample, candidates, overlap, tolerance, edit rng, distance)
+  candidates = corners.map(corner => Trial { corner, overlap: 0 })
+  choice = choose(sample, candidates, [overlap], tolerance, edit rng, distance)
   expect choice.score == scores[choice.candidate] and scores.min() == choice.best_score
   expect choice.score * 100 <= choice.best_score * (100 + Int(tolerance))
 }

@@ -85,3 +85,7 @@ pub fn Stock.draw_where(
 
   rng.sample(wanted, count)
 }
+
+pub spec fn Stock.has(self, candidate: Candidate) -> Bool {
+  @poses.has(candidate.pose) and @corners(candidate.pose).has(candidate.corner)
+}

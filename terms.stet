@@ -7,6 +7,8 @@ pub spec fn Quilt.has_size(self, width: Int, height: Int) -> Bool {
     and @grid.height == height
     and @sources.width == width
     and @sources.height == height
+    and @poses.width == width
+    and @poses.height == height
 }
 
 // The cell has this value, and is recorded as fixed.
@@ -52,7 +54,7 @@ pub spec fn Quilt.has_true_scores(
 
 // What each patch found and examined, and what the last one left. The code doesn't keep these.
 pub spec data History<T: Owned + Copy> { steps: List<Step<T>>, last: Stage<T> }
-pub spec data Step<T: Owned + Copy> { before: Stage<T>, candidates: List<Position> }
+pub spec data Step<T: Owned + Copy> { before: Stage<T>, candidates: List<Candidate> }
 
 pub spec fn History.before(self, number: Int) -> Stage<T> {
   if 0 <= number < @steps.size { @steps[number].before } else { @last }
@@ -86,64 +88,72 @@ pub spec fn Quilt.runs_between(self, first: Stage<T>, last: Stage<T>) -> Bool {
     }
 }
 
-// The candidates are different blocks that may be used. There are `max_candidates` of them, or else
+// The candidates are all different, and may be used. There are `max_candidates` of them, or else
 // they're all that the sample has.
 pub spec fn Options.could_draw<T: Owned + Copy>(
   self,
-  candidates: [Position],
+  candidates: [Candidate],
   sample: Grid<T>,
   holes: Grid<Bool>?,
   shape: (Int, Int),
 ) -> Bool {
   candidates.size <= @max_candidates
-    and candidates.all_distinct(block => block)
-    and every block in candidates { @allows(sample, holes, block, shape) }
-    and (candidates.size == @max_candidates or every block: Position {
-      if @allows(sample, holes, block, shape) { candidates.has(block) }
+    and candidates.all_distinct(candidate => candidate)
+    and every candidate in candidates { @offers(sample, holes, candidate, shape) }
+    and (candidates.size == @max_candidates or every candidate: Candidate {
+      if @offers(sample, holes, candidate, shape) { candidates.has(candidate) }
     })
 }
 
 // The output between two patches. A cell is none while it's empty.
 pub spec data Stage<T: Owned + Copy> { width: Int, height: Int, cells: List<T?> }
 
-// The index of the cell under a patch's nth, in reading order. It may be across an edge that wraps.
-pub spec fn Stage.under(self, patch: Patch, n: Int) -> Int {
-  if @width <= 0 or @height <= 0 or patch.width == 0 { return 0 }
-  (x, y) = (patch.at.x + n % patch.width, patch.at.y + n / patch.width)
-  y.floor_mod(@height) * @width + x.floor_mod(@width)
+pub spec fn Patch.candidate(self) -> Candidate { Candidate { corner: @source, pose: @pose } }
+
+// How wide a block has to be to make this patch in this pose.
+pub spec fn Patch.block_width(self, pose: Pose) -> Int { pose.turned_shape((@width, @height)).0 }
+
+// The index of the cell that a block's nth, in reading order, lands on in a patch's place. It may
+// be across an edge that wraps.
+pub spec fn Stage.under(self, patch: Patch, pose: Pose, n: Int) -> Int {
+  across = patch.block_width(pose)
+  if @width <= 0 or @height <= 0 or across == 0 { return 0 }
+  (x, y) = pose.moved(n % across, n / across, (patch.width, patch.height))
+  (patch.at.y + y).floor_mod(@height) * @width + (patch.at.x + x).floor_mod(@width)
 }
 
-// The index in the sample of the nth cell of a block that's the size of this patch.
-pub spec fn Patch.in_block(self, corner: Position, n: Int, sample_width: Int) -> Int {
-  if @width == 0 { return 0 }
-  (corner.y + n / @width) * sample_width + corner.x + n % @width
+// The index in the sample of the nth cell of a candidate's block, for a patch of this size.
+pub spec fn Patch.in_block(self, candidate: Candidate, n: Int, sample_width: Int) -> Int {
+  across = @block_width(candidate.pose)
+  if across == 0 { return 0 }
+  (candidate.corner.y + n / across) * sample_width + candidate.corner.x + n % across
 }
 
-// What a block scores in a patch's place: the sum of its differences from all that's under it.
+// What a candidate scores in a patch's place: the sum of its differences from all that's under it.
 pub spec fn Stage.score(
   self,
   patch: Patch,
-  block: Position,
+  candidate: Candidate,
   sample: Grid<T>,
   difference: fn(T, T) -> u32,
 ) -> Int {
   opaque
 
   range_list(0, patch.width * patch.height)
-    .sum(n => @nth_score(patch, block, n, sample, difference))
+    .sum(n => @nth_score(patch, candidate, n, sample, difference))
 }
 
 pub spec fn Stage.nth_score(
   self,
   patch: Patch,
-  block: Position,
+  candidate: Candidate,
   n: Int,
   sample: Grid<T>,
   difference: fn(T, T) -> u32,
 ) -> Int {
-  cell = @cells.get(@under(patch, n)) else return 0
+  cell = @cells.get(@under(patch, candidate.pose, n)) else return 0
   laid = cell else return 0
-  landing = sample.cells.get(patch.in_block(block, n, sample.width)) else return 0
+  landing = sample.cells.get(patch.in_block(candidate, n, sample.width)) else return 0
   difference(laid, landing)
 }
 
@@ -152,17 +162,21 @@ pub spec fn Stage.nth_score(
 pub spec fn Stage.ranks(
   self,
   patch: Patch,
-  candidates: [Position],
+  candidates: [Candidate],
   sample: Grid<T>,
   difference: fn(T, T) -> u32,
 ) -> Bool {
   opaque
 
   candidates.size == patch.examined
-    and candidates.has(patch.source)
-    and patch.score == @score(patch, patch.source, sample, difference)
-    and every block in candidates { patch.best_score <= @score(patch, block, sample, difference) }
-    and any block in candidates { patch.best_score == @score(patch, block, sample, difference) }
+    and candidates.has(patch.candidate())
+    and patch.score == @score(patch, patch.candidate(), sample, difference)
+    and every candidate in candidates {
+      patch.best_score <= @score(patch, candidate, sample, difference)
+    }
+    and any candidate in candidates {
+      patch.best_score == @score(patch, candidate, sample, difference)
+    }
 }
 
 // Each cell of the next stage is as it was, or is the cell of the patch's block that lands on it.
@@ -172,8 +186,8 @@ pub spec fn Stage.leads_to(self, next: Stage<T>, patch: Patch, sample: Grid<T>) 
   (next.width, next.height, next.cells.size) == (@width, @height, @cells.size)
     and every index, cell in next.cells {
       identical(cell, @cells[index]) or any n in 0..patch.width * patch.height {
-        index == @under(patch, n)
-          and identical(cell, sample.cells.get(patch.in_block(patch.source, n, sample.width)))
+        index == @under(patch, patch.pose, n)
+          and identical(cell, sample.cells.get(patch.in_block(patch.candidate(), n, sample.width)))
       }
     }
 }
@@ -217,13 +231,25 @@ pub spec fn Options.allows<T: Owned + Copy>(
   }
 }
 
+// The pose is allowed, and so is the block that it would make into a patch of this shape.
+pub spec fn Options.offers<T: Owned + Copy>(
+  self,
+  sample: Grid<T>,
+  holes: Grid<Bool>?,
+  candidate: Candidate,
+  shape: (Int, Int),
+) -> Bool {
+  @poses.has(candidate.pose)
+    and @allows(sample, holes, candidate.corner, candidate.pose.turned_shape(shape))
+}
+
 pub spec fn Options.has_room<T: Owned + Copy>(
   self,
   sample: Grid<T>,
   holes: Grid<Bool>?,
   shape: (Int, Int),
 ) -> Bool {
-  any corner: Position { @allows(sample, holes, corner, shape) }
+  any candidate: Candidate { @offers(sample, holes, candidate, shape) }
 }
 
 pub spec fn is_marked(mask: Grid<Bool>?, x: Int, y: Int) -> Bool {

@@ -20,22 +20,30 @@ proof fn wraps_once(start: Int, offset: Int, length: Int) {
   claim (start.floor_mod(length) + offset).floor_mod(length) == (start + offset).floor_mod(length)
 }
 
-proof fn spot_is_nth<T: Owned + Copy>(output: Canvas<T>, tile: Tile, patch: Patch, spot: Covered) {
-  spec n = spot.down * patch.width + spot.right
+proof fn spot_is_nth<T: Owned + Copy>(
+  output: Canvas<T>,
+  tile: Tile,
+  patch: Patch,
+  way: Pose,
+  spot: Covered,
+) {
+  spec across = patch.block_width(way)
+  spec n = spot.down * across + spot.right
 
-  require is_placed(output, tile, patch), output.is_under(tile, patch.pose, spot)
+  require is_placed(output, tile, patch), output.is_under(tile, way, spot)
 
   claim 0 <= n < patch.width * patch.height
-  claim n % patch.width == spot.right and n / patch.width == spot.down
-  claim stage_of(output).under(patch, n) == output.index_of(spot.at)
+  claim n % across == spot.right and n / across == spot.down
+  claim stage_of(output).under(patch, way, n) == output.index_of(spot.at)
 
-  unfold output.is_under(tile, patch.pose, spot)
+  unfold output.is_under(tile, way, spot)
+  (x, y) = way.moved(spot.right, spot.down, output.patch_shape())
 
   // The patch's corner is recorded after wrapping, and wrapping again comes to the same column.
-  wraps_once(tile.columns.start, spot.right, output.columns.length)
+  wraps_once(tile.columns.start, x, output.columns.length)
 
   // The rows go the same way.
-  wraps_once(tile.rows.start, spot.down, output.rows.length)
+  wraps_once(tile.rows.start, y, output.rows.length)
 }
 
 proof fn scores_agree<T: Owned + Copy>(
@@ -43,25 +51,28 @@ proof fn scores_agree<T: Owned + Copy>(
   tile: Tile,
   patch: Patch,
   covered: [Covered],
-  block: Position,
+  candidate: Candidate,
   corner: Int,
   difference: fn(T, T) -> u32,
 ) {
   spec sample = output.swatch.grid
 
-  require is_placed(output, tile, patch), corner == block.y * sample.width + block.x
+  require is_placed(output, tile, patch),
+    corner == candidate.corner.y * sample.width + candidate.corner.x
   require covered.size == patch.width * patch.height
-  require every spot in covered { output.is_under(tile, patch.pose, spot) }
-  require every n, spot in covered { n == spot.down * patch.width + spot.right }
+  require every spot in covered { output.is_under(tile, candidate.pose, spot) }
+  require every n, spot in covered {
+    n == spot.down * patch.block_width(candidate.pose) + spot.right
+  }
 
-  claim stage_of(output).score(patch, block, sample, difference)
+  claim stage_of(output).score(patch, candidate, sample, difference)
     == covered.sum(spot => output.spot_score(spot, corner, difference))
 
   prove every n, spot in covered {
-    stage_of(output).nth_score(patch, block, n, sample, difference)
+    stage_of(output).nth_score(patch, candidate, n, sample, difference)
       == output.spot_score(spot, corner, difference)
   } by {
-    spot_is_nth(output, tile, patch, spot)
+    spot_is_nth(output, tile, patch, candidate.pose, spot)
   }
 }
 
@@ -87,23 +98,25 @@ proof fn pasting_leads_on<T: Owned + Copy>(
   prove every spot in taken, index in 0..after.fixed.cells.size {
     if after.is_pasted(index, spot, patch.source) {
       any n in 0..patch.width * patch.height {
-        index == stage_of(before).under(patch, n)
+        index == stage_of(before).under(patch, patch.pose, n)
           and identical(
             after.value(index),
-            sample.cells.get(patch.in_block(patch.source, n, sample.width)),
+            sample.cells.get(patch.in_block(patch.candidate(), n, sample.width)),
           )
       }
     }
   } by {
-    spot_is_nth(before, tile, patch, spot)
+    spot_is_nth(before, tile, patch, patch.pose, spot)
   }
 }
 
-spec fn is_drawn_from(candidates: [Position], blocks: [Position], count: Int) -> Bool {
+spec fn is_drawn_from(candidates: [Candidate], stock: Stock, count: Int) -> Bool {
   candidates.size <= count
-    and candidates.all_distinct(block => block)
-    and every block in candidates { blocks.has(block) }
-    and (candidates.size == count or every block in blocks { candidates.has(block) })
+    and candidates.all_distinct(candidate => candidate)
+    and every candidate in candidates { stock.has(candidate) }
+    and (candidates.size == count or every candidate: Candidate {
+      if stock.has(candidate) { candidates.has(candidate) }
+    })
 }
 
 // The history leads from one canvas to the other by these patches.
@@ -112,25 +125,27 @@ spec fn History.records(
   start: Canvas<T>,
   end: Canvas<T>,
   patches: [Patch],
-  blocks: [Position],
+  stock: Stock,
   max_candidates: Int,
   difference: fn(T, T) -> u32,
 ) -> Bool {
   @explains(patches, end.swatch.grid, difference)
     and identical(@before(0), stage_of(start))
     and identical(@last, stage_of(end))
-    and every step in @steps { is_drawn_from(step.candidates, blocks, max_candidates) }
+    and every step in @steps { is_drawn_from(step.candidates, stock, max_candidates) }
 }
 
-// The swatch's clear blocks are just those that the options allow.
+// The stock's candidates are just those that the options offer.
 proof fn blocks_are_allowed<T: Owned + Copy>(
-  blocks: [Position],
+  stock: Stock,
   swatch: Swatch<T>,
   options: Options,
   shape: (Int, Int),
 ) {
-  require every corner: Position {
-    blocks.has(corner) == swatch.is_clear(corner, shape.0, shape.1)
+  require every candidate: Candidate {
+    (width, height) = candidate.pose.turned_shape(shape)
+    stock.has(candidate)
+      == (options.poses.has(candidate.pose) and swatch.is_clear(candidate.corner, width, height))
   }
 
   require if options.excluded is some(mask) {
@@ -139,9 +154,9 @@ proof fn blocks_are_allowed<T: Owned + Copy>(
     every is_excluded in swatch.excluded.cells { not is_excluded }
   }
 
-  claim blocks.is_empty() != options.has_room(swatch.grid, none, shape)
+  claim stock.poses.is_empty() != options.has_room(swatch.grid, none, shape)
   claim every step: Step<T> {
-    if is_drawn_from(step.candidates, blocks, options.max_candidates) {
+    if is_drawn_from(step.candidates, stock, options.max_candidates) {
       options.could_draw(step.candidates, swatch.grid, none, shape)
     }
   }

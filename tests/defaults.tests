@@ -1,7 +1,7 @@
 // People keep a seed in place of a picture, so a new option mustn't change what the defaults give.
 import quilt { Grid, Options, Quilt }
 import random
-import ./jobs { distance, random_job }
+import ./jobs { Job, distance, random_job }
 
 fn numbers_in(made: Quilt<Int>) -> List<Int> {
   made.sources.cells.flat_map(source => [source?.x else -1, source?.y else -1])
@@ -16,7 +16,12 @@ fn fingerprint(numbers: [Int]) -> Int {
 }
 
 test "small fills give what they did before there were poses and spacing" {
-  fingerprints = List.filled_by(200, seed => fingerprint(numbers_in(random_job(seed).run())))
+  fingerprints = List.filled_by(200, seed => {
+    job = random_job(seed)
+    plain = Job { ..job, options: Options { ..job.options, poses: [:upright] } }
+    fingerprint(numbers_in(plain.run()))
+  })
+
   expect fingerprint(fingerprints) == 624969397
 }
 

@@ -146,12 +146,14 @@ test "each refusal says what's wrong" {
     :overlap_too_large,
     :mask_size_differs,
     :too_many_cells,
+    :no_poses,
     :no_room_for_patch(5, 2),
   ]
   expect problems.map(problem => "{problem}") == [
     "the overlap has to be less than half of patch_size",
     "the mask isn't the same size as the sample",
     "the output has more cells than a list can hold",
+    "poses has to list at least one way to lay a block",
     "the sample has no usable block of 5 by 2 cells, so try a smaller patch_size",
   ]
 }

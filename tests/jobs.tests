@@ -1,5 +1,5 @@
 // Small random jobs that use every option at once.
-import quilt { Grid, Options, Quilt, Wrap }
+import quilt { Grid, Options, Pose, Quilt, Wrap }
 import random
 import ./model { Measure, poison }
 
@@ -41,7 +41,14 @@ pub fn random_job(seed: Int) -> Job {
     excluded: sample.map(cell => cell == poison),
   }
 
-  Job { sample, target, options, measure: Measure.all[rng.below(3)], seed }
+  measure = Measure.all[rng.below(3)]
+  poses: List<Pose> = if rng.chance(0.3) {
+    [:upright]
+  } else {
+    List.filled_by(rng.between(1, 9), _ => Pose.all[rng.below(8)])
+  }
+
+  Job { sample, target, options: Options { ..options, poses }, measure, seed }
 }
 
 pub fn Job.run(self) -> Quilt<Int> {

@@ -19,6 +19,7 @@ test "the defaults are those in the README" {
     wrap: :neither,
     excluded: none,
     max_seams: 10,
+    poses: [:upright],
   }
 }
 

@@ -1,6 +1,7 @@
 // Makes each quilt again, slowly and plainly. All that this takes from the package's result is
-// which block was drawn and picked for each patch, and everything else has to come out the same.
-import quilt { Grid, Join, Options, Patch, Position, Seam }
+// which candidate was drawn and picked for each patch, and everything else has to come out the
+// same.
+import quilt { Candidate, Grid, Join, Options, Patch, Pose, Position, Seam }
 import random
 import ./jobs { Job, random_job }
 import ./model { Laid, Pair, poison }
@@ -57,23 +58,29 @@ fn Job.places(self) -> List<Place> {
   })
 }
 
-fn Job.blocks(self, width: Int, height: Int) -> List<Position> {
-  corners =
-    positions(numbers(0, @sample.width - width + 1), numbers(0, @sample.height - height + 1))
-  corners.filter(corner => {
-    positions(numbers(corner.x, corner.x + width), numbers(corner.y, corner.y + height))
-      .all(at => @sample.at(at.x, at.y) != poison)
-  })
+fn Job.candidates(self, width: Size, height: Size) -> List<Candidate> {
+  corners = positions(numbers(0, @sample.width), numbers(0, @sample.height))
+  Pose.all
+    .filter(pose => @options.poses.has(pose))
+    .flat_map(pose => corners.map(corner => Candidate { corner, pose }))
+    .filter(candidate => {
+      model.posed_block(candidate.corner, candidate.pose, width, height).cells
+        .all(at => @sample.has(at.x, at.y) and @sample.at(at.x, at.y) != poison)
+    })
 }
 
-// Pairs each cell of the output under a place with the cell of a block that would land on it.
-fn Job.landings(self, place: Place, block: Position) -> List<(Position, Laid)> {
+fn candidate_of(patch: Patch) -> Candidate { Candidate { corner: patch.source, pose: patch.pose } }
+
+// Pairs each cell of the output under a place with the cell of a candidate that would land on it.
+fn Job.landings(self, place: Place, candidate: Candidate) -> List<(Position, Laid)> {
+  Candidate { corner, pose } = candidate
+  block = model.posed_block(corner, pose, place.columns.covers.size, place.rows.covers.size)
   var landings = List<(Position, Laid)>()
   for down, y in place.rows.covers {
     for right, x in place.columns.covers {
-      source = Position { x: block.x + right, y: block.y + down }
+      source = block.at(right, down)
       landings.push(
-        (Position { x, y }, Laid { value: @sample.at(source.x, source.y), source, pose: :upright })
+        (Position { x, y }, Laid { value: @sample.at(source.x, source.y), source, pose })
       )
     }
   }
@@ -81,8 +88,8 @@ fn Job.landings(self, place: Place, block: Position) -> List<(Position, Laid)> {
   landings
 }
 
-fn Job.score(self, cells: Grid<Laid?>, place: Place, block: Position) -> Int {
-  @landings(place, block).sum(((at, fresh)) => {
+fn Job.score(self, cells: Grid<Laid?>, place: Place, candidate: Candidate) -> Int {
+  @landings(place, candidate).sum(((at, fresh)) => {
     cells.at(at.x, at.y).map(cell => @measure.between(cell.value, fresh.value)) else 0
   })
 }
@@ -90,15 +97,15 @@ fn Job.score(self, cells: Grid<Laid?>, place: Place, block: Position) -> Int {
 fn Job.check_choice(self, cells: Grid<Laid?>, place: Place, patch: Patch) {
   expect patch.at == Position { x: place.columns.covers[0], y: place.rows.covers[0] }
   expect patch.width == place.columns.covers.size and patch.height == place.rows.covers.size
-  expect patch.score == @score(cells, place, patch.source)
+  expect patch.score == @score(cells, place, candidate_of(patch))
   expect patch.score * 100 <= patch.best_score * (100 + Int(@options.tolerance_percent))
 
-  // Which blocks were drawn isn't known, but none of them beat the best. Usually that's all of
+  // Which candidates were drawn isn't known, but none of them beat the best. Usually that's all of
   // them.
-  blocks = @blocks(patch.width, patch.height)
-  scores = blocks.map(block => @score(cells, place, block))
-  expect blocks.has(patch.source) and scores.has(patch.best_score)
-  expect patch.examined == min(blocks.size, @options.max_candidates)
+  candidates = @candidates(patch.width, patch.height)
+  scores = candidates.map(candidate => @score(cells, place, candidate))
+  expect candidates.has(candidate_of(patch)) and scores.has(patch.best_score)
+  expect patch.examined == min(candidates.size, @options.max_candidates)
   expect scores.count(score => score >= patch.best_score) >= patch.examined
 }
 
@@ -107,13 +114,13 @@ fn Job.lay(
   self,
   edit cells: Grid<Laid?>,
   place: Place,
-  block: Position,
+  candidate: Candidate,
   pairs: [Pair],
 ) -> List<Position> {
   width = place.columns.covers.size
   var overlap = Overlap { kept: cells, taken: cells, contested: [], width }
   var filled = List<Position>()
-  for (at, fresh) in @landings(place, block) {
+  for (at, fresh) in @landings(place, candidate) {
     if cells.at(at.x, at.y) is some(cell) {
       if cell.source is none { continue }
       overlap.contested.push(at)
@@ -168,7 +175,7 @@ fn Job.replay(self) {
   expect made.patches.size == places.size
   for number, patch in made.patches {
     @check_choice(cells, places[number], patch)
-    for at in @lay(edit cells, places[number], patch.source, pairs) {
+    for at in @lay(edit cells, places[number], candidate_of(patch), pairs) {
       owners.set(at.x, at.y, number)
     }
   }
@@ -191,6 +198,13 @@ test "so are those of larger patches, with squared differences and excluded cell
 
   target =
     Grid<Int?>.filled_by(15, 15, (_, _) => if rng.chance(0.02) { rng.below(256) } else { none })
-  options = Options { patch_size: 9, wrap: :both, excluded: sample.map(cell => cell == poison) }
+  poses = rng.sample(Pose.all, 2)
+  options = Options {
+    patch_size: 9,
+    wrap: :both,
+    excluded: sample.map(cell => cell == poison),
+    poses,
+  }
+
   Job { sample, target, options, measure: :squared, seed }.replay()
 }

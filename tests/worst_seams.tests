@@ -23,7 +23,9 @@ fn is_from(made: Quilt<Int>, number: Size?, at: Position) -> Bool {
   down = (at.y - patch.at.y).floor_mod(made.grid.height)
   right < patch.width
     and down < patch.height
-    and source == Position { x: patch.source.x + right, y: patch.source.y + down }
+    and source
+      == model.posed_block(patch.source, patch.pose, patch.width, patch.height).at(right, down)
+    and made.poses.at(at.x, at.y) == patch.pose
 }
 
 test "every join that shows is in one seam, which names the patches on its sides" (seed: Int) {
