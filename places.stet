@@ -1,0 +1,73 @@
+// The places of the patches that have been laid, filed so that those near a new one are found
+// without looking at the rest.
+
+import ./grid { Position }
+
+// The width or the height of the output.
+pub data Side { length: Size, wraps: Bool } where length >= 1
+
+pub type Places {
+  pub readonly spacing: Size,
+  pub readonly across: Side,
+  pub readonly down: Side,
+  pub readonly corners: List<Position>,
+
+  // The output is divided into districts that are at least the spacing across, and each lists the
+  // numbers of its places.
+  districts: Map<Position, List<Size>>,
+}
+
+pub fn Places.new(spacing: Size, across: Side, down: Side) -> Places {
+  Places { spacing, across, down, corners: [], districts: Map() }
+}
+
+// Places are numbered as they're added.
+pub fn Places.add(edit self, at: Position) {
+  if @spacing > 0 {
+    @districts.get_or_insert(@district_of(at), []).push(@corners.size)
+  }
+
+  @corners.push(at)
+}
+
+pub fn Places.are_near(self, one: Position, other: Position) -> Bool {
+  @across.distance(one.x, other.x) < @spacing and @down.distance(one.y, other.y) < @spacing
+}
+
+// Returns the numbers of the places that are near this one.
+pub fn Places.near(self, at: Position) -> List<Size> {
+  require @spacing > 0
+
+  var numbers = List<Size>()
+  for y in @down.districts_around(at.y, @spacing) {
+    for x in @across.districts_around(at.x, @spacing) {
+      district = @districts.get(Position { x, y }) else continue
+      numbers.append(district.filter(number => @are_near(@corners[number], at)))
+    }
+  }
+
+  numbers
+}
+
+fn Places.district_of(self, at: Position) -> Position {
+  Position { x: @across.district(at.x, @spacing), y: @down.district(at.y, @spacing) }
+}
+
+fn Side.distance(self, one: Int, other: Int) -> Int {
+  direct = (one - other).abs()
+  if @wraps { min(direct, @length - direct) } else { direct }
+}
+
+// The last district takes in what's left over. A narrow one could lie between two near places.
+fn Side.district(self, coordinate: Int, spacing: Size) -> Int {
+  min(coordinate / spacing, max(0, @length / spacing - 1))
+}
+
+// Returns a coordinate's district and those on either side of it, each once.
+fn Side.districts_around(self, coordinate: Int, spacing: Size) -> List<Int> {
+  (own, last) = (@district(coordinate, spacing), @district(@length - 1, spacing))
+  var around: List<Int> = [own]
+  _ = around.push_unique(if own == 0 { last } else { own - 1 })
+  _ = around.push_unique(if own == last { 0 } else { own + 1 })
+  around
+}
