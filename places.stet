@@ -53,6 +53,12 @@ fn Places.district_of(self, at: Position) -> Position {
   Position { x: @across.district(at.x, @spacing), y: @down.district(at.y, @spacing) }
 }
 
+// Whether two coordinates fall on the same column or row. Only a side that wraps has any that are
+// past its ends.
+pub fn Side.is_same(self, one: Int, other: Int) -> Bool {
+  one == other or (@wraps and one.floor_mod(@length) == other.floor_mod(@length))
+}
+
 fn Side.distance(self, one: Int, other: Int) -> Int {
   direct = (one - other).abs()
   if @wraps { min(direct, @length - direct) } else { direct }

@@ -3,13 +3,14 @@
 
 pub module
 
-part terms, proofs/quilt
+part spacing, terms, proofs/quilt
 
 import random
 import ./canvas { Canvas, Covered, Tile }
 import ./grid
 import ./layout { Axis }
 import ./order
+import ./places { Places, Side }
 import ./pose
 import ./search { Trial }
 import ./seams
@@ -61,6 +62,10 @@ pub data Options {
 
   // The ways in which a block may be laid, in any order. `Pose.all` has all eight.
   poses: List<Pose> = [:upright],
+
+  // Patches that are less than this many cells apart, both across and down, avoid sharing more than
+  // half of a block. A repair also avoids copying from that close by. 0 turns it off.
+  spacing: Size = 0,
 }
 
 // A patch that was laid. Its score is the sum of the differences between its cells and those that
@@ -81,6 +86,9 @@ pub data Patch {
   // The lowest score of the candidates that were examined, and how many those were.
   best_score: Int,
   examined: Size,
+
+  // Spacing set every candidate aside, so this patch was chosen as if there were no spacing.
+  is_crowded: Bool,
 }
 
 pub data Quilt<T: Owned + Copy> {
@@ -199,33 +207,7 @@ pub fn fill<T: Owned + Copy>(
 
   claim if succeeds { result.has_true_scores(sample, none, options, difference) }
 
-  overlap = options.overlap else ((options.patch_size + 1) / 4)
-  if 2 * overlap >= options.patch_size { fail :overlap_too_large }
-  excluded = excluded_from(sample, options)
-  if options.poses.is_empty() { fail :no_poses }
-
-  // A target with no cells may still have a side that's far too long to divide into patches.
-  if target.cells.all(cell => cell is not none) {
-    made = unchanged(target)
-    proof needs_no_history(made, sample, options, difference)
-    return made
-  }
-
-  columns = Axis.new(target.width, options.wrap.joins_sides, options.patch_size, overlap)
-  rows = Axis.new(target.height, options.wrap.joins_top_and_bottom, options.patch_size, overlap)
-  swatch = Swatch { grid: sample, excluded }
-  stock = Stock.new(swatch, options.poses, columns.patch_size, rows.patch_size)
-  proof blocks_are_allowed(stock, swatch, options, shape)
-  if stock.poses.is_empty() { fail :no_room_for_patch(columns.patch_size, rows.patch_size) }
-
-  var output = Canvas<T>.new(swatch, target, columns, rows)
-  spec first = stage_of(output)
-  patches = lay_patches(edit output, stock, options, edit rng, difference)
-  worst_seams = seams.worst(output, options.max_seams, difference)
-  (values, sources) = output.finish()
-  made = Quilt { grid: values, sources, poses: output.poses(), patches, worst_seams }
-  prove made.runs_between(first, stage_of(output))
-  made
+  fill_target(sample, none, target, options, edit rng, difference)
 }
 
 // Fills the holes in a picture from the rest of it. `holes` is true at each cell to replace, and
@@ -270,24 +252,65 @@ pub fn repair<T: Owned + Copy>(
 
   claim if succeeds { result.has_true_scores(picture, holes, options, difference) }
 
-  excluded = excluded_from(picture, options)
-  if not holes.is_same_size(picture) { fail :mask_size_differs }
+  if not holes.is_same_size(picture) or not mask_fits(picture, options) { fail :mask_size_differs }
 
   target = picture.combine(holes, (cell, is_hole) => if is_hole { none } else { some(cell) })
-  unusable = excluded.combine(holes, (is_excluded, is_hole) => is_excluded or is_hole)
-  stricter = Options { ..options, excluded: unusable }
-  prove every candidate: Candidate {
-    stricter.offers(picture, none, candidate, shape)
-      == options.offers(picture, holes, candidate, shape)
-  }
-
-  fill(picture, target, stricter, edit rng, difference)
+  fill_target(picture, holes, target, options, edit rng, difference)
 }
 
-fn excluded_from<T: Owned + Copy>(sample: Grid<T>, options: Options) -> Grid<Bool> fails Problem {
-  excluded = options.excluded else return sample.map(_ => false)
-  if not excluded.is_same_size(sample) { fail :mask_size_differs }
-  excluded
+// Does the work of `fill` and `repair`. Only a repair has holes, and its sample is its picture.
+fn fill_target<T: Owned + Copy>(
+  sample: Grid<T>,
+  holes: Grid<Bool>?,
+  target: Grid<T?>,
+  options: Options,
+  edit rng: random.Rng,
+  difference: fn(T, T) -> u32,
+) -> Quilt<T> fails Problem {
+  spec shape = options.shape(target.width, target.height)
+
+  overlap = options.overlap else ((options.patch_size + 1) / 4)
+  if 2 * overlap >= options.patch_size { fail :overlap_too_large }
+  if not mask_fits(sample, options) { fail :mask_size_differs }
+  if options.poses.is_empty() { fail :no_poses }
+
+  // A target with no cells may still have a side that's far too long to divide into patches.
+  if target.cells.all(cell => cell is not none) {
+    made = unchanged(target)
+    proof needs_no_history(made, sample, options, difference)
+    return made
+  }
+
+  columns = Axis.new(target.width, options.wrap.joins_sides, options.patch_size, overlap)
+  rows = Axis.new(target.height, options.wrap.joins_top_and_bottom, options.patch_size, overlap)
+  excluded = excluded_from(sample, holes, options)
+  swatch = Swatch { grid: sample, excluded }
+  stock = Stock.new(swatch, options.poses, columns.patch_size, rows.patch_size)
+  proof blocks_are_allowed(stock, swatch, options, shape)
+  if stock.poses.is_empty() { fail :no_room_for_patch(columns.patch_size, rows.patch_size) }
+
+  var output = Canvas<T>.new(swatch, target, columns, rows)
+  spec first = stage_of(output)
+  patches = lay_patches(edit output, stock, holes is not none, options, edit rng, difference)
+  worst_seams = seams.worst(output, options.max_seams, difference)
+  (values, sources) = output.finish()
+  made = Quilt { grid: values, sources, poses: output.poses(), patches, worst_seams }
+  prove made.runs_between(first, stage_of(output))
+  made
+}
+
+fn mask_fits<T: Owned + Copy>(sample: Grid<T>, options: Options) -> Bool {
+  if options.excluded is some(mask) { mask.is_same_size(sample) } else { true }
+}
+
+fn excluded_from<T: Owned + Copy>(
+  sample: Grid<T>,
+  holes: Grid<Bool>?,
+  options: Options,
+) -> Grid<Bool> {
+  excluded = options.excluded else sample.map(_ => false)
+  gaps = holes else return excluded
+  excluded.combine(gaps, (is_excluded, is_hole) => is_excluded or is_hole)
 }
 
 // The result for a target that has nothing to fill.
@@ -304,6 +327,7 @@ fn unchanged<T: Owned + Copy>(target: Grid<T?>) -> Quilt<T> {
 fn lay_patches<T: Owned + Copy>(
   edit output: Canvas<T>,
   stock: Stock,
+  is_repair: Bool,
   options: Options,
   edit rng: random.Rng,
   difference: fn(T, T) -> u32,
@@ -323,6 +347,11 @@ fn lay_patches<T: Owned + Copy>(
   }
 
   var patches = List<Patch>()
+  var places = Places.new(
+    options.spacing,
+    Side { length: output.columns.length, wraps: output.columns.wraps },
+    Side { length: output.rows.length, wraps: output.rows.wraps },
+  )
   spec var history = History<T> { steps: [], last: stage_of(output) }
   tiles = order.tiles_to_fill(output)
   for number, tile in tiles {
@@ -341,13 +370,18 @@ fn lay_patches<T: Owned + Copy>(
       difference,
     )
 
-    candidates = stock.draw(options.max_candidates, edit rng)
+    at = output.place_of(tile)
+    spaced = draw_spaced(stock, patches, places, at, is_repair, options.max_candidates, edit rng)
+    is_crowded = spaced is none
+    candidates = spaced else stock.draw(options.max_candidates, edit rng)
+    places.add(at)
     patches.push(
       lay_patch(
         edit output,
         tile,
         number,
         candidates,
+        is_crowded,
         options.tolerance_percent,
         edit rng,
         difference,
@@ -368,6 +402,7 @@ fn lay_patch<T: Owned + Copy>(
   tile: Tile,
   number: Size,
   candidates: [Candidate],
+  is_crowded: Bool,
   tolerance_percent: u32,
   edit rng: random.Rng,
   difference: fn(T, T) -> u32,
@@ -404,6 +439,7 @@ fn lay_patch<T: Owned + Copy>(
     score: choice.score,
     best_score: choice.best_score,
     examined: candidates.size,
+    is_crowded,
   }
 
   spec before = output

@@ -26,7 +26,7 @@ test "a patch's scores are measured against all that lies under it" (seed: Int) 
   (size, wrap) = (job.options.patch_size, job.options.wrap)
   columns = Axis.new(job.target.width, wrap.joins_sides, size, (size - 1) / 2)
   rows = Axis.new(job.target.height, wrap.joins_top_and_bottom, size, (size - 1) / 2)
-  excluded = excluded_from(job.sample, job.options)
+  excluded = excluded_from(job.sample, none, job.options)
   var output = Canvas<Int>.new(Swatch { grid: job.sample, excluded }, job.target, columns, rows)
   var rng = random.new(seed)
   stock =
@@ -34,7 +34,7 @@ test "a patch's scores are measured against all that lies under it" (seed: Int) 
   for number, tile in order.tiles_to_fill(output) {
     candidates = stock.draw(5, edit rng)
     scores = candidates.map(candidate => plain_score(output, tile, candidate))
-    patch = lay_patch(edit output, tile, number, candidates, 20, edit rng, distance)
+    patch = lay_patch(edit output, tile, number, candidates, false, 20, edit rng, distance)
     expect candidates.find(Candidate { corner: patch.source, pose: patch.pose }) is some(chosen)
       and patch.score == scores[chosen]
     expect scores.min() == patch.best_score and patch.examined == candidates.size

@@ -20,6 +20,7 @@ test "the defaults are those in the README" {
     excluded: none,
     max_seams: 10,
     poses: [:upright],
+    spacing: 0,
   }
 }
 
