@@ -18,7 +18,7 @@ fn fingerprint(numbers: [Int]) -> Int {
 test "small fills give what they did before there were poses and spacing" {
   fingerprints = List.filled_by(200, seed => {
     job = random_job(seed)
-    plain = Job { ..job, options: Options { ..job.options, poses: [:upright] } }
+    plain = Job { ..job, options: Options { ..job.options, poses: [:upright], spacing: 0 } }
     fingerprint(numbers_in(plain.run()))
   })
 

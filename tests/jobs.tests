@@ -11,6 +11,9 @@ pub data Job {
   options: Options,
   measure: Measure,
   seed: Int,
+
+  // The target is the sample, with a hole at each cell that's poison.
+  is_repair: Bool = false,
 }
 
 pub fn random_job(seed: Int) -> Job {
@@ -48,13 +51,37 @@ pub fn random_job(seed: Int) -> Job {
     List.filled_by(rng.between(1, 9), _ => Pose.all[rng.below(8)])
   }
 
-  Job { sample, target, options: Options { ..options, poses }, measure, seed }
+  spacing: Size = if rng.chance(0.4) { 0 } else { rng.between(1, 15) }
+  Job { sample, target, options: Options { ..options, poses, spacing }, measure, seed }
+}
+
+pub fn random_repair(seed: Int) -> Job {
+  job = random_job(seed)
+  var rng = random.stream(seed, 1)
+  size = job.options.patch_size
+  (width, height) = (size + rng.below(9), size + rng.below(9))
+  (left, top) = (rng.below(width - size + 1), rng.below(height - size + 1))
+  hole_share = [0.02, 0.1, 0.5][rng.below(3)]
+  sample = Grid<Int>.filled_by(width, height, (x, y) => {
+    is_kept = left <= x < left + size and top <= y < top + size
+    if not is_kept and rng.chance(hole_share) { poison } else { rng.below(20) }
+  })
+
+  target = sample.map(cell => if cell == poison { none } else { some(cell) })
+  Job { ..job, sample, target, options: Options { ..job.options, excluded: none }, is_repair: true }
 }
 
 pub fn Job.run(self) -> Quilt<Int> {
   var rng = random.new(@seed)
-  quilt.fill(@sample, @target, @options, edit rng, (a, b) => {
-    if a == poison or b == poison { panic("an excluded cell was compared") }
-    u32(@measure.between(a, b))
-  })
+  if @is_repair {
+    holes = @sample.map(cell => cell == poison)
+    return quilt.repair(@sample, holes, @options, edit rng, (a, b) => @difference(a, b))
+  }
+
+  quilt.fill(@sample, @target, @options, edit rng, (a, b) => @difference(a, b))
+}
+
+fn Job.difference(self, a: Int, b: Int) -> u32 {
+  if a == poison or b == poison { panic("an excluded cell was compared") }
+  u32(@measure.between(a, b))
 }

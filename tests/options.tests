@@ -95,7 +95,9 @@ test "extend is a fill with no fixed cells, whatever the options" (seed: Int) {
     == quilt.fill(job.sample, blank, options, edit twin, distance)
 }
 
-test "repair is a fill of the holes that excludes them too, whatever the options" (seed: Int) {
+test "repair is a fill of the holes that excludes them too, whatever the options but spacing" (
+  seed: Int,
+) {
   // Half of the cells that the job excludes become holes, so there's still room for a patch.
   job = random_job(seed)
   picture = job.sample
@@ -103,7 +105,7 @@ test "repair is a fill of the holes that excludes them too, whatever the options
   holes = picture.map(cell => cell == poison and rng.chance(0.5))
   excluded = picture.combine(holes, (cell, is_hole) => cell == poison and not is_hole)
   target = picture.combine(holes, (cell, is_hole) => if is_hole { none } else { some(cell) })
-  options = Options { ..job.options, max_seams: each(1, 1000) }
+  options = Options { ..job.options, max_seams: each(1, 1000), spacing: 0 }
   var twin = copy rng
   expect quilt.repair(picture, holes, Options { ..options, excluded }, edit rng, distance)
     == quilt.fill(picture, target, options, edit twin, distance)

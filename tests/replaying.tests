@@ -3,7 +3,7 @@
 // same.
 import quilt { Candidate, Grid, Join, Options, Patch, Pose, Position, Seam }
 import random
-import ./jobs { Job, random_job }
+import ./jobs { Job, random_job, random_repair }
 import ./model { Laid, Pair, poison }
 import ./plain_cut { Overlap }
 
@@ -94,15 +94,50 @@ fn Job.score(self, cells: Grid<Laid?>, place: Place, candidate: Candidate) -> In
   })
 }
 
-fn Job.check_choice(self, cells: Grid<Laid?>, place: Place, patch: Patch) {
+// The shortest way may be across an edge that wraps.
+fn Job.are_near(self, one: Position, other: Position) -> Bool {
+  laps_x: List<Int> = if @options.wrap is :horizontal | :both { [-1, 0, 1] } else { [0] }
+  laps_y: List<Int> = if @options.wrap is :vertical | :both { [-1, 0, 1] } else { [0] }
+  laps_x.any(laps => (one.x + laps * @target.width - other.x).abs() < @options.spacing)
+    and laps_y.any(laps => (one.y + laps * @target.height - other.y).abs() < @options.spacing)
+}
+
+// Where a patch would put each cell of its block.
+data Print { at: Position, destinations: Map<Position?, Position> }
+
+fn Job.print(self, place: Place, candidate: Candidate) -> Print {
+  Print {
+    at: Position { x: place.columns.covers[0], y: place.rows.covers[0] },
+    destinations: Map.of(@landings(place, candidate), ((at, cell)) => (cell.source, at)),
+  }
+}
+
+fn Job.are_twins(self, one: Print, other: Print) -> Bool {
+  @are_near(one.at, other.at)
+    and 2 * one.destinations.count((source, _) => other.destinations.has(source))
+      > one.destinations.size
+    and one.destinations.any((source, at) => (other.destinations.get(source) else at) != at)
+}
+
+fn Job.remains(self, earlier: [Print], place: Place, candidate: Candidate) -> Bool {
+  print = @print(place, candidate)
+  if @is_repair and @are_near(candidate.corner, print.at) { return false }
+  not earlier.any(other => @are_twins(print, other))
+}
+
+fn Job.check_choice(self, cells: Grid<Laid?>, earlier: [Print], place: Place, patch: Patch) {
   expect patch.at == Position { x: place.columns.covers[0], y: place.rows.covers[0] }
   expect patch.width == place.columns.covers.size and patch.height == place.rows.covers.size
   expect patch.score == @score(cells, place, candidate_of(patch))
   expect patch.score * 100 <= patch.best_score * (100 + Int(@options.tolerance_percent))
 
+  usable = @candidates(patch.width, patch.height)
+  remaining = usable.filter(candidate => @remains(earlier, place, candidate))
+  expect patch.is_crowded == remaining.is_empty()
+
   // Which candidates were drawn isn't known, but none of them beat the best. Usually that's all of
   // them.
-  candidates = @candidates(patch.width, patch.height)
+  candidates = if patch.is_crowded { usable } else { remaining }
   scores = candidates.map(candidate => @score(cells, place, candidate))
   expect candidates.has(candidate_of(patch)) and scores.has(patch.best_score)
   expect patch.examined == min(candidates.size, @options.max_candidates)
@@ -171,10 +206,12 @@ fn Job.replay(self) {
     model.neighboring_pairs(width, height, wrap is :horizontal | :both, wrap is :vertical | :both)
   var cells = @target.map(cell => cell.map(value => Laid { value, source: none, pose: none }))
   var owners = Grid<Size?>.filled(width, height, none)
+  var earlier = List<Print>()
   places = @places()
   expect made.patches.size == places.size
   for number, patch in made.patches {
-    @check_choice(cells, places[number], patch)
+    @check_choice(cells, earlier, places[number], patch)
+    earlier.push(@print(places[number], candidate_of(patch)))
     for at in @lay(edit cells, places[number], candidate_of(patch), pairs) {
       owners.set(at.x, at.y, number)
     }
@@ -190,6 +227,8 @@ test "every place, score, cut and seam is what a plain model gives" (seed: Int) 
   random_job(seed).replay()
 }
 
+test "so are those of a repair" (seed: Int) { random_repair(seed).replay() }
+
 test "so are those of larger patches, with squared differences and excluded cells" (seed: Int) {
   var rng = random.new(seed)
   sample = Grid<Int>.filled_by(14, 13, (x, y) => {
@@ -204,6 +243,7 @@ test "so are those of larger patches, with squared differences and excluded cell
     wrap: :both,
     excluded: sample.map(cell => cell == poison),
     poses,
+    spacing: rng.below(8),
   }
 
   Job { sample, target, options, measure: :squared, seed }.replay()
