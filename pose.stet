@@ -46,6 +46,9 @@ internal fn Pose.landing(self, right: Int, down: Int, width: Size, height: Size)
 internal fn Pose.step_in_sample(self, right: Int, down: Int) -> Position {
   claim @moved(result.x, result.y, (1, 1)) == (right, down)
 
+  // Every join in every cut comes here, and most cells are upright.
+  if self is :upright { return Position { x: right, y: down } }
+
   (x, y) = match @quarter_turns {
     0 => (right, down)
     1 => (down, -right)

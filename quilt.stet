@@ -380,6 +380,7 @@ fn lay_patches<T: Owned + Copy>(
         edit output,
         tile,
         number,
+        stock.poses,
         candidates,
         is_crowded,
         options.tolerance_percent,
@@ -401,6 +402,7 @@ fn lay_patch<T: Owned + Copy>(
   edit output: Canvas<T>,
   tile: Tile,
   number: Size,
+  poses: [Pose],
   candidates: [Candidate],
   is_crowded: Bool,
   tolerance_percent: u32,
@@ -418,14 +420,10 @@ fn lay_patch<T: Owned + Copy>(
   }
 
   sample = output.swatch.grid
+  overlaps = poses.map(way => output.overlap(output.covered(tile, way), difference))
   trials = candidates.map(candidate => Trial {
     corner: candidate.corner.y * sample.width + candidate.corner.x,
-    overlap: Int(candidate.pose),
-  })
-
-  overlaps = Pose.all.map(way => {
-    if not candidates.any(candidate => candidate.pose == way) { return [] }
-    output.overlap(output.covered(tile, way), difference)
+    overlap: poses.find(candidate.pose) else panic("each candidate is in one of the poses"),
   })
 
   choice = search.choose(sample.cells, trials, overlaps, tolerance_percent, edit rng, difference)
