@@ -33,7 +33,8 @@ fn is_repeat(patch: Patch, candidate: Candidate, at: Position, places: Places) -
   (second_width, second_height) = candidate.pose.block_size(patch.width, patch.height)
   (left, right) = (max(first.x, second.x), min(first.x + first_width, second.x + second_width))
   (top, bottom) = (max(first.y, second.y), min(first.y + first_height, second.y + second_height))
-  if 2 * max(0, right - left) * max(0, bottom - top) <= patch.width * patch.height { return false }
+  if right <= left or bottom <= top { return false }
+  if 2 * (right - left) * (bottom - top) <= patch.width * patch.height { return false }
 
   for y in top..bottom {
     for x in left..right {

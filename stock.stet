@@ -7,6 +7,9 @@ import ./grid { Position }
 import ./pose { Candidate, Pose }
 import ./swatch { Swatch }
 
+// How many finds a run of guesses may fall behind by, so that a little bad luck doesn't end it.
+const head_start = 4
+
 pub type Stock {
   // The allowed poses that have a block, each once and in a fixed order.
   pub readonly poses: List<Pose>,
@@ -62,18 +65,21 @@ pub fn Stock.draw_where(
   edit rng: random.Rng,
   is_wanted: pure fn(Candidate) -> Bool,
 ) -> List<Candidate> {
-  // If plenty are wanted, then guessing finds enough without looking at the rest. A guess past the
-  // end of the shorter list is lost, so that each candidate is as likely as any other.
+  require count >= 1
+
+  // If plenty are wanted, then guessing finds enough without looking at the rest. It goes on while
+  // it finds them fast enough to finish in a quarter of the looks that a full search takes.
   longest = max(@level.size, @sideways.size)
-  guesses = @poses.size * longest / 4
-  if count <= guesses {
-    var found = Set<Candidate>()
-    for _ in 0..guesses {
-      pose = @poses[rng.below(@poses.size)]
-      corner = @corners(pose).get(rng.below(longest)) else continue
-      if is_wanted(Candidate { corner, pose }) { found.add(Candidate { corner, pose }) }
-      if found.size == count { return found.keys() }
-    }
+  guesses_each = @poses.size * longest / 4 / count
+  var found = Set<Candidate>(), guesses = 0
+  while guesses < guesses_each * (found.size + head_start) {
+    guesses += 1
+
+    // A guess past the end of the shorter list is lost, so that each candidate is as likely.
+    pose = @poses[rng.below(@poses.size)]
+    corner = @corners(pose).get(rng.below(longest)) else continue
+    if is_wanted(Candidate { corner, pose }) { found.add(Candidate { corner, pose }) }
+    if found.size == count { return found.keys() }
   }
 
   var wanted = List<Candidate>()
