@@ -57,6 +57,9 @@ fn bmp(picture: Grid<Color>) -> List<u8> {
   bytes
 }
 
+// The spacing keeps a pebble from showing again right beside itself.
+const options = Options { patch_size: 32, wrap: :both, spacing: 48 }
+
 // A BMP file records its size in 32 bits.
 type Side = Int where 1 <= it < 1 << 15
 
@@ -69,8 +72,7 @@ fn main() -> u8 {
 
   var rng = random.new(1)
   sample = paint_gravel(128, edit rng)
-  made =
-    quilt.extend(sample, side, side, Options { patch_size: 32, wrap: :both }, edit rng, difference)
+  made = quilt.extend(sample, side, side, options, edit rng, difference)
   io.save("swatch.bmp", bmp(sample))
   io.save("gravel.bmp", bmp(made.grid))
   Console.print("Saved swatch.bmp, and gravel.bmp with {made.patches.size} patches.")

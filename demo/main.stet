@@ -1,5 +1,5 @@
 // Grows a small map into a larger one that wraps around, and prints it.
-import quilt { Grid, Options }
+import quilt { Grid, Options, Pose }
 import random
 
 // Sea, sand, grass, forest and mountain, from the lowest to the highest.
@@ -42,12 +42,15 @@ fn main() {
   var target = Grid<u8?>.filled(78, 24, none)
   for x in 37..41 { target.set(x, 12, '^') }
 
+  // Terrain has no right way up, so an island may be mirrored and turned.
+  options = Options { patch_size: 8, wrap: :both, poses: Pose.all }
   var rng = random.new(1)
-  made = quilt.fill(sample, target, Options { patch_size: 8, wrap: :both }, edit rng, difference)
+  made = quilt.fill(sample, target, options, edit rng, difference)
   print_map(made.grid)
 
-  if made.sources.at(0, 0) is some(source) {
+  if made.sources.at(0, 0) is some(source) and made.poses.at(0, 0) is some(pose) {
     Console.print("\nThe first cell came from column {source.x}, row {source.y} of the sample.")
+    Console.print("Its pose is {pose.name}.")
   }
 
   for seam in made.worst_seams.first_items(3) {
