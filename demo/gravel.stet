@@ -4,15 +4,15 @@ import io
 import quilt { Grid, Options }
 import random
 
-data Color { red: u8, green: u8, blue: u8 }
+pub data Color { red: u8, green: u8, blue: u8 }
 
 fn squared_gap(a: u8, b: u8) -> Int { (Int(a) - Int(b)) * (Int(a) - Int(b)) }
 
-fn difference(a: Color, b: Color) -> u32 {
+pub fn difference(a: Color, b: Color) -> u32 {
   u32(squared_gap(a.red, b.red) + squared_gap(a.green, b.green) + squared_gap(a.blue, b.blue))
 }
 
-fn paint_gravel(side: Size, edit rng: random.Rng) -> Grid<Color> {
+pub fn paint_gravel(side: Size, edit rng: random.Rng) -> Grid<Color> {
   var picture = Grid<Color>.filled(side, side, Color { red: 40, green: 36, blue: 32 })
   for _ in 0..side * side / 30 { paint_pebble(edit picture, edit rng) }
   picture
