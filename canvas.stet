@@ -1,6 +1,8 @@
 // The output while it's being made. It records where each cell comes from, and holds no values of
 // its own, so a cell can't differ from its source.
 
+part proofs/canvas
+
 import ./grid { Grid, Position }
 import ./layout { Axis, Span }
 import ./pose { Candidate, Pose }
@@ -79,6 +81,10 @@ pub fn Canvas.locate(self, x: Int, y: Int) -> Position? {
 
 // Returns the top left corner of a tile's patch.
 pub fn Canvas.place_of(self, tile: Tile) -> Position {
+  proved require @has_tile(tile)
+  claim result.x == tile.columns.start.floor_mod(@columns.length)
+  claim result.y == tile.rows.start.floor_mod(@rows.length)
+
   @locate(tile.columns.start, tile.rows.start) else panic("a patch lies within the output")
 }
 
@@ -107,6 +113,14 @@ pub fn Canvas.covered(self, tile: Tile, pose: Pose) -> List<Covered> {
         else panic("a patch lies within the output")
       covered.push(Covered { at, right, down })
     }
+  }
+
+  prove every at: Position {
+    if tile.has_in_core(at) {
+      any spot in covered { spot.at == at }
+    }
+  } by {
+    core_is_covered(self, tile, pose, covered, at)
   }
 
   covered
@@ -200,7 +214,9 @@ pub fn Canvas.finish(self) -> (Grid<T>, Grid<Position?>) {
 }
 
 // Returns the pose of each cell that was taken from the sample.
-pub fn Canvas.poses(self) -> Grid<Pose?> { @copied.map(cell => cell?.pose) }
+pub fn Canvas.poses(self) -> Grid<Pose?> {
+  @fixed.combine(@copied, (fixed, copied) => if fixed is none { copied?.pose } else { none })
+}
 
 // The cell is in the output, and is fixed or has been copied.
 pub spec fn Canvas.is_filled(self, x: Int, y: Int) -> Bool {

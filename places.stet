@@ -1,6 +1,8 @@
 // The places of the patches that have been laid, filed so that those near a new one are found
 // without looking at the rest.
 
+part proofs/places
+
 import ./grid { Position }
 
 // The width or the height of the output.
@@ -16,6 +18,15 @@ pub type Places {
   // numbers of its places.
   districts: Map<Position, List<Size>>,
 }
+  claim every at in @corners { @has(at) }
+  claim every _, numbers in @districts {
+    every number in numbers { number < @corners.size }
+  }
+  claim if @spacing > 0 {
+    every number, at in @corners {
+      @districts.get(@district_of(at)) is some(numbers) and numbers.has(number)
+    }
+  }
 
 pub fn Places.new(spacing: Size, across: Side, down: Side) -> Places {
   Places { spacing, across, down, corners: [], districts: Map() }
@@ -23,6 +34,9 @@ pub fn Places.new(spacing: Size, across: Side, down: Side) -> Places {
 
 // Places are numbered as they're added.
 pub fn Places.add(edit self, at: Position) {
+  proved require @has(at)
+  claim @corners == old @corners + [at]
+
   if @spacing > 0 {
     @districts.get_or_insert(@district_of(at), []).push(@corners.size)
   }
@@ -37,16 +51,38 @@ pub fn Places.are_near(self, one: Position, other: Position) -> Bool {
 // Returns the numbers of the places that are near this one.
 pub fn Places.near(self, at: Position) -> List<Size> {
   require @spacing > 0
+  proved require @has(at)
+  claim every number in result { number < @corners.size and @are_near(@corners[number], at) }
+  claim every number, corner in @corners {
+    if @are_near(corner, at) { result.has(number) }
+  }
 
   var numbers = List<Size>()
-  for y in @down.districts_around(at.y, @spacing) {
-    for x in @across.districts_around(at.x, @spacing) {
-      district = @districts.get(Position { x, y }) else continue
-      numbers.append(district.filter(number => @are_near(@corners[number], at)))
+  districts = @districts_around(at)
+  for done, district in districts {
+    invariant every number in numbers { number < @corners.size and @are_near(@corners[number], at) }
+    invariant every number, corner in @corners {
+      if @are_near(corner, at) and districts[..done].has(@district_of(corner)) {
+        numbers.has(number)
+      }
     }
+
+    filed = @districts.get(district) else continue
+    numbers.append(filed.filter(number => @are_near(@corners[number], at)))
   }
 
   numbers
+}
+
+fn Places.districts_around(self, at: Position) -> List<Position> {
+  require @spacing > 0
+  proved require @has(at)
+  claim every other: Position {
+    if @has(other) and @are_near(other, at) { result.has(@district_of(other)) }
+  }
+
+  columns = @across.districts_around(at.x, @spacing)
+  @down.districts_around(at.y, @spacing).flat_map(y => columns.map(x => Position { x, y }))
 }
 
 fn Places.district_of(self, at: Position) -> Position {
@@ -71,9 +107,28 @@ fn Side.district(self, coordinate: Int, spacing: Size) -> Int {
 
 // Returns a coordinate's district and those on either side of it, each once.
 fn Side.districts_around(self, coordinate: Int, spacing: Size) -> List<Int> {
+  require spacing > 0, 0 <= coordinate < @length
+  claim every other in 0..@length {
+    if @distance(other, coordinate) < spacing { result.has(@district(other, spacing)) }
+  }
+
   (own, last) = (@district(coordinate, spacing), @district(@length - 1, spacing))
+  prove every other in 0..@length {
+    if @distance(other, coordinate) < spacing {
+      (@district(other, spacing) - own).abs() <= 1
+        or (@district(other, spacing) - own).abs() == last
+    }
+  } by {
+    districts_adjoin(self, coordinate, other, spacing)
+  }
+
+  prove every other in 0..@length { 0 <= @district(other, spacing) <= last }
   var around: List<Int> = [own]
   _ = around.push_unique(if own == 0 { last } else { own - 1 })
   _ = around.push_unique(if own == last { 0 } else { own + 1 })
   around
+}
+
+pub spec fn Places.has(self, at: Position) -> Bool {
+  0 <= at.x < @across.length and 0 <= at.y < @down.length
 }

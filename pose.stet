@@ -73,3 +73,17 @@ pub spec fn Pose.moved(self, right: Int, down: Int, shape: (Int, Int)) -> (Int, 
   if @quarter_turns >= 3 { (x, y) = (height - 1 - y, x) }
   (x, y)
 }
+
+// Which of a block's cells ends up at this place in a patch.
+pub spec fn Pose.unmoved(self, x: Int, y: Int, shape: (Int, Int)) -> (Int, Int) {
+  claim @moved(result.0, result.1, shape) == (x, y)
+
+  (right, down) = match @quarter_turns {
+    0 => (x, y)
+    1 => (y, shape.0 - 1 - x)
+    2 => (shape.0 - 1 - x, shape.1 - 1 - y)
+    else => (shape.1 - 1 - y, x)
+  }
+
+  (if @is_mirrored { @turned_shape(shape).0 - 1 - right } else { right }, down)
+}

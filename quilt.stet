@@ -12,7 +12,7 @@ import ./layout { Axis }
 import ./order
 import ./places { Places, Side }
 import ./pose
-import ./search { Trial }
+import ./search { Run, Trial }
 import ./seams
 import ./stitch
 import ./stock { Stock }
@@ -165,6 +165,7 @@ pub fn extend<T: Owned + Copy>(
   }
 
   claim if succeeds { result.has_true_scores(sample, none, options, difference) }
+  claim if succeeds { result.is_spaced(sample, none, options) }
 
   if i128(width) * height > longest_list { fail :too_many_cells }
   fill(sample, Grid<T?>.filled(width, height, none), options, edit rng, difference)
@@ -206,6 +207,7 @@ pub fn fill<T: Owned + Copy>(
   }
 
   claim if succeeds { result.has_true_scores(sample, none, options, difference) }
+  claim if succeeds { result.is_spaced(sample, none, options) }
 
   fill_target(sample, none, target, options, edit rng, difference)
 }
@@ -251,6 +253,7 @@ pub fn repair<T: Owned + Copy>(
   }
 
   claim if succeeds { result.has_true_scores(picture, holes, options, difference) }
+  claim if succeeds { result.is_spaced(picture, holes, options) }
 
   if not holes.is_same_size(picture) or not mask_fits(picture, options) { fail :mask_size_differs }
 
@@ -269,6 +272,35 @@ fn fill_target<T: Owned + Copy>(
 ) -> Quilt<T> fails Problem {
   spec shape = options.shape(target.width, target.height)
 
+  proved require if holes is some(mask) { mask.is_same_size(sample) }
+  claim if not options.has_valid_overlap() {
+    fails :overlap_too_large
+  } else if not options.has_mask_for(sample) {
+    fails :mask_size_differs
+  } else if options.poses.is_empty() {
+    fails :no_poses
+  } else if target.cells.any(cell => cell is none) and not options.has_room(sample, holes, shape) {
+    fails :no_room_for_patch(across, down) and (across, down) == shape
+  } else {
+    succeeds
+  }
+
+  claim if succeeds { result.has_size(target.width, target.height) }
+  claim if succeeds {
+    every index, cell in target.cells {
+      if cell is some(value) { result.keeps(index, value) } else { result.copies(index, sample) }
+    }
+  }
+
+  claim if succeeds and holes is some(mask) { result.avoids(mask) }
+  claim if succeeds and options.excluded is some(mask) { result.avoids(mask) }
+  claim if succeeds {
+    every patch in result.patches { patch.is_within(options.tolerance_percent) }
+  }
+
+  claim if succeeds { result.has_true_scores(sample, holes, options, difference) }
+  claim if succeeds { result.is_spaced(sample, holes, options) }
+
   overlap = options.overlap else ((options.patch_size + 1) / 4)
   if 2 * overlap >= options.patch_size { fail :overlap_too_large }
   if not mask_fits(sample, options) { fail :mask_size_differs }
@@ -277,7 +309,7 @@ fn fill_target<T: Owned + Copy>(
   // A target with no cells may still have a side that's far too long to divide into patches.
   if target.cells.all(cell => cell is not none) {
     made = unchanged(target)
-    proof needs_no_history(made, sample, options, difference)
+    proof needs_no_history(made, sample, holes, options, difference)
     return made
   }
 
@@ -286,16 +318,23 @@ fn fill_target<T: Owned + Copy>(
   excluded = excluded_from(sample, holes, options)
   swatch = Swatch { grid: sample, excluded }
   stock = Stock.new(swatch, options.poses, columns.patch_size, rows.patch_size)
-  proof blocks_are_allowed(stock, swatch, options, shape)
+  proof blocks_are_allowed(stock, swatch, holes, options, shape)
   if stock.poses.is_empty() { fail :no_room_for_patch(columns.patch_size, rows.patch_size) }
 
   var output = Canvas<T>.new(swatch, target, columns, rows)
-  spec first = stage_of(output)
+  spec first = output
+  spec spacing = options.spacing_in(target.width, target.height, holes is not none)
+  prove spacing_on(output, options.spacing, holes is not none) == spacing
   patches = lay_patches(edit output, stock, holes is not none, options, edit rng, difference)
+  prove any history: History<T> {
+    history.records(first, output, patches, stock, spacing, options.max_candidates, difference)
+  }
+
   worst_seams = seams.worst(output, options.max_seams, difference)
   (values, sources) = output.finish()
   made = Quilt { grid: values, sources, poses: output.poses(), patches, worst_seams }
-  prove made.runs_between(first, stage_of(output))
+  prove made.runs_between(stage_of(first), stage_of(output))
+  proof history_tells_all(made, first, output, stock, holes, options, spacing, difference)
   made
 }
 
@@ -332,6 +371,8 @@ fn lay_patches<T: Owned + Copy>(
   edit rng: random.Rng,
   difference: fn(T, T) -> u32,
 ) -> List<Patch> {
+  spec spacing = spacing_on(old output, options.spacing, is_repair)
+
   proved require every candidate: Candidate {
     if stock.has(candidate) { output.can_use(candidate) }
   }
@@ -343,7 +384,7 @@ fn lay_patches<T: Owned + Copy>(
   }
 
   claim any history: History<T> {
-    history.records(old output, output, result, stock, options.max_candidates, difference)
+    history.records(old output, output, result, stock, spacing, options.max_candidates, difference)
   }
 
   var patches = List<Patch>()
@@ -361,11 +402,15 @@ fn lay_patches<T: Owned + Copy>(
       }
     }
 
+    invariant places.corners.size == patches.size
+    invariant every n, patch in patches { places.corners[n] == patch.at }
+    invariant spacing_of(places, is_repair) == spacing
     invariant history.records(
       old output,
       output,
       patches,
       stock,
+      spacing,
       options.max_candidates,
       difference,
     )
@@ -374,20 +419,22 @@ fn lay_patches<T: Owned + Copy>(
     spaced = draw_spaced(stock, patches, places, at, is_repair, options.max_candidates, edit rng)
     is_crowded = spaced is none
     candidates = spaced else stock.draw(options.max_candidates, edit rng)
-    places.add(at)
-    patches.push(
-      lay_patch(
-        edit output,
-        tile,
-        number,
-        stock.poses,
-        candidates,
-        is_crowded,
-        options.tolerance_percent,
-        edit rng,
-        difference,
-      )
+    patch = lay_patch(
+      edit output,
+      tile,
+      number,
+      stock.poses,
+      candidates,
+      is_crowded,
+      options.tolerance_percent,
+      edit rng,
+      difference,
     )
+    prove is_drawn_from(candidates, stock, spacing, patch, patches, options.max_candidates)
+    spec earlier = patches
+    places.add(at)
+    patches.push(patch)
+    prove every n in 0..=earlier.size { patches[..n] == earlier[..n] }
 
     spec history = History<T> {
       steps: history.steps + [Step<T> { before: history.last, candidates }],
@@ -412,6 +459,7 @@ fn lay_patch<T: Owned + Copy>(
   proved require every candidate in candidates { output.can_use(candidate) }
   proved require output.has_tile(tile)
   claim result.is_within(tolerance_percent)
+  claim is_placed(output, tile, result) and result.is_crowded == is_crowded
   claim (result.width, result.height) == (output.columns.patch_size, output.rows.patch_size)
   claim stage_of(old output).ranks(result, candidates, output.swatch.grid, difference)
   claim stage_of(old output).leads_to(stage_of(output), result, output.swatch.grid)
@@ -420,7 +468,19 @@ fn lay_patch<T: Owned + Copy>(
   }
 
   sample = output.swatch.grid
-  overlaps = poses.map(way => output.overlap(output.covered(tile, way), difference))
+  var overlaps = List<List<Run<T>>>()
+  for done, way in poses {
+    invariant overlaps.size == done
+    invariant every n, overlap in overlaps {
+      scores_truly(output, tile, poses[n], overlap, difference)
+    }
+
+    covered = output.covered(tile, way)
+    overlap = output.overlap(covered, difference)
+    proof overlap_scores_truly(output, tile, way, covered, overlap, difference)
+    overlaps.push(overlap)
+  }
+
   trials = candidates.map(candidate => Trial {
     corner: candidate.corner.y * sample.width + candidate.corner.x,
     overlap: poses.find(candidate.pose) else panic("each candidate is in one of the poses"),
@@ -445,15 +505,9 @@ fn lay_patch<T: Owned + Copy>(
     stage_of(output).score(patch, candidate, sample, difference)
       == search.trial_score(sample.cells, trials[n], overlaps, difference)
   } by {
-    scores_agree(
-      output,
-      tile,
-      patch,
-      output.covered(tile, candidate.pose),
-      candidate,
-      trials[n].corner,
-      difference,
-    )
+    prove poses[trials[n].overlap] == candidate.pose
+    prove scores_truly(output, tile, candidate.pose, overlaps[trials[n].overlap], difference)
+    unfold scores_truly(output, tile, candidate.pose, overlaps[trials[n].overlap], difference)
   }
 
   prove stage_of(output).ranks(patch, candidates, sample, difference)

@@ -13,21 +13,67 @@ fn draw_spaced(
   count: Positive,
   edit rng: random.Rng,
 ) -> List<Candidate>? {
+  spec spacing = spacing_of(places, is_repair)
+
+  proved require places.has(at), places.corners.size == patches.size
+  proved require every number, patch in patches { places.corners[number] == patch.at }
+  claim if result is some(drawn) {
+    stock.could_draw(drawn, count, candidate => spacing.leaves(candidate, at, patches))
+  } else {
+    every candidate: Candidate {
+      if stock.has(candidate) { not spacing.leaves(candidate, at, patches) }
+    }
+  }
+
   if places.spacing == 0 { return stock.draw(count, edit rng) }
 
   neighbors = places.near(at).map(number => patches[number])
+  prove every patch in patches {
+    places.has(patch.at) and places.are_near(patch.at, at) == spacing.are_near(patch.at, at)
+  }
+
+  prove every patch in neighbors { patches.has(patch) and spacing.are_near(patch.at, at) }
+  prove every patch in patches {
+    if spacing.are_near(patch.at, at) { neighbors.has(patch) }
+  }
+
+  prove every candidate: Candidate {
+    spacing.leaves(candidate, at, patches) == spacing.leaves(candidate, at, neighbors)
+  }
+
   drawn = stock.draw_where(count, edit rng, candidate => {
-    // In a repair, the block itself still shows where it is in the picture.
-    not (is_repair and places.are_near(candidate.corner, at))
-      and not neighbors.any(patch => is_repeat(patch, candidate, at, places))
+    remains(candidate, at, neighbors, places, is_repair)
   })
 
   if drawn.is_empty() { none } else { drawn }
 }
 
+// The neighbors are the earlier patches that are near the place.
+fn remains(
+  candidate: Candidate,
+  at: Position,
+  neighbors: [Patch],
+  places: Places,
+  is_repair: Bool,
+) -> Bool {
+  spec spacing = spacing_of(places, is_repair)
+
+  claim if places.spacing > 0 and every patch in neighbors { spacing.are_near(patch.at, at) } {
+    result == spacing.leaves(candidate, at, neighbors)
+  }
+
+  // In a repair, the block itself still shows where it is in the picture.
+  if is_repair and places.are_near(candidate.corner, at) { return false }
+  not neighbors.any(patch => is_repeat(patch, candidate, at, places))
+}
+
 // Whether a candidate in this place would show more than half of a patch's block over again. It
 // doesn't if each shared cell lands where the patch put it, since then it only continues the patch.
 fn is_repeat(patch: Patch, candidate: Candidate, at: Position, places: Places) -> Bool {
+  claim every is_repair: Bool {
+    result == spacing_of(places, is_repair).repeats(patch, candidate, at)
+  }
+
   (first, second) = (patch.source, candidate.corner)
   (first_width, first_height) = patch.pose.block_size(patch.width, patch.height)
   (second_width, second_height) = candidate.pose.block_size(patch.width, patch.height)
@@ -36,8 +82,15 @@ fn is_repeat(patch: Patch, candidate: Candidate, at: Position, places: Places) -
   if right <= left or bottom <= top { return false }
   if 2 * (right - left) * (bottom - top) <= patch.width * patch.height { return false }
 
+  spec spacing = spacing_of(places, false)
   for y in top..bottom {
+    invariant every row in top..y {
+      every column in left..right { spacing.lands_alike(column, row, patch, candidate, at) }
+    }
+
     for x in left..right {
+      invariant every column in left..x { spacing.lands_alike(column, y, patch, candidate, at) }
+
       one = patch.pose.landing(x - first.x, y - first.y, patch.width, patch.height)
       other = candidate.pose.landing(x - second.x, y - second.y, patch.width, patch.height)
       if not places.across.is_same(patch.at.x + one.x, at.x + other.x)

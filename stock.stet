@@ -20,6 +20,8 @@ pub type Stock {
   sideways: List<Position>,
   is_square: Bool,
 }
+  claim @level.all_distinct(corner => corner) and @sideways.all_distinct(corner => corner)
+  claim @poses.all_distinct(way => way)
 
 // The width and the height are the patch's, in the output.
 pub fn Stock.new<T: Owned + Copy>(
@@ -29,6 +31,13 @@ pub fn Stock.new<T: Owned + Copy>(
   height: Size,
 ) -> Stock {
   require width >= 1, height >= 1
+  claim every candidate: Candidate {
+    (across, down) = candidate.pose.turned_shape((width, height))
+    result.has(candidate)
+      == (poses.has(candidate.pose) and swatch.is_clear(candidate.corner, across, down))
+  }
+
+  claim result.poses.is_empty() != any candidate: Candidate { result.has(candidate) }
 
   is_square = width == height
   has_level = poses.any(pose => not needs_sideways(pose, is_square))
@@ -41,6 +50,10 @@ pub fn Stock.new<T: Owned + Copy>(
   }
 
   stock.poses = Pose.all.filter(pose => poses.has(pose) and not stock.corners(pose).is_empty())
+  prove if not stock.poses.is_empty() {
+    stock.has(Candidate { corner: stock.corners(stock.poses[0])[0], pose: stock.poses[0] })
+  }
+
   stock
 }
 
@@ -54,8 +67,12 @@ fn Stock.corners(self, pose: Pose) -> [Position] {
 
 // Draws `count` different candidates evenly, or all of them if there are no more.
 pub fn Stock.draw(self, count: Size, edit rng: random.Rng) -> List<Candidate> {
+  claim @could_draw(result, count, _ => true)
+
   [pose] = @poses else return @draw_where(count, edit rng, _ => true)
-  rng.sample(@corners(pose), count).map(corner => Candidate { corner, pose })
+  corners = rng.sample(@corners(pose), count)
+  proof pigeonhole(corners, corner => corner, @corners(pose))
+  corners.map(corner => Candidate { corner, pose })
 }
 
 // Does the same among the candidates that are wanted.
@@ -66,6 +83,14 @@ pub fn Stock.draw_where(
   is_wanted: pure fn(Candidate) -> Bool,
 ) -> List<Candidate> {
   require count >= 1
+  claim @could_draw(result, count, is_wanted)
+
+  // Callers' proofs need to know that `is_wanted` was really asked about each one that's left out.
+  claim if result.size < count {
+    every candidate: Candidate {
+      if @has(candidate) { ask(is_wanted, candidate) returns _ }
+    }
+  }
 
   // If plenty are wanted, then guessing finds enough without looking at the rest. It goes on while
   // it finds them fast enough to finish in a quarter of the looks that a full search takes.
@@ -73,6 +98,9 @@ pub fn Stock.draw_where(
   guesses_each = @poses.size * longest / 4 / count
   var found = Set<Candidate>(), guesses = 0
   while guesses < guesses_each * (found.size + head_start) {
+    invariant found.size < count
+    invariant every candidate in found { @has(candidate) and is_wanted(candidate) }
+
     guesses += 1
 
     // A guess past the end of the shorter list is lost, so that each candidate is as likely.
@@ -83,15 +111,78 @@ pub fn Stock.draw_where(
   }
 
   var wanted = List<Candidate>()
-  for pose in @poses {
-    for corner in @corners(pose) {
-      if is_wanted(Candidate { corner, pose }) { wanted.push(Candidate { corner, pose }) }
+  for done, pose in @poses {
+    invariant wanted.all_distinct(candidate => candidate)
+    invariant every candidate in wanted {
+      @has(candidate) and is_wanted(candidate) and @poses[..done].has(candidate.pose)
+    }
+
+    invariant every candidate: Candidate {
+      if @has(candidate) and @poses[..done].has(candidate.pose) and is_wanted(candidate) {
+        wanted.has(candidate)
+      }
+    }
+
+    invariant every candidate: Candidate {
+      if @has(candidate) and @poses[..done].has(candidate.pose) {
+        ask(is_wanted, candidate) returns _
+      }
+    }
+
+    corners = @corners(pose)
+    for index, corner in corners {
+      invariant every candidate: Candidate {
+        if @has(candidate) and @is_before(candidate, done, index) {
+          ask(is_wanted, candidate) returns _
+        }
+      }
+
+      invariant wanted.all_distinct(candidate => candidate)
+      invariant every candidate in wanted {
+        @has(candidate) and is_wanted(candidate) and @is_before(candidate, done, index)
+      }
+
+      invariant every candidate: Candidate {
+        if @has(candidate) and @is_before(candidate, done, index) and is_wanted(candidate) {
+          wanted.has(candidate)
+        }
+      }
+
+      if ask(is_wanted, Candidate { corner, pose }) { wanted.push(Candidate { corner, pose }) }
     }
   }
 
-  rng.sample(wanted, count)
+  drawn = rng.sample(wanted, count)
+  proof pigeonhole(drawn, candidate => candidate, wanted)
+  drawn
+}
+
+// A claim can say that a function returns, but not that a closure does.
+pub fn ask(is_wanted: pure fn(Candidate) -> Bool, candidate: Candidate) -> Bool {
+  is_wanted(candidate)
 }
 
 pub spec fn Stock.has(self, candidate: Candidate) -> Bool {
   @poses.has(candidate.pose) and @corners(candidate.pose).has(candidate.corner)
+}
+
+// These are `count` different candidates that are wanted, or else all of those that there are.
+pub spec fn Stock.could_draw(
+  self,
+  drawn: [Candidate],
+  count: Int,
+  is_wanted: pure fn(Candidate) -> Bool,
+) -> Bool {
+  drawn.size <= count
+    and drawn.all_distinct(candidate => candidate)
+    and every candidate in drawn { @has(candidate) and is_wanted(candidate) }
+    and (drawn.size == count or every candidate: Candidate {
+      if @has(candidate) and is_wanted(candidate) { drawn.has(candidate) }
+    })
+}
+
+// The candidate comes before this corner of this pose, going by their positions in their lists.
+spec fn Stock.is_before(self, candidate: Candidate, done: Int, index: Int) -> Bool {
+  @poses[..done].has(candidate.pose)
+    or (candidate.pose == @poses[done] and @corners(candidate.pose)[..index].has(candidate.corner))
 }

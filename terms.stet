@@ -13,12 +13,15 @@ pub spec fn Quilt.has_size(self, width: Int, height: Int) -> Bool {
 
 // The cell has this value, and is recorded as fixed.
 pub spec fn Quilt.keeps(self, index: Int, value: T) -> Bool {
-  @sources.cells[index] is none and identical(@grid.cells[index], value)
+  @sources.cells[index] is none
+    and @poses.cells[index] is none
+    and identical(@grid.cells[index], value)
 }
 
-// The cell has a source in the sample, and is exactly what's there.
+// The cell has a pose and a source in the sample, and is exactly what's there.
 pub spec fn Quilt.copies(self, index: Int, sample: Grid<T>) -> Bool {
-  @sources.cells[index] is some(source)
+  @poses.cells[index] is not none
+    and @sources.cells[index] is some(source)
     and 0 <= source.x < sample.width
     and 0 <= source.y < sample.height
     and identical(@grid.cells[index], sample.cells[source.y * sample.width + source.x])
@@ -45,11 +48,53 @@ pub spec fn Quilt.has_true_scores(
   difference: fn(T, T) -> u32,
 ) -> Bool {
   shape = options.shape(@grid.width, @grid.height)
+  spacing = options.spacing_in(@grid.width, @grid.height, holes is not none)
   every patch in @patches { (patch.width, patch.height) == shape } and any history: History<T> {
     history.explains(@patches, sample, difference)
       and @runs_between(history.before(0), history.last)
-      and every step in history.steps { options.could_draw(step.candidates, sample, holes, shape) }
+      and every number, step in history.steps {
+        options.could_draw(
+          step.candidates,
+          sample,
+          holes,
+          spacing,
+          @patches[number],
+          @patches[..number],
+        )
+      }
   }
+}
+
+pub spec fn Quilt.is_spaced(self, sample: Grid<T>, holes: Grid<Bool>?, options: Options) -> Bool {
+  spacing = options.spacing_in(@grid.width, @grid.height, holes is not none)
+  every number, patch in @patches {
+    options.is_spaced(patch, @patches[..number], sample, holes, spacing)
+  }
+}
+
+// The patch is a candidate. It's one that spacing left, unless it's marked as crowded, and then
+// spacing left none.
+pub spec fn Options.is_spaced<T: Owned + Copy>(
+  self,
+  patch: Patch,
+  earlier: [Patch],
+  sample: Grid<T>,
+  holes: Grid<Bool>?,
+  spacing: Spacing,
+) -> Bool {
+  opaque
+
+  shape = @shape(spacing.width, spacing.height)
+  @offers(sample, holes, patch.candidate(), shape)
+    and if patch.is_crowded {
+      every candidate: Candidate {
+        if @offers(sample, holes, candidate, shape) {
+          not spacing.leaves(candidate, patch.at, earlier)
+        }
+      }
+    } else {
+      spacing.leaves(patch.candidate(), patch.at, earlier)
+    }
 }
 
 // What each patch found and examined, and what the last one left. The code doesn't keep these.
@@ -88,21 +133,124 @@ pub spec fn Quilt.runs_between(self, first: Stage<T>, last: Stage<T>) -> Bool {
     }
 }
 
-// The candidates are all different, and may be used. There are `max_candidates` of them, or else
-// they're all that the sample has.
+// A patch's candidates are all different, and may be used. Unless it's crowded, spacing leaves each
+// of them. There are `max_candidates` of them, or else they're all that there are.
 pub spec fn Options.could_draw<T: Owned + Copy>(
   self,
   candidates: [Candidate],
   sample: Grid<T>,
   holes: Grid<Bool>?,
-  shape: (Int, Int),
+  spacing: Spacing,
+  patch: Patch,
+  earlier: [Patch],
 ) -> Bool {
+  opaque
+
+  shape = @shape(spacing.width, spacing.height)
   candidates.size <= @max_candidates
     and candidates.all_distinct(candidate => candidate)
-    and every candidate in candidates { @offers(sample, holes, candidate, shape) }
+    and every candidate in candidates {
+      @offers(sample, holes, candidate, shape) and spacing.admits(candidate, patch, earlier)
+    }
     and (candidates.size == @max_candidates or every candidate: Candidate {
-      if @offers(sample, holes, candidate, shape) { candidates.has(candidate) }
+      if @offers(sample, holes, candidate, shape) and spacing.admits(candidate, patch, earlier) {
+        candidates.has(candidate)
+      }
     })
+}
+
+// The spacing, and the output that it's measured in.
+pub spec data Spacing {
+  cells: Int,
+  width: Int,
+  height: Int,
+  wraps_across: Bool,
+  wraps_down: Bool,
+  is_repair: Bool,
+}
+
+pub spec fn Options.spacing_in(self, width: Int, height: Int, is_repair: Bool) -> Spacing {
+  Spacing {
+    cells: @spacing,
+    width,
+    height,
+    wraps_across: @wrap is :horizontal | :both and width > 1,
+    wraps_down: @wrap is :vertical | :both and height > 1,
+    is_repair,
+  }
+}
+
+pub spec fn Spacing.admits(self, candidate: Candidate, patch: Patch, earlier: [Patch]) -> Bool {
+  patch.is_crowded or @leaves(candidate, patch.at, earlier)
+}
+
+// In this place, the candidate doesn't repair from nearby, and is no earlier patch's twin.
+pub spec fn Spacing.leaves(self, candidate: Candidate, at: Position, earlier: [Patch]) -> Bool {
+  opaque
+
+  not (@is_repair and @are_near(candidate.corner, at))
+    and every patch in earlier { not @are_twins(patch, candidate, at) }
+}
+
+pub spec fn Spacing.are_near(self, one: Position, other: Position) -> Bool {
+  (across, down) = ((one.x - other.x).abs(), (one.y - other.y).abs())
+  @cells > 0
+    and (across < @cells or (@wraps_across and @width - across < @cells))
+    and (down < @cells or (@wraps_down and @height - down < @cells))
+}
+
+pub spec fn Spacing.are_twins(self, patch: Patch, candidate: Candidate, at: Position) -> Bool {
+  @are_near(patch.at, at) and @repeats(patch, candidate, at)
+}
+
+// The blocks share more than half of their cells, and one of those lands in two different places.
+pub spec fn Spacing.repeats(self, patch: Patch, candidate: Candidate, at: Position) -> Bool {
+  opaque
+
+  shape = (patch.width, patch.height)
+  (one, other) = (patch.pose.turned_shape(shape), candidate.pose.turned_shape(shape))
+  columns = in_both(patch.source.x, one.0, candidate.corner.x, other.0)
+  rows = in_both(patch.source.y, one.1, candidate.corner.y, other.1)
+  2 * (columns.1 - columns.0) * (rows.1 - rows.0) > patch.width * patch.height
+    and any y in rows.0..rows.1 {
+      any x in columns.0..columns.1 { not @lands_alike(x, y, patch, candidate, at) }
+    }
+}
+
+// This cell of the sample lands on the same cell of the output in the patch and in the candidate.
+pub spec fn Spacing.lands_alike(
+  self,
+  x: Int,
+  y: Int,
+  patch: Patch,
+  candidate: Candidate,
+  at: Position,
+) -> Bool {
+  shape = (patch.width, patch.height)
+  @landing(x, y, patch.candidate(), patch.at, shape) == @landing(x, y, candidate, at, shape)
+}
+
+// The start and the end of what two stretches of columns or rows have in common.
+pub spec fn in_both(start: Int, size: Int, other_start: Int, other_size: Int) -> (Int, Int) {
+  first = max(start, other_start)
+  (first, max(first, min(start + size, other_start + other_size)))
+}
+
+// The cell of the output that a cell of the sample lands on, if a candidate is laid in this place.
+pub spec fn Spacing.landing(
+  self,
+  x: Int,
+  y: Int,
+  candidate: Candidate,
+  at: Position,
+  shape: (Int, Int),
+) -> (Int, Int) {
+  (right, down) = candidate.pose.moved(x - candidate.corner.x, y - candidate.corner.y, shape)
+  (wrapped(at.x + right, @width, @wraps_across), wrapped(at.y + down, @height, @wraps_down))
+}
+
+pub spec fn wrapped(coordinate: Int, length: Int, wraps: Bool) -> Int {
+  if wraps and length > 0 { coordinate.floor_mod(length) } else { coordinate }
 }
 
 // The output between two patches. A cell is none while it's empty.

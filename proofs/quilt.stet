@@ -76,6 +76,59 @@ proof fn scores_agree<T: Owned + Copy>(
   }
 }
 
+// Any block in this pose scores the same against the overlap as it does against the stage.
+spec fn scores_truly<T: Owned + Copy>(
+  output: Canvas<T>,
+  tile: Tile,
+  way: Pose,
+  overlap: [Run<T>],
+  difference: fn(T, T) -> u32,
+) -> Bool {
+  opaque
+
+  sample = output.swatch.grid
+  every patch: Patch, candidate: Candidate, corner: Size {
+    if is_placed(output, tile, patch)
+        and candidate.pose == way
+        and corner == candidate.corner.y * sample.width + candidate.corner.x {
+      stage_of(output).score(patch, candidate, sample, difference)
+        == search.full_score(sample.cells, corner, overlap, difference)
+    }
+  }
+}
+
+proof fn overlap_scores_truly<T: Owned + Copy>(
+  output: Canvas<T>,
+  tile: Tile,
+  way: Pose,
+  covered: [Covered],
+  overlap: [Run<T>],
+  difference: fn(T, T) -> u32,
+) {
+  spec sample = output.swatch.grid
+
+  require covered.size == output.columns.patch_size * output.rows.patch_size
+  require every spot in covered { output.is_under(tile, way, spot) }
+  require every n, spot in covered { n == spot.down * output.block_shape(way).0 + spot.right }
+  require every corner: Size {
+    search.full_score(sample.cells, corner, overlap, difference)
+      == covered.sum(spot => output.spot_score(spot, corner, difference))
+  }
+
+  claim scores_truly(output, tile, way, overlap, difference)
+
+  prove every patch: Patch, candidate: Candidate, corner: Size {
+    if is_placed(output, tile, patch)
+        and candidate.pose == way
+        and corner == candidate.corner.y * sample.width + candidate.corner.x {
+      stage_of(output).score(patch, candidate, sample, difference)
+        == search.full_score(sample.cells, corner, overlap, difference)
+    }
+  } by {
+    scores_agree(output, tile, patch, covered, candidate, corner, difference)
+  }
+}
+
 proof fn pasting_leads_on<T: Owned + Copy>(
   before: Canvas<T>,
   after: Canvas<T>,
@@ -110,13 +163,46 @@ proof fn pasting_leads_on<T: Owned + Copy>(
   }
 }
 
-spec fn is_drawn_from(candidates: [Candidate], stock: Stock, count: Int) -> Bool {
-  candidates.size <= count
-    and candidates.all_distinct(candidate => candidate)
-    and every candidate in candidates { stock.has(candidate) }
-    and (candidates.size == count or every candidate: Candidate {
-      if stock.has(candidate) { candidates.has(candidate) }
-    })
+spec fn spacing_on<T: Owned + Copy>(output: Canvas<T>, cells: Int, is_repair: Bool) -> Spacing {
+  Spacing {
+    cells,
+    width: output.columns.length,
+    height: output.rows.length,
+    wraps_across: output.columns.wraps,
+    wraps_down: output.rows.wraps,
+    is_repair,
+  }
+}
+
+spec fn spacing_of(places: Places, is_repair: Bool) -> Spacing {
+  Spacing {
+    cells: places.spacing,
+    width: places.across.length,
+    height: places.down.length,
+    wraps_across: places.across.wraps,
+    wraps_down: places.down.wraps,
+    is_repair,
+  }
+}
+
+// The candidates are a full draw for this patch, which is only crowded if it had to be.
+spec fn is_drawn_from(
+  candidates: [Candidate],
+  stock: Stock,
+  spacing: Spacing,
+  patch: Patch,
+  earlier: [Patch],
+  count: Int,
+) -> Bool {
+  opaque
+
+  stock.could_draw(candidates, count, candidate => spacing.admits(candidate, patch, earlier))
+    and candidates.has(patch.candidate())
+    and if patch.is_crowded {
+      every candidate: Candidate {
+        if stock.has(candidate) { not spacing.leaves(candidate, patch.at, earlier) }
+      }
+    }
 }
 
 // The history leads from one canvas to the other by these patches.
@@ -126,19 +212,30 @@ spec fn History.records(
   end: Canvas<T>,
   patches: [Patch],
   stock: Stock,
+  spacing: Spacing,
   max_candidates: Int,
   difference: fn(T, T) -> u32,
 ) -> Bool {
   @explains(patches, end.swatch.grid, difference)
     and identical(@before(0), stage_of(start))
     and identical(@last, stage_of(end))
-    and every step in @steps { is_drawn_from(step.candidates, stock, max_candidates) }
+    and every number, step in @steps {
+      is_drawn_from(
+        step.candidates,
+        stock,
+        spacing,
+        patches[number],
+        patches[..number],
+        max_candidates,
+      )
+    }
 }
 
 // The stock's candidates are just those that the options offer.
 proof fn blocks_are_allowed<T: Owned + Copy>(
   stock: Stock,
   swatch: Swatch<T>,
+  holes: Grid<Bool>?,
   options: Options,
   shape: (Int, Int),
 ) {
@@ -148,29 +245,122 @@ proof fn blocks_are_allowed<T: Owned + Copy>(
       == (options.poses.has(candidate.pose) and swatch.is_clear(candidate.corner, width, height))
   }
 
-  require if options.excluded is some(mask) {
-    identical(mask, swatch.excluded)
-  } else {
-    every is_excluded in swatch.excluded.cells { not is_excluded }
+  require every x: Int, y: Int {
+    swatch.allows(x, y)
+      == (swatch.grid.has(x, y)
+        and not is_marked(options.excluded, x, y)
+        and not is_marked(holes, x, y))
   }
 
-  claim stock.poses.is_empty() != options.has_room(swatch.grid, none, shape)
-  claim every step: Step<T> {
-    if is_drawn_from(step.candidates, stock, options.max_candidates) {
-      options.could_draw(step.candidates, swatch.grid, none, shape)
+  claim every candidate: Candidate {
+    stock.has(candidate) == options.offers(swatch.grid, holes, candidate, shape)
+  }
+}
+
+// What a history records about the canvas and the stock holds of the quilt and the options too.
+proof fn history_tells_all<T: Owned + Copy>(
+  made: Quilt<T>,
+  start: Canvas<T>,
+  end: Canvas<T>,
+  stock: Stock,
+  holes: Grid<Bool>?,
+  options: Options,
+  spacing: Spacing,
+  difference: fn(T, T) -> u32,
+) {
+  spec sample = end.swatch.grid
+  spec shape = options.shape(made.grid.width, made.grid.height)
+
+  require spacing == options.spacing_in(made.grid.width, made.grid.height, holes is not none)
+  require any history: History<T> {
+    history.records(start, end, made.patches, stock, spacing, options.max_candidates, difference)
+  }
+
+  require made.runs_between(stage_of(start), stage_of(end))
+  require every patch in made.patches { (patch.width, patch.height) == shape }
+  require every candidate: Candidate {
+    stock.has(candidate) == options.offers(sample, holes, candidate, shape)
+  }
+
+  claim made.has_true_scores(sample, holes, options, difference)
+  claim made.is_spaced(sample, holes, options)
+
+  prove every history: History<T> {
+    if history.records(
+      start, end, made.patches, stock, spacing, options.max_candidates, difference,
+    ) {
+      made.has_true_scores(sample, holes, options, difference)
+        and made.is_spaced(sample, holes, options)
+    }
+  } by {
+    prove every number, patch in made.patches {
+      options.could_draw(
+        history.steps[number].candidates,
+        sample,
+        holes,
+        spacing,
+        patch,
+        made.patches[..number],
+      ) and options.is_spaced(patch, made.patches[..number], sample, holes, spacing)
+    } by {
+      draw_tells_all(
+        history.steps[number].candidates,
+        stock,
+        sample,
+        holes,
+        options,
+        spacing,
+        patch,
+        made.patches[..number],
+      )
+    }
+
+    prove every number, step in history.steps {
+      options.could_draw(
+        step.candidates,
+        sample,
+        holes,
+        spacing,
+        made.patches[number],
+        made.patches[..number],
+      )
     }
   }
+}
+
+proof fn draw_tells_all<T: Owned + Copy>(
+  candidates: [Candidate],
+  stock: Stock,
+  sample: Grid<T>,
+  holes: Grid<Bool>?,
+  options: Options,
+  spacing: Spacing,
+  patch: Patch,
+  earlier: [Patch],
+) {
+  spec shape = options.shape(spacing.width, spacing.height)
+
+  require is_drawn_from(candidates, stock, spacing, patch, earlier, options.max_candidates)
+  require every candidate: Candidate {
+    stock.has(candidate) == options.offers(sample, holes, candidate, shape)
+  }
+
+  claim options.could_draw(candidates, sample, holes, spacing, patch, earlier)
+  claim options.is_spaced(patch, earlier, sample, holes, spacing)
+
+  unfold is_drawn_from(candidates, stock, spacing, patch, earlier, options.max_candidates)
 }
 
 proof fn needs_no_history<T: Owned + Copy>(
   made: Quilt<T>,
   sample: Grid<T>,
+  holes: Grid<Bool>?,
   options: Options,
   difference: fn(T, T) -> u32,
 ) {
   require made.patches.is_empty(), made.has_size(made.grid.width, made.grid.height)
   require every source in made.sources.cells { source is none }
-  claim made.has_true_scores(sample, none, options, difference)
+  claim made.has_true_scores(sample, holes, options, difference)
 
   cells = made.grid.cells.map(value => some(value))
   history = History<T> {
