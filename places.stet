@@ -60,7 +60,6 @@ pub fn Places.near(self, at: Position) -> List<Size> {
   var numbers = List<Size>()
   districts = @districts_around(at)
   for done, district in districts {
-    invariant every number in numbers { number < @corners.size and @are_near(@corners[number], at) }
     invariant every number, corner in @corners {
       if @are_near(corner, at) and districts[..done].has(@district_of(corner)) {
         numbers.has(number)
@@ -122,7 +121,6 @@ fn Side.districts_around(self, coordinate: Int, spacing: Size) -> List<Int> {
     districts_adjoin(self, coordinate, other, spacing)
   }
 
-  prove every other in 0..@length { 0 <= @district(other, spacing) <= last }
   var around: List<Int> = [own]
   _ = around.push_unique(if own == 0 { last } else { own - 1 })
   _ = around.push_unique(if own == last { 0 } else { own + 1 })

@@ -402,9 +402,6 @@ fn lay_patches<T: Owned + Copy>(
       }
     }
 
-    invariant places.corners.size == patches.size
-    invariant every n, patch in patches { places.corners[n] == patch.at }
-    invariant spacing_of(places, is_repair) == spacing
     invariant history.records(
       old output,
       output,
@@ -431,10 +428,8 @@ fn lay_patches<T: Owned + Copy>(
       difference,
     )
     prove is_drawn_from(candidates, stock, spacing, patch, patches, options.max_candidates)
-    spec earlier = patches
     places.add(at)
     patches.push(patch)
-    prove every n in 0..=earlier.size { patches[..n] == earlier[..n] }
 
     spec history = History<T> {
       steps: history.steps + [Step<T> { before: history.last, candidates }],
@@ -505,12 +500,9 @@ fn lay_patch<T: Owned + Copy>(
     stage_of(output).score(patch, candidate, sample, difference)
       == search.trial_score(sample.cells, trials[n], overlaps, difference)
   } by {
-    prove poses[trials[n].overlap] == candidate.pose
     prove scores_truly(output, tile, candidate.pose, overlaps[trials[n].overlap], difference)
-    unfold scores_truly(output, tile, candidate.pose, overlaps[trials[n].overlap], difference)
   }
 
-  prove stage_of(output).ranks(patch, candidates, sample, difference)
   taken = stitch.cells_to_take(output, tile, chosen, difference)
   output.paste(taken, chosen, number)
   proof pasting_leads_on(before, output, tile, patch, taken)

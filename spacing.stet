@@ -32,11 +32,6 @@ fn draw_spaced(
     places.has(patch.at) and places.are_near(patch.at, at) == spacing.are_near(patch.at, at)
   }
 
-  prove every patch in neighbors { patches.has(patch) and spacing.are_near(patch.at, at) }
-  prove every patch in patches {
-    if spacing.are_near(patch.at, at) { neighbors.has(patch) }
-  }
-
   prove every candidate: Candidate {
     spacing.leaves(candidate, at, patches) == spacing.leaves(candidate, at, neighbors)
   }

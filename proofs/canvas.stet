@@ -18,12 +18,9 @@ proof fn core_is_covered<T: Owned + Copy>(
 
   claim any spot in covered { spot.at == at }
 
+  // Undoing the pose gives the cell of the block that lands there.
   (right, down) =
     pose.unmoved(at.x - tile.columns.start, at.y - tile.rows.start, output.patch_shape())
-  prove 0 <= right < width and 0 <= down < height
   spot = covered[down * width + right]
   prove output.is_in_block(pose, spot)
-  prove spot.right == right and spot.down == down
-  unfold output.is_under(tile, pose, spot)
-  prove spot.at == at
 }

@@ -14,8 +14,7 @@ proof fn districts_adjoin(side: Side, one: Int, other: Int, spacing: Size) {
   if high - low < spacing {
     prove low / spacing <= high / spacing <= low / spacing + 1
   } else {
-    prove low / spacing == 0
-    prove high / spacing >= side.length / spacing - 1
-    prove (side.length - 1) / spacing >= high / spacing
+    // They're near around the edge, so one is in the first district and the other in the last.
+    prove low / spacing == 0 and high / spacing >= side.length / spacing - 1
   }
 }

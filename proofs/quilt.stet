@@ -36,7 +36,6 @@ proof fn spot_is_nth<T: Owned + Copy>(
   claim n % across == spot.right and n / across == spot.down
   claim stage_of(output).under(patch, way, n) == output.index_of(spot.at)
 
-  unfold output.is_under(tile, way, spot)
   (x, y) = way.moved(spot.right, spot.down, output.patch_shape())
 
   // The patch's corner is recorded after wrapping, and wrapping again comes to the same column.
@@ -314,17 +313,6 @@ proof fn history_tells_all<T: Owned + Copy>(
         made.patches[..number],
       )
     }
-
-    prove every number, step in history.steps {
-      options.could_draw(
-        step.candidates,
-        sample,
-        holes,
-        spacing,
-        made.patches[number],
-        made.patches[..number],
-      )
-    }
   }
 }
 
@@ -347,8 +335,6 @@ proof fn draw_tells_all<T: Owned + Copy>(
 
   claim options.could_draw(candidates, sample, holes, spacing, patch, earlier)
   claim options.is_spaced(patch, earlier, sample, holes, spacing)
-
-  unfold is_drawn_from(candidates, stock, spacing, patch, earlier, options.max_candidates)
 }
 
 proof fn needs_no_history<T: Owned + Copy>(
