@@ -69,6 +69,7 @@ fn Stock.corners(self, pose: Pose) -> [Position] {
 pub fn Stock.draw(self, count: Size, edit rng: random.Rng) -> List<Candidate> {
   claim @could_draw(result, count, _ => true)
 
+  // One pose keeps to `sample`, so that a seed gives the picture that it always has.
   [pose] = @poses else return @draw_where(count, edit rng, _ => true)
   corners = rng.sample(@corners(pose), count)
   proof pigeonhole(corners, corner => corner, @corners(pose))
@@ -92,8 +93,25 @@ pub fn Stock.draw_where(
     }
   }
 
-  // If plenty are wanted, then guessing finds enough without looking at the rest. It goes on while
-  // it finds them fast enough to finish in a quarter of the looks that a full search takes.
+  if @guess(count, edit rng, is_wanted) is some(found) { return found }
+  wanted = @all_where(is_wanted)
+  drawn = rng.sample(wanted, count)
+  proof pigeonhole(drawn, candidate => candidate, wanted)
+  drawn
+}
+
+// If plenty are wanted, then guessing finds enough without looking at the rest. It gives up unless
+// it's on course to finish in a quarter of the looks that a full search takes. That depends only on
+// how many it has found, and not on which, so the draw stays even.
+fn Stock.guess(
+  self,
+  count: Size,
+  edit rng: random.Rng,
+  is_wanted: pure fn(Candidate) -> Bool,
+) -> List<Candidate>? {
+  require count >= 1
+  claim if result is some(drawn) { drawn.size == count and @could_draw(drawn, count, is_wanted) }
+
   longest = max(@level.size, @sideways.size)
   guesses_each = @poses.size * longest / 4 / count
   var found = Set<Candidate>(), guesses = 0
@@ -110,51 +128,24 @@ pub fn Stock.draw_where(
     if found.size == count { return found.keys() }
   }
 
+  none
+}
+
+fn Stock.all_where(self, is_wanted: pure fn(Candidate) -> Bool) -> List<Candidate> {
+  claim @has_searched(result, @poses.size, 0, is_wanted)
+
   var wanted = List<Candidate>()
   for done, pose in @poses {
-    invariant wanted.all_distinct(candidate => candidate)
-    invariant every candidate in wanted {
-      @has(candidate) and is_wanted(candidate) and @poses[..done].has(candidate.pose)
-    }
+    invariant @has_searched(wanted, done, 0, is_wanted)
 
-    invariant every candidate: Candidate {
-      if @has(candidate) and @poses[..done].has(candidate.pose) and is_wanted(candidate) {
-        wanted.has(candidate)
-      }
-    }
-
-    invariant every candidate: Candidate {
-      if @has(candidate) and @poses[..done].has(candidate.pose) {
-        ask(is_wanted, candidate) returns _
-      }
-    }
-
-    corners = @corners(pose)
-    for index, corner in corners {
-      invariant every candidate: Candidate {
-        if @has(candidate) and @is_before(candidate, done, index) {
-          ask(is_wanted, candidate) returns _
-        }
-      }
-
-      invariant wanted.all_distinct(candidate => candidate)
-      invariant every candidate in wanted {
-        @has(candidate) and is_wanted(candidate) and @is_before(candidate, done, index)
-      }
-
-      invariant every candidate: Candidate {
-        if @has(candidate) and @is_before(candidate, done, index) and is_wanted(candidate) {
-          wanted.has(candidate)
-        }
-      }
+    for index, corner in @corners(pose) {
+      invariant @has_searched(wanted, done, index, is_wanted)
 
       if ask(is_wanted, Candidate { corner, pose }) { wanted.push(Candidate { corner, pose }) }
     }
   }
 
-  drawn = rng.sample(wanted, count)
-  proof pigeonhole(drawn, candidate => candidate, wanted)
-  drawn
+  wanted
 }
 
 // A claim can say that a function returns, but not that a closure does.
@@ -181,8 +172,27 @@ pub spec fn Stock.could_draw(
     })
 }
 
-// The candidate comes before this corner of this pose, going by their positions in their lists.
+// The list has each wanted candidate once, up to this corner of this pose.
+spec fn Stock.has_searched(
+  self,
+  wanted: [Candidate],
+  done: Int,
+  index: Int,
+  is_wanted: pure fn(Candidate) -> Bool,
+) -> Bool {
+  wanted.all_distinct(candidate => candidate)
+    and every candidate in wanted {
+      @has(candidate) and @is_before(candidate, done, index) and is_wanted(candidate)
+    }
+    and every candidate: Candidate {
+      if @has(candidate) and @is_before(candidate, done, index) {
+        ask(is_wanted, candidate) returns _ and (wanted.has(candidate) or not is_wanted(candidate))
+      }
+    }
+}
+
 spec fn Stock.is_before(self, candidate: Candidate, done: Int, index: Int) -> Bool {
   @poses[..done].has(candidate.pose)
-    or (candidate.pose == @poses[done] and @corners(candidate.pose)[..index].has(candidate.corner))
+    or (@poses.get(done) == candidate.pose
+      and @corners(candidate.pose)[..index].has(candidate.corner))
 }
