@@ -1,5 +1,5 @@
 // The limits within which README.md says that a regular pattern comes out without a flaw.
-import quilt { Grid, Options, Quilt, Wrap }
+import quilt { Grid, Options, Pose, Quilt, Wrap }
 import random
 import ./jobs { distance }
 
@@ -100,4 +100,39 @@ test "a pattern lines up with one fixed repeat, and so with any stray fixed cell
   options = Options { ..roomy, wrap: Wrap.all[rng.below(4)] }
   made = quilt.fill(picture, target, options, edit rng, distance)
   expect made.grid == picture and made.worst_seams.is_empty()
+}
+
+test "with poses, the first patch sets the pattern's pose, and the rest keep to it" (seed: Int) {
+  var rng = random.new(seed)
+  repeat = Repeat { width: rng.between(3, 4), height: rng.between(3, 4) }
+  sample = repeat.grid(9, 9)
+  options = Options { patch_size: 6, overlap: 2, poses: Pose.all, max_candidates: 8 * 81 }
+  made = quilt.extend(sample, 12, 10, options, edit rng, distance)
+  expect made.worst_seams.is_empty() and Set.of(made.poses.cells).size == 1
+}
+
+test "with poses, a repair still restores a pattern the right way up" (seed: Int) {
+  var rng = random.new(seed)
+  picture = Repeat { width: 3, height: 4 }.grid(18, 14)
+  holes = Grid<Bool>.filled_by(18, 14, (x, y) => 10 <= x < 14 and 8 <= y < 12)
+  options = Options { patch_size: 6, overlap: 2, poses: Pose.all, max_candidates: 8 * 18 * 14 }
+  expect quilt.repair(picture, holes, options, edit rng, distance).grid == picture
+}
+
+test "spacing spoils a pattern if it sets aside every block that lines up" {
+  var rng = random.new(each(0..5))
+  repeat = Repeat { width: 4, height: 4 }
+  options = Options { patch_size: 6, overlap: 1, spacing: 5 }
+
+  // This sample has just one block for each alignment, and each patch needs the same alignment.
+  spoiled = quilt.extend(repeat.grid(9, 9), 24, 24, options, edit rng, distance)
+  expect not repeat.is_continued_by(spoiled) and not spoiled.worst_seams.is_empty()
+
+  // Blocks that don't line up still remain, so a patch can be out of step without being crowded.
+  expect spoiled.patches.any(patch => patch.score > 0 and not patch.is_crowded)
+
+  // This one has enough to spare.
+  expect repeat.is_continued_by(
+    quilt.extend(repeat.grid(30, 30), 24, 24, options, edit rng, distance)
+  )
 }
