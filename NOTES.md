@@ -14,7 +14,7 @@ None.
 8. Unless a patch is marked as crowded, it's no earlier patch's twin, and doesn't repair from nearby. It's marked only if no candidate remained.
 
 ## Other rules that a user would notice
-- The tolerance is a percentage above the best score. So when some candidate matches exactly, only an exact match can be chosen.
+- The tolerance is a percentage above the best score. So when an examined candidate matches exactly, only an exact match can be chosen.
 - A difference is a whole number, a u32, so that scores and cuts are exact. A caller with floats scales and rounds them.
 - One seam is the whole border between two patches, or between a patch and the fixed cells. The worst is the one whose mismatch adds up to the most.
 - An output has no size limit short of what a list can hold, so one that's too large for memory stops the program.
@@ -30,17 +30,7 @@ None.
 - A join between two fixed cells is never a seam.
 - Where a cell is fixed, or its neighbor in the sample is missing or excluded, a join's other comparison counts twice. If neither can be made, the two cells' own difference counts twice.
 - Of two seams with the same mismatch, the one that starts first in reading order is listed first.
-
-### Poses
-- A block is mirrored left to right or not, and then turned clockwise by none to three quarters. The default is upright alone. The order of the list of poses, and any duplicates, make no difference.
-- A candidate is a usable block in an allowed pose. Each such pair counts once, even if it looks like another.
-- A patch that isn't square takes, for one or three quarter turns, a block with its width and height swapped. There's no room only if no allowed pose has a usable block, and the refusal gives the patch's size in the output.
-- A patch reports its pose, and its source is its block's top left corner in the sample. Values are copied as they are, and the result gives each generated cell's pose.
-- In scores, cuts and seams, what a cell had beside it in the sample follows that cell's own pose.
-
-### Spacing
-- Two places are near if their top left corners are less than the spacing apart, both across and down, measured the short way around where the output wraps. The default of 0 turns spacing off.
-- Two patches are twins if their places are near and their blocks share more than half of their cells, whatever their poses, unless every shared cell lands on the same output cell in both.
-- A candidate is set aside if it would be the twin of any earlier patch, even one that's crowded or has since been covered over. In a repair, so is one whose block's own place in the picture is near the patch's place.
-- Candidates are drawn evenly from those that remain, up to the usual limit. The best score, the tolerance and the number examined are about those drawn.
-- If none remains, the patch is chosen from all the candidates as if there were no spacing, and is marked as crowded. Spacing never makes a call fail.
+- Each pair of a block and a pose counts as one candidate, even if it looks like another.
+- The refusal for lack of room gives the patch's size in the output, even if every allowed pose would turn its block.
+- Spacing counts every earlier patch, even one that's crowded or has since been covered over.
+- With spacing, the best score and the number examined are about the candidates that were drawn, so one that was set aside may have scored better.

@@ -1,5 +1,5 @@
 # quilt
-Makes more of a texture. Give it a small grid of any values, such as a swatch of gravel, fabric or map, and a way to say how unlike two cells are. It lays overlapping patches of the sample, choosing each to suit what's already there, and cuts every overlap along the path of least mismatch. It can fill around cells that you fix, mend holes, and make an output that tiles.
+Makes more of a texture. Give it a small grid of any values, such as a swatch of gravel, fabric or map, and a way to say how unlike two cells are. It lays overlapping patches of the sample, choosing each to suit what's already there, and cuts every overlap along the path of least mismatch. It can fill around cells that you fix, mend holes, make an output that tiles, keep repeats apart, and mirror and turn its patches.
 
 Add it to a Stet project with `stet add PATH/TO/THIS/FOLDER art/quilt`, and then:
 
@@ -21,7 +21,7 @@ fn main() {
 }
 ```
 
-There are two demos. `stet build demo/main.stet -o tmp/map && tmp/map` prints a map that wraps around. `stet build demo/gravel.stet -o tmp/gravel && cd tmp && ./gravel` saves a swatch and a larger picture as BMP files.
+There are two demos. `stet build demo/main.stet -o tmp/map && tmp/map` prints a map that wraps around, with its islands in every pose. `stet build demo/gravel.stet -o tmp/gravel && cd tmp && ./gravel` saves a swatch and a larger picture, whose repeats are spaced apart, as BMP files.
 
 ## Calls
 Each also takes `options`, `edit rng` and `difference`. That should return 0 for cells that look alike, and the same for two cells in either order. For colors, the sum of the channels' squared differences works well.
@@ -39,54 +39,91 @@ Make a `Grid` with `of_rows`, `of_cells`, `filled` or `filled_by`, and read it w
 | `patch_size` | | The side of a patch, with its overlaps. Try three times the size of the sample's features, and well under the sample's own size. |
 | `overlap` | About a quarter of that | How far a patch reaches over its neighbors on each side. It has to be under half of `patch_size`. |
 | `tolerance_percent` | 10 | A patch is picked at random from the candidates that score no more than this above the best. |
-| `max_candidates` | 2000 | How many blocks of the sample are drawn and examined for each patch. Raise it for closer matches from a large sample, or for a regular pattern (see below). |
+| `max_candidates` | 2000 | How many candidates are drawn and examined for each patch. One is a usable block of the sample in an allowed pose. Raise it for closer matches from a large sample, or for a regular pattern (see below). |
 | `wrap` | `:neither` | Or `:horizontal`, `:vertical` or `:both`, for an output that tiles. |
 | `excluded` | none | A `Grid<Bool>` of the sample's size, true where the sample must not be used. |
 | `max_seams` | 10 | How many seams to report. |
+| `poses` | `[:upright]` | The ways in which a block may be laid. `Pose.all` has all eight (see below). |
+| `spacing` | 0 | How many cells apart to keep repeats (see below). 0 turns it off. |
 
 The result has:
-- `grid`, and `sources`, which has each cell's position in the sample, or none for a fixed cell.
-- `worst_seams`, the worst first. A seam is the border between two patches, or between a patch and fixed cells. It lists the pairs of cells along it that mismatch. To measure that, each cell is compared with what its neighbor had beside it in the sample, so an edge that belongs to the texture doesn't count.
-- `patches`, with each one's place, source and score, and the best score that was seen. A score is the sum of the differences from the cells that were already under the patch.
+- `grid`, `sources`, which has each cell's position in the sample, and `poses`, which has its pose. The last two are none for a fixed cell.
+- `worst_seams`, the worst first. A seam is the border between two patches, or between a patch and fixed cells. It lists the pairs of cells along it that mismatch. To measure that, each cell is compared with what its neighbor had beside it in the sample, in that neighbor's pose, so an edge that belongs to the texture doesn't count.
+- `patches`, with each one's place, source, pose and score, the best score that was seen, and `is_crowded`. The source is its block's top left corner in the sample, whatever the pose. A score is the sum of the differences from the cells that were already under the patch.
 
-A call fails with a `Problem` if the overlap is too large, a mask is the wrong size, the output has more cells than a list can hold (2^48), or the sample has no patch-sized block that's free of excluded cells.
+A call fails with a `Problem` if the overlap is too large, a mask is the wrong size, the output has more cells than a list can hold (2^48), `poses` is empty, or no allowed pose has a patch-sized block that's free of excluded cells.
 
-On one core, the gravel demo makes 512 by 512 pixels in about a second, and 4096 by 4096 in about 50 seconds and 750 MB. A sample of millions of cells is several times slower. So are large patches, whose cuts take longer for each cell: for 1024 by 1024 cells of noise, with 20 candidates, a patch of 32 took under a second, one of 256 took 7 seconds and one of 512 took 33.
+On one core, the gravel demo makes 512 by 512 pixels in about 1.5 seconds, and 4096 by 4096 in about 100 seconds and 800 MB. Without its spacing, it takes a little over half as long. A sample of millions of cells is several times slower. So are large patches, whose cuts take longer for each cell: for 1024 by 1024 cells of noise, with 20 candidates, a patch of 32 took under a second, one of 256 took 7 seconds and one of 512 took 33.
+
+## Poses
+A block is mirrored left to right or not, and then turned clockwise. That gives `:upright`, `:quarter_turn`, `:half_turn`, `:three_quarter_turn`, `:mirrored`, `:mirrored_quarter_turn`, `:mirrored_half_turn` and `:mirrored_three_quarter_turn`. The list's order and any duplicates make no difference.
+
+Allow the poses that your texture looks right in. A map can take all eight, but the demo's gravel is lit from the top left, and most poses would move the light. Values are copied as they are, so turn a road tile yourself, by its pose's `is_mirrored` and `quarter_turns`.
+
+Poses share `max_candidates` between them, so raise that if the matches get worse. A patch is only oblong if it was shrunk to fit the output. For one or three quarter turns, it then takes a block with its width and height swapped.
+
+## Spacing
+Two places are near if their top left corners are less than `spacing` apart, both across and down, the short way around if the output wraps. Two patches are twins if their places are near and their blocks share more than half of their cells, in whatever poses. They aren't if every shared cell lands on the same cell of the output in both, since one then only continues the other.
+
+A candidate is set aside if it would be an earlier patch's twin. In a repair, so is one whose block's own place in the picture is near, since the original still shows there. Candidates are drawn from those that remain. If none does, the patch is chosen as if there were no spacing, and has `is_crowded` set, so spacing never makes a call fail.
+
+**Start at one and a half times `patch_size`,** and raise it while you can still see repeats. Patches are about `patch_size` less two overlaps apart, so a spacing that's no more than that does little. If any patch is crowded, or `examined` falls well below what it was, then the sample is running out: lower the spacing, or use a larger sample. More poses won't make room, since a block is its own twin in any pose.
+
+**Too large a spacing costs seams and time, and brings the repeats back.** Patches first have to take poor matches, and then are crowded and repeat freely. When few candidates remain, every one is looked at for each patch. These are for the gravel demo, with a sample of 128 by 128, a patch of 32 and 1024 patches:
+
+| Spacing | Average score | Crowded patches | Seconds | With eight poses |
+|-|-|-|-|-|
+| 0 | 100% | 0 | 0.8 | 1.2 |
+| 48 | 104% | 0 | 1.5 | 2 |
+| 64 | 110% | 0 | 1.7 | 4 |
+| 80 | 135% | 33 | 1.5 | 8 |
+
+With a spacing that spans the output, nearly all are crowded, and each patch also takes longer than the last. Repairing 100 by 100 cells of 2000 by 2000 with eight poses takes 0.3 seconds with a spacing of 48, and about 10 with one of 2000.
+
+Patches may still share up to half of a block, so some small repeats stay. In the demo, 37% of the cells have another copy of their source within 32 cells without spacing, and 5% with a spacing of 48. With all eight poses too it's 13%.
 
 ## Regular patterns
 A pattern that repeats exactly comes out without a flaw only if a block that lines up is examined for every patch. That's so when:
-- `max_candidates` is at least the number of blocks in the sample. The sample's number of cells is always enough.
+- `max_candidates` is at least the number of candidates. The sample's number of cells, times the number of poses, is always enough.
 - The usable part of the sample is at least a patch plus one repeat, less a cell, both ways.
 - The overlap is wide enough to tell the pattern's alignments apart.
 - Any fixed cells belong to the pattern, and wherever a patch covers the most of them, those tell its alignment. An intact square that's two patches across is enough.
 - A side that wraps is a whole number of repeats, and is longer than a patch.
+- There's no spacing, and the only pose is upright. Otherwise, see below.
 
 The default of 2000 candidates is too few for a long repeat. One of 40 by 40 cells has 1600 alignments, so about one draw in four lacks the right one, and that flaw spreads to later patches. With a 160 by 160 sample and a patch of 32, most patches of a 256 by 256 output don't match. Raise `max_candidates`, or crop the sample.
 
+With several poses, the first patch may lay the pattern in any of them, unless fixed cells decide. The rest keep to it, within the other limits above, if the overlap also tells the poses apart. To keep a pattern the right way up, allow only poses that leave it looking the same.
+
+Leave spacing at 0 for a regular pattern, since its repeats are the point. Spacing can set aside every block that lines up, and then one that doesn't is laid, without the patch being crowded. Only a sample with many repeats to spare comes through.
+
 ## What's proved
 These hold for every `extend`, `fill` or `repair` that comes to an end without a panic:
-- It fails exactly when one of the four problems above applies, and names that problem. Any other request succeeds. A block is only needed if there's a cell to fill.
-- The output has the size that you asked for, and no cell is left empty. Each fixed cell is unchanged, and every other cell is an exact copy of its recorded source.
-- No cell is copied from an excluded part of the sample, or from a hole that's being repaired.
-- Each patch scores within the tolerance of the best candidate examined. Its recorded score is the true sum of its differences from all the cells that were under it at the time, and its recorded best is the true least among its candidates. Those are `max_candidates` different blocks that may be used, or all that there are. Laying a patch changes a cell only to what that block has there.
+- It fails exactly when one of the five problems above applies, and names that problem. Any other request succeeds. A block is only needed if there's a cell to fill.
+- The output has the size that you asked for, and no cell is left empty. Each fixed cell is unchanged, and every other cell is an exact copy of its recorded source, in every pose.
+- No cell is copied from an excluded part of the sample, or from a hole that's being repaired, in any pose.
+- Each patch is a usable block in an allowed pose. Unless it's marked as crowded, it's no earlier patch's twin, and doesn't repair from nearby. It's marked only if no candidate remained.
+- Each patch scores within the tolerance of the best candidate examined. Its recorded score is the true sum of its differences from all the cells that were under it at the time, and its recorded best is the true least among its candidates. Those are `max_candidates` different ones that remained, or all that did. For a crowded patch, they're from all the candidates. Laying a patch changes a cell only to what its block has there, once it's mirrored and turned.
 
 The search for a cut is proved too: given what each join would cost, no other cut costs less, where an old join counts for no more than the two joins that could replace it. Working out those costs from the cells, and taking the cells that the cut chose, are only tested.
 
 The compiler also checks that the three calls use no clock, file or other source of random numbers, apart from what your `difference` does.
 
-The proofs are checked for Int cells with any `difference` that returns, and for the demos' cells. They rely on the claims of Stet's `random`. The claims are in quilt.stet and cut.stet, and terms.stet defines their words.
+The proofs are checked for Int cells with any `difference` that returns, and for the demos' cells. They rely on the claims of Stet's `random`. The claims are in quilt.stet and cut.stet, and terms.stet and pose.stet define their words.
 
 It isn't proved that a call ends, or that it never panics. Indexes and sums that aren't proved safe are checked at run time. An output that's too large for memory isn't refused, and stops the program, even if the request has another problem too. To survive that, make the call inside `tasks.isolated` with a `memory` limit.
 
 ## What's only tested
-Thousands of small quilts are made again by a plain model, with absolute, squared and all-or-nothing differences, fixed and excluded cells, wrapped edges and patches of up to 9. These have to agree exactly:
+Thousands of small quilts are made again by a plain model, with absolute, squared and all-or-nothing differences, fixed and excluded cells, wrapped edges, poses, spacing, repairs and patches of up to 9. These have to agree exactly:
 - Where the patches go, how far they overlap, and their order.
+- Each cell's recorded pose, which the proofs only say is there.
 - Each cut, which the model finds by trying every choice. In both, an old join that could be covered over counts for no more than the two joins that could replace it. So a cut can leave more mismatch than the true least. Of 100,000 small random cuts with squared differences, 0.7% did, and the worst left 2.3 times the least. With absolute differences, 0.1% did, and the worst left 1.35 times. Those aren't limits.
 - The reported seams: which they are, their mismatch and their order.
 
 Other tests check that:
 - With old joins counted in full, a cut is never worse than keeping every old cell, and is flawless whenever some cut would be.
-- Candidates are drawn afresh and evenly for each patch, and any within the tolerance can be picked.
+- Candidates are drawn afresh and evenly for each patch, from those that remain and across the poses, and any within the tolerance can be picked.
 - Holes, and excluded cells of the sample, are never passed to `difference`. But in a repair, an excluded cell that isn't a hole stays in the output, and a patch that reaches it is compared with it like any fixed cell.
 - Regular patterns are continued and repaired without a flaw, and line up with fixed cells, stray ones included, within the limits above.
-- The same inputs and random numbers give the same result.
+- The same inputs and random numbers give the same result, in whatever order the poses are listed. With the default `poses` and `spacing`, it's the one from before those options.
+- A spacing of 48 leaves under a tenth of the demo's gravel with a copy close by. With eight poses too, extending it or repairing a large picture takes at most five times as long as with neither.
