@@ -12,6 +12,8 @@ None.
 6. The seams that I'm told of are the worst that are left.
 7. The same inputs and the same random numbers give me the same result.
 8. Unless a patch is marked as crowded, it's no earlier patch's twin, and doesn't repair from nearby. It's marked only if no candidate remained.
+9. With `follow_ons` on, a follow-on is never missed through the luck of the draw.
+10. With it off, every result is what it was before there was such an option.
 
 ## Other rules that a user would notice
 - The tolerance is a percentage above the best score. So when an examined candidate matches exactly, only an exact match can be chosen.
@@ -33,4 +35,8 @@ None.
 - Each pair of a block and a pose counts as one candidate, even if it looks like another.
 - The refusal for lack of room gives the patch's size in the output, even if every allowed pose would turn its block.
 - Spacing counts every earlier patch, even one that's crowded or has since been covered over.
-- With spacing, the best score and the number examined are about the candidates that were drawn, so one that was set aside may have scored better.
+- With spacing, the best score and the number examined are about the follow-ons and drawn candidates that remained, so one that was set aside may have scored better.
+- Each earlier patch whose place overlaps the new one's offers a follow-on, even if it's crowded, took none of the cells there, or has since been covered over. It offers one for each way that they overlap, so up to four if both sides wrap. Fixed cells offer none.
+- The follow-ons are examined once each, and `max_candidates` more are drawn evenly from the rest. A follow-on gets no other favor.
+- Rules 3 and 8 hold for a follow-on too. There's none where its block has an excluded cell or a hole, or runs off the sample's edge, and spacing sets one aside like any candidate.
+- A patch isn't crowded while a follow-on remains. A crowded patch examines all of its follow-ons, as if there were no spacing.
