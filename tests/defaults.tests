@@ -1,7 +1,7 @@
 // People keep a seed in place of a picture, so a new option mustn't change what the defaults give.
-import quilt { Grid, Options, Quilt }
+import quilt { Grid, Options, Pose, Quilt }
 import random
-import ./jobs { Job, distance, random_job }
+import ./jobs { Job, distance, random_job, random_repair }
 
 fn numbers_in(made: Quilt<Int>) -> List<Int> {
   made.sources.cells.flat_map(source => [source?.x else -1, source?.y else -1])
@@ -33,4 +33,30 @@ test "so do extend and repair, and they use up the same random numbers" {
   repaired = quilt.repair(sample, holes, Options { patch_size: 6 }, edit rng, distance)
   expect fingerprint(numbers_in(extended) + numbers_in(repaired) + [rng.below(1 << 30)])
     == 166338587
+}
+
+fn posed_numbers_in(made: Quilt<Int>) -> List<Int> {
+  numbers_in(made) + made.patches.flat_map(patch => [Int(patch.pose), Int(patch.is_crowded)])
+}
+
+test "with poses and spacing, small jobs give what they did before there were follow-ons" {
+  fingerprints = List.filled_by(400, seed => {
+    job = if seed % 2 == 0 { random_job(seed) } else { random_repair(seed) }
+    fingerprint(posed_numbers_in(job.run()))
+  })
+
+  expect fingerprint(fingerprints) == 659477883
+}
+
+test "so do larger ones, and they use up the same random numbers" {
+  var rng = random.new(1), numbers = List<Int>()
+  sample = Grid<Int>.filled_by(60, 60, (_, _) => rng.below(100))
+  holes = Grid<Bool>.filled_by(60, 60, (x, y) => 20 <= x < 29 and 30 <= y < 37)
+  posed = Options { patch_size: 6, max_candidates: 100, poses: Pose.all }
+  for options in [posed, Options { ..posed, spacing: 9, wrap: :both }] {
+    numbers += posed_numbers_in(quilt.extend(sample, 20, 15, options, edit rng, distance))
+    numbers += posed_numbers_in(quilt.repair(sample, holes, options, edit rng, distance))
+  }
+
+  expect fingerprint(numbers + [rng.below(1 << 30)]) == 464793520
 }
