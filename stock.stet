@@ -15,7 +15,7 @@ pub type Stock {
   pub readonly poses: List<Pose>,
 
   // The top left corners of the blocks that are the patch's shape, and of those that are its shape
-  // on its side. A square patch only needs the first.
+  // on its side. A square patch only needs the first. Both are in reading order.
   level: List<Position>,
   sideways: List<Position>,
   is_square: Bool,
@@ -63,6 +63,16 @@ fn needs_sideways(pose: Pose, is_square: Bool) -> Bool {
 
 fn Stock.corners(self, pose: Pose) -> [Position] {
   if needs_sideways(pose, @is_square) { @sideways } else { @level }
+}
+
+pub fn Stock.contains(self, candidate: Candidate) -> Bool {
+  corners = @corners(candidate.pose)
+  index = corners.partition_point(corner => comes_before(corner, candidate.corner))
+  @poses.has(candidate.pose) and corners.get(index) == candidate.corner
+}
+
+fn comes_before(one: Position, other: Position) -> Bool {
+  one.y < other.y or (one.y == other.y and one.x < other.x)
 }
 
 // Draws `count` different candidates evenly, or all of them if there are no more.

@@ -45,3 +45,20 @@ test "if too few are wanted, then just those are drawn" (seed: Int) {
   expect stock.draw_where(2, edit rng, candidate => candidate == only) == [only]
   expect stock.draw_where(2, edit rng, _ => false).is_empty()
 }
+
+test "a stock contains just the candidates that can be drawn from it" (seed: Int) {
+  var rng = random.new(seed)
+  sample = Grid<Int>.filled(7, 6, 0)
+  excluded = sample.map(_ => rng.chance(0.1))
+  poses = rng.sample(Pose.all, 3)
+  stock = Stock.new(Swatch { grid: sample, excluded }, poses, rng.between(1, 4), rng.between(1, 4))
+  all = stock.draw(1000, edit rng)
+  for pose in Pose.all {
+    for y in -1..=sample.height {
+      for x in -1..=sample.width {
+        candidate = Candidate { corner: Position { x, y }, pose }
+        expect stock.contains(candidate) == all.has(candidate)
+      }
+    }
+  }
+}
