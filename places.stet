@@ -94,6 +94,14 @@ pub fn Side.is_same(self, one: Int, other: Int) -> Bool {
   one == other or (@wraps and one.floor_mod(@length) == other.floor_mod(@length))
 }
 
+// Returns the steps from one coordinate to another that are shorter than a limit. On a side that
+// wraps, there may be one in each direction.
+pub fn Side.steps_under(self, limit: Size, from: Int, to: Int) -> List<Int> {
+  direct = to - from
+  steps: List<Int> = if @wraps { [direct, direct - @length, direct + @length] } else { [direct] }
+  steps.filter(step => step.abs() < limit)
+}
+
 fn Side.distance(self, one: Int, other: Int) -> Int {
   direct = (one - other).abs()
   if @wraps { min(direct, @length - direct) } else { direct }

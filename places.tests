@@ -30,3 +30,19 @@ test "the places that are found are just those that a look at each would find" (
     places.add(at)
   }
 }
+
+fn steps_under(wraps: Bool, limit: Size, from: Int, to: Int) -> List<Int> {
+  Side { length: 6, wraps }.steps_under(limit, from, to).sorted()
+}
+
+test steps_under {
+  false, 3, 1, 1 => [0]
+  false, 3, 3, 1 => [-2]
+  false, 3, 1, 4 => []
+  false, 3, 5, 0 => []
+  true, 3, 5, 0  => [1]
+  true, 3, 0, 4  => [-2]
+  true, 3, 0, 3  => []
+  true, 5, 0, 2  => [-4, 2]
+  true, 5, 2, 0  => [-2, 4]
+}

@@ -3,7 +3,7 @@
 
 pub module
 
-part spacing, terms, proofs/quilt
+part follow_ons, spacing, terms, proofs/quilt
 
 import random
 import ./canvas { Canvas, Covered, Tile }
@@ -48,8 +48,8 @@ pub data Options {
   // How far above the best score a chosen patch's score may be. More gives more variety.
   tolerance_percent: u32 = 10,
 
-  // How many candidates are examined for each patch. One is a block of the sample in an allowed
-  // pose. If there are more than this, they're drawn afresh for each patch.
+  // How many candidates are examined for each patch, on top of any follow-ons. One is a block of
+  // the sample in an allowed pose. If there are more than this, they're drawn afresh each time.
   max_candidates: Positive = 2000,
 
   wrap: Wrap = :neither,
@@ -66,6 +66,10 @@ pub data Options {
   // Patches that are less than this many cells apart, both across and down, avoid sharing more than
   // half of a block. A repair also avoids copying from that close by. 0 turns it off.
   spacing: Size = 0,
+
+  // Always examines the blocks that would carry on from the earlier patches that overlap a place.
+  // That leaves fewer seams, and longer stretches of the sample show whole.
+  follow_ons: Bool = false,
 }
 
 // A patch that was laid. Its score is the sum of the differences between its cells and those that
@@ -388,11 +392,12 @@ fn lay_patches<T: Owned + Copy>(
   }
 
   var patches = List<Patch>()
-  var places = Places.new(
-    options.spacing,
-    Side { length: output.columns.length, wraps: output.columns.wraps },
-    Side { length: output.rows.length, wraps: output.rows.wraps },
-  )
+  across = Side { length: output.columns.length, wraps: output.columns.wraps }
+  down = Side { length: output.rows.length, wraps: output.rows.wraps }
+  var places = Places.new(options.spacing, across, down)
+
+  // Places that overlap are near by this measure. They're only filed for follow-ons.
+  var overlapping = Places.new(max(output.columns.patch_size, output.rows.patch_size), across, down)
   spec var history = History<T> { steps: [], last: stage_of(output) }
   tiles = order.tiles_to_fill(output)
   for number, tile in tiles {
@@ -413,9 +418,24 @@ fn lay_patches<T: Owned + Copy>(
     )
 
     at = output.place_of(tile)
-    spaced = draw_spaced(stock, patches, places, at, is_repair, options.max_candidates, edit rng)
+    follow_ons = if options.follow_ons {
+      follow_ons_at(stock, patches, overlapping, at)
+    } else {
+      Set<Candidate>()
+    }
+
+    spaced = draw_spaced(
+      stock,
+      follow_ons,
+      patches,
+      places,
+      at,
+      is_repair,
+      options.max_candidates,
+      edit rng,
+    )
     is_crowded = spaced is none
-    candidates = spaced else stock.draw(options.max_candidates, edit rng)
+    candidates = spaced else stock.draw_beside(follow_ons, options.max_candidates, edit rng)
     patch = lay_patch(
       edit output,
       tile,
@@ -429,6 +449,7 @@ fn lay_patches<T: Owned + Copy>(
     )
     prove is_drawn_from(candidates, stock, spacing, patch, patches, options.max_candidates)
     places.add(at)
+    if options.follow_ons { overlapping.add(at) }
     patches.push(patch)
 
     spec history = History<T> {

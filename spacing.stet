@@ -2,10 +2,12 @@
 
 part of quilt
 
-// Draws from the candidates that spacing doesn't set aside for a place. `places` has the corners of
-// the patches so far. Returns none if the place is crowded, which is when no candidate remains.
+// Takes the follow-ons that spacing doesn't set aside for a place, and draws from the other
+// candidates that remain. `places` has the corners of the patches so far. Returns none if the place
+// is crowded, which is when no candidate remains.
 fn draw_spaced(
   stock: Stock,
+  follow_ons: Set<Candidate>,
   patches: [Patch],
   places: Places,
   at: Position,
@@ -25,7 +27,7 @@ fn draw_spaced(
     }
   }
 
-  if places.spacing == 0 { return stock.draw(count, edit rng) }
+  if places.spacing == 0 { return stock.draw_beside(follow_ons, count, edit rng) }
 
   neighbors = places.near(at).map(number => patches[number])
   prove every patch in patches {
@@ -36,7 +38,7 @@ fn draw_spaced(
     spacing.leaves(candidate, at, patches) == spacing.leaves(candidate, at, neighbors)
   }
 
-  drawn = stock.draw_where(count, edit rng, candidate => {
+  drawn = stock.draw_beside_where(follow_ons, count, edit rng, candidate => {
     remains(candidate, at, neighbors, places, is_repair)
   })
 

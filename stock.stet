@@ -110,6 +110,32 @@ pub fn Stock.draw_where(
   drawn
 }
 
+// Takes all of `sure`, and draws `count` more from the rest.
+pub fn Stock.draw_beside(
+  self,
+  sure: Set<Candidate>,
+  count: Size,
+  edit rng: random.Rng,
+) -> List<Candidate> {
+  if sure.is_empty() { return @draw(count, edit rng) }
+  @draw_beside_where(sure, count, edit rng, _ => true)
+}
+
+// Does the same among the candidates that are wanted.
+pub fn Stock.draw_beside_where(
+  self,
+  sure: Set<Candidate>,
+  count: Size,
+  edit rng: random.Rng,
+  is_wanted: pure fn(Candidate) -> Bool,
+) -> List<Candidate> {
+  if sure.is_empty() { return @draw_where(count, edit rng, is_wanted) }
+
+  // The sure ones go first, since a good score early on lets the search give up on others sooner.
+  sure.keys().filter(candidate => is_wanted(candidate))
+    + @draw_where(count, edit rng, candidate => not sure.has(candidate) and is_wanted(candidate))
+}
+
 // If plenty are wanted, then guessing finds enough without looking at the rest. It gives up unless
 // it's on course to finish in a quarter of the looks that a full search takes. That depends only on
 // how many it has found, and not on which, so the draw stays even.

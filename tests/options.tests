@@ -21,6 +21,7 @@ test "the defaults are those in the README" {
     max_seams: 10,
     poses: [:upright],
     spacing: 0,
+    follow_ons: false,
   }
 }
 
