@@ -18,7 +18,11 @@ fn fingerprint(numbers: [Int]) -> Int {
 test "small fills give what they did before there were poses and spacing" {
   fingerprints = List.filled_by(200, seed => {
     job = random_job(seed)
-    plain = Job { ..job, options: Options { ..job.options, poses: [:upright], spacing: 0 } }
+    plain = Job {
+      ..job,
+      options: Options { ..job.options, poses: [:upright], spacing: 0, follow_ons: false },
+    }
+
     fingerprint(numbers_in(plain.run()))
   })
 
@@ -42,7 +46,8 @@ fn posed_numbers_in(made: Quilt<Int>) -> List<Int> {
 test "with poses and spacing, small jobs give what they did before there were follow-ons" {
   fingerprints = List.filled_by(400, seed => {
     job = if seed % 2 == 0 { random_job(seed) } else { random_repair(seed) }
-    fingerprint(posed_numbers_in(job.run()))
+    plain = Job { ..job, options: Options { ..job.options, follow_ons: false } }
+    fingerprint(posed_numbers_in(plain.run()))
   })
 
   expect fingerprint(fingerprints) == 659477883

@@ -23,7 +23,10 @@ test "each patch scores within the tolerance" (seed: Int) {
   for patch in job.run().patches {
     expect patch.best_score <= patch.score
     expect patch.score * 100 <= patch.best_score * (100 + Int(job.options.tolerance_percent))
-    expect 1 <= patch.examined <= job.options.max_candidates
+    expect patch.examined >= 1
+
+    // Follow-ons come on top of the limit. The model in replaying.tests counts them exactly.
+    if not job.options.follow_ons { expect patch.examined <= job.options.max_candidates }
   }
 }
 

@@ -52,7 +52,8 @@ pub fn random_job(seed: Int) -> Job {
   }
 
   spacing: Size = if rng.chance(0.4) { 0 } else { rng.between(1, 15) }
-  Job { sample, target, options: Options { ..options, poses, spacing }, measure, seed }
+  follow_ons = rng.chance(0.5)
+  Job { sample, target, options: Options { ..options, poses, spacing, follow_ons }, measure, seed }
 }
 
 pub fn random_repair(seed: Int) -> Job {

@@ -103,11 +103,12 @@ fn Job.are_near(self, one: Position, other: Position) -> Bool {
 }
 
 // Where a patch would put each cell of its block.
-data Print { at: Position, destinations: Map<Position?, Position> }
+data Print { at: Position, pose: Pose, destinations: Map<Position?, Position> }
 
 fn Job.print(self, place: Place, candidate: Candidate) -> Print {
   Print {
     at: Position { x: place.columns.covers[0], y: place.rows.covers[0] },
+    pose: candidate.pose,
     destinations: Map.of(@landings(place, candidate), ((at, cell)) => (cell.source, at)),
   }
 }
@@ -125,6 +126,16 @@ fn Job.remains(self, earlier: [Print], place: Place, candidate: Candidate) -> Bo
   not earlier.any(other => @are_twins(print, other))
 }
 
+// It's in an earlier patch's pose, and puts a cell of the sample just where that patch put it.
+fn Job.is_follow_on(self, earlier: [Print], place: Place, candidate: Candidate) -> Bool {
+  if not @options.follow_ons { return false }
+  print = @print(place, candidate)
+  earlier.any(other => {
+    other.pose == print.pose
+      and print.destinations.any((source, at) => other.destinations.get(source) == at)
+  })
+}
+
 fn Job.check_choice(self, cells: Grid<Laid?>, earlier: [Print], place: Place, patch: Patch) {
   expect patch.at == Position { x: place.columns.covers[0], y: place.rows.covers[0] }
   expect patch.width == place.columns.covers.size and patch.height == place.rows.covers.size
@@ -135,12 +146,16 @@ fn Job.check_choice(self, cells: Grid<Laid?>, earlier: [Print], place: Place, pa
   remaining = usable.filter(candidate => @remains(earlier, place, candidate))
   expect patch.is_crowded == remaining.is_empty()
 
-  // Which candidates were drawn isn't known, but none of them beat the best. Usually that's all of
-  // them.
   candidates = if patch.is_crowded { usable } else { remaining }
+  follow_ons = candidates.filter(candidate => @is_follow_on(earlier, place, candidate))
+  expect follow_ons.all(candidate => @score(cells, place, candidate) >= patch.best_score)
+
+  // Which of the rest were drawn isn't known, but none of them beat the best. Usually that's all of
+  // them.
   scores = candidates.map(candidate => @score(cells, place, candidate))
   expect candidates.has(candidate_of(patch)) and scores.has(patch.best_score)
-  expect patch.examined == min(candidates.size, @options.max_candidates)
+  expect patch.examined
+    == follow_ons.size + min(candidates.size - follow_ons.size, @options.max_candidates)
   expect scores.count(score => score >= patch.best_score) >= patch.examined
 }
 
@@ -229,6 +244,12 @@ test "every place, score, cut and seam is what a plain model gives" (seed: Int) 
 
 test "so are those of a repair" (seed: Int) { random_repair(seed).replay() }
 
+// With only one candidate drawn, each follow-on shows in the number examined.
+test "so are those with follow-ons and little else to examine" (seed: Int, is_repair: Bool) {
+  job = if is_repair { random_repair(seed) } else { random_job(seed) }
+  Job { ..job, options: Options { ..job.options, follow_ons: true, max_candidates: 1 } }.replay()
+}
+
 test "so are those of larger patches, with squared differences and excluded cells" (seed: Int) {
   var rng = random.new(seed)
   sample = Grid<Int>.filled_by(14, 13, (x, y) => {
@@ -244,6 +265,7 @@ test "so are those of larger patches, with squared differences and excluded cell
     excluded: sample.map(cell => cell == poison),
     poses,
     spacing: rng.below(8),
+    follow_ons: rng.chance(0.5),
   }
 
   Job { sample, target, options, measure: :squared, seed }.replay()
