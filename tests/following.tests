@@ -96,10 +96,96 @@ test "a turned block carries on in both directions" {
   expect inside > 100
 }
 
-test "a follow-on isn't drawn again from the rest" (seed: Int) {
+// Fills a row that starts with a fixed 1 from the numbers that count up to `last`.
+fn fill_from_one(last: Size, options: Options, seed: Int) -> Quilt<Int> {
   var rng = random.new(seed), target = Grid<Int?>.filled(6, 1, none)
   target.set(0, 0, 1)
+  quilt.fill(counting(last), target, options, edit rng, distance)
+}
+
+test "a follow-on isn't drawn again from the rest" (seed: Int) {
   options = Options { patch_size: 3, overlap: 1, follow_ons: true }
-  made = quilt.fill(counting(6), target, options, edit rng, distance)
+  made = fill_from_one(6, each(options, Options { ..options, max_candidates: 1 << 56 }), seed)
   expect made.grid == counting(6) and examined(made) == [4, 4, 4, 4, 4]
+}
+
+test "fixed cells offer none" (seed: Int) {
+  expect fill_from_one(100, one_drawn, seed).patches[0].examined == 1
+}
+
+test "a block that has an excluded cell is no follow-on" {
+  excluded = Grid<Bool>.filled_by(100, 1, (x, _) => x % 4 == 3)
+  var rng = random.new(each(0..20))
+  made = quilt.extend(counting(100), 6, 1, Options { ..one_drawn, excluded }, edit rng, distance)
+  expect examined(made)[..3] == [1, 2, 1] and made.grid.cells.all(value => value % 4 != 0)
+}
+
+test "a follow-on and the rest that tie are each laid as often as any other" {
+  // The second patch is in the first one's place, so its follow-on is the same block. That's one of
+  // the three that are examined, and each of the other four blocks is drawn half of the time.
+  var rng = random.new(1), times = Map<Int, Int>()
+  options = Options { ..one_drawn, max_candidates: 2 }
+  for _ in 0..3000 {
+    patches = quilt.extend(Grid<Int>.filled(7, 1, 0), 3, 1, options, edit rng, distance).patches
+    expect patches[1].examined == 3
+    times.increment((patches[1].source.x - patches[0].source.x).floor_mod(5))
+  }
+
+  expect times.size == 5
+  expect times.all((apart, total) => if apart == 0 {
+    900 <= total <= 1100
+  } else {
+    420 <= total <= 580
+  })
+}
+
+test "a patch isn't crowded while its follow-on remains" (seed: Int) {
+  // Of the two blocks, the one that the first patch didn't take would be its twin.
+  var rng = random.new(seed)
+  made = quilt.extend(counting(4), 3, 1, Options { ..one_drawn, spacing: 9 }, edit rng, distance)
+  expect made.patches.all(patch => patch.examined == 1 and not patch.is_crowded)
+}
+
+// Repairs columns 4 and 5 of a row of 14, by two patches that are one cell apart.
+fn repair_row(spacing: Size, seed: Int) -> Quilt<Int> {
+  var rng = random.new(seed)
+  holes = Grid<Bool>.filled_by(14, 1, (x, _) => x is 4 | 5)
+  quilt.repair(counting(14), holes, Options { ..one_drawn, spacing }, edit rng, distance)
+}
+
+test "a follow-on that would reach a hole is no candidate" {
+  seconds = List
+    .filled_by(100, seed => repair_row(0, seed))
+    .map(made => (made.patches[0].source.x, made.patches[1].examined))
+  expect Set.of(seconds)
+    == Set.of([(0, 2), (1, 1), (6, 2), (7, 2), (8, 2), (9, 2), (10, 2), (11, 1)])
+}
+
+test "a crowded patch still examines its follow-on" (seed: Int) {
+  crowded = repair_row(20, seed)
+  expect crowded.patches.all(patch => patch.is_crowded)
+  expect crowded.patches[1].examined == if crowded.patches[0].source.x is 1 | 11 { 1 } else { 2 }
+}
+
+test "spacing sets aside a follow-on that's another patch's twin" {
+  // A run that starts again after the sample's edge may lead back over the first run's blocks.
+  var rng = random.new(1), set_aside = 0
+  options = Options { ..one_drawn, spacing: 20 }
+  for _ in 0..500 {
+    patches = quilt.extend(counting(30), 12, 1, options, edit rng, distance).patches
+    for number in 1..patches.size {
+      (before, patch) = (patches[number - 1], patches[number])
+      next = before.source.x + patch.at.x - before.at.x
+      is_twin = patches[..number].any(other => {
+        (other.source.x - next).abs() <= 1 and other.source.x - next != other.at.x - patch.at.x
+      })
+
+      if is_twin {
+        set_aside += 1
+        expect patch.source.x != next and not patch.is_crowded
+      }
+    }
+  }
+
+  expect set_aside > 10
 }
