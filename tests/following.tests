@@ -1,5 +1,6 @@
 import quilt { Grid, Options, Position, Quilt }
 import random
+import /demo/gravel
 import ./jobs { distance }
 
 fn counting(width: Size, height: Size = 1) -> Grid<Int> {
@@ -188,4 +189,17 @@ test "spacing sets aside a follow-on that's another patch's twin" {
   }
 
   expect set_aside > 10
+}
+
+fn gravel_mismatch(follow_ons: Bool) -> Int {
+  var rng = random.new(1)
+  swatch = gravel.paint_gravel(128, edit rng)
+  options = Options { patch_size: 32, max_seams: 1 << 56, follow_ons }
+  made = quilt.extend(swatch, 384, 384, options, edit rng, gravel.difference)
+  made.worst_seams.sum(seam => seam.mismatch)
+}
+
+test "the gravel's seams add up to at least a fifth less" {
+  set_time_limit(120s)
+  expect 5 * gravel_mismatch(true) <= 4 * gravel_mismatch(false)
 }

@@ -31,6 +31,7 @@ test "a pattern has no flaw if the sample has each alignment of it, and all are 
     tolerance_percent: u32(rng.below(1000)),
     max_candidates: repeat.width * repeat.height,
     wrap: Wrap.all[rng.below(4)],
+    follow_ons: each(false, true),
   }
 
   (width, height) = (patch_size + rng.between(1, 12), patch_size + rng.between(1, 12))
@@ -58,6 +59,19 @@ test "a long repeat in a large sample needs more candidates than the default" {
 
   options = Options { patch_size: 32, max_candidates: sample.cells.size }
   expect repeat.is_continued_by(quilt.extend(sample, 256, 256, options, edit rng, distance))
+}
+
+test "follow-ons leave far fewer patches of a long repeat out of step, but may leave some" {
+  set_time_limit(120s)
+  sample = Repeat { width: 40, height: 40 }.grid(160, 160)
+  flawed = [false, true].map(follow_ons => {
+    var rng = random.new(1)
+    made =
+      quilt.extend(sample, 256, 256, Options { patch_size: 32, follow_ons }, edit rng, distance)
+    made.patches.count(patch => patch.score > 0)
+  })
+
+  expect flawed[0] > 128 and 0 < flawed[1] < flawed[0] / 4
 }
 
 // A pattern of two shades, so that it may take a whole repeat to tell its alignment.
