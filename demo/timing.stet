@@ -15,9 +15,10 @@ fn is_quick(
   most_times_slower: Int,
   run: fn(Options),
 ) -> Bool {
+  choices = [plain, changed]
   var quickest = [24h, 24h]
   for _ in 0..3 {
-    for index, options in [plain, changed] {
+    for index, options in choices {
       start = Clock.monotonic()
       run(options)
       quickest[index] = min(quickest[index], Clock.monotonic() - start)
