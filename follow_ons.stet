@@ -5,19 +5,78 @@ part of quilt
 // Returns the candidates that would carry on from an earlier patch in this place. `places` has the
 // corners of the patches so far, with a spacing that's at least their width and their height.
 fn follow_ons_at(stock: Stock, patches: [Patch], places: Places, at: Position) -> Set<Candidate> {
-  blocks = places.near(at).flat_map(number => blocks_after(patches[number], at, places))
-  Set.of(blocks).filter(candidate => stock.contains(candidate))
+  proved require places.has(at), places.corners.size == patches.size
+  proved require every number, patch in patches {
+    places.corners[number] == patch.at
+      and max(patch.width, patch.height) <= places.spacing
+      and patch.width <= places.across.length
+      and patch.height <= places.down.length
+  }
+
+  claim every candidate: Candidate {
+    result.has(candidate)
+      == (stock.has(candidate)
+        and any patch in patches { frame_of(places).carries_on(patch, candidate, at) })
+  }
+
+  prove every patch in patches, candidate: Candidate {
+    if frame_of(places).carries_on(patch, candidate, at) { places.are_near(patch.at, at) }
+  } by {
+    carrying_on_is_shifting(frame_of(places), patch, candidate, at)
+  }
+
+  var blocks = Set<Candidate>()
+  near = places.near(at)
+  for done, number in near {
+    invariant every candidate: Candidate {
+      blocks.has(candidate) == any earlier in near[..done] {
+        frame_of(places).carries_on(patches[earlier], candidate, at)
+      }
+    }
+
+    blocks.extend(blocks_after(patches[number], at, places))
+  }
+
+  blocks.filter(candidate => stock.contains(candidate))
 }
 
 // Returns a block for each way that a patch overlaps a place. It may not be a usable one.
 fn blocks_after(patch: Patch, at: Position, places: Places) -> List<Candidate> {
+  proved require places.has(at), places.has(patch.at)
+  proved require patch.width <= places.across.length, patch.height <= places.down.length
+  claim every candidate: Candidate {
+    result.has(candidate) == frame_of(places).carries_on(patch, candidate, at)
+  }
+
+  // No block shows the patch's cells over again, so spacing never sets it aside for this patch.
+  claim every candidate in result {
+    not spacing_of(places, false).repeats(patch, candidate, at)
+  } by {
+    carrying_on_never_repeats(spacing_of(places, false), patch, candidate, at)
+  }
+
   rights = places.across.steps_under(patch.width, patch.at.x, at.x)
   downs = places.down.steps_under(patch.height, patch.at.y, at.y)
-  downs.flat_map(down => rights.map(right => block_after(patch, right, down)))
+  blocks = downs.flat_map(down => rights.map(right => block_after(patch, right, down)))
+  prove every candidate: Candidate {
+    blocks.has(candidate) == frame_of(places).carries_on(patch, candidate, at)
+  } by {
+    (right, down) = shift_of(patch, candidate)
+    prove blocks.has(candidate)
+      == (candidate.pose == patch.pose and rights.has(right) and downs.has(down))
+    carrying_on_is_shifting(frame_of(places), patch, candidate, at)
+  }
+
+  blocks
 }
 
 // Returns the block that carries on from a patch, in a place that's this far from the patch's own.
 fn block_after(patch: Patch, right: Int, down: Int) -> Candidate {
+  claim every candidate: Candidate {
+    (result == candidate)
+      == (candidate.pose == patch.pose and shift_of(patch, candidate) == (right, down))
+  }
+
   step = patch.pose.step_in_sample(right, down)
   corner = Position { x: patch.source.x + step.x, y: patch.source.y + step.y }
   Candidate { corner, pose: patch.pose }

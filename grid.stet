@@ -3,6 +3,11 @@
 // x counts columns from the left and y counts rows from the top, both from 0.
 pub data Position { x: Int, y: Int }
 
+// In reading order.
+internal fn Position.is_before(self, other: Position) -> Bool {
+  @y < other.y or (@y == other.y and @x < other.x)
+}
+
 // The cells are stored a row at a time, from the top.
 pub type Grid<T: Owned + Copy> {
   pub readonly width: Size,

@@ -97,6 +97,13 @@ pub fn Side.is_same(self, one: Int, other: Int) -> Bool {
 // Returns the steps from one coordinate to another that are shorter than a limit. On a side that
 // wraps, there may be one in each direction.
 pub fn Side.steps_under(self, limit: Size, from: Int, to: Int) -> List<Int> {
+  proved require 0 <= from < @length, 0 <= to < @length, limit <= @length
+  claim every step: Int {
+    result.has(step)
+      == (step.abs() < limit
+        and to == if @wraps { (from + step).floor_mod(@length) } else { from + step })
+  }
+
   direct = to - from
   steps: List<Int> = if @wraps { [direct, direct - @length, direct + @length] } else { [direct] }
   steps.filter(step => step.abs() < limit)

@@ -3,7 +3,7 @@
 
 pub module
 
-part follow_ons, spacing, terms, proofs/quilt
+part follow_ons, spacing, terms, proofs/follow_ons, proofs/quilt
 
 import random
 import ./canvas { Canvas, Covered, Tile }
@@ -331,7 +331,7 @@ fn fill_target<T: Owned + Copy>(
   prove spacing_on(output, options.spacing, holes is not none) == spacing
   patches = lay_patches(edit output, stock, holes is not none, options, edit rng, difference)
   prove any history: History<T> {
-    history.records(first, output, patches, stock, spacing, options.max_candidates, difference)
+    history.records(first, output, patches, stock, spacing, options, difference)
   }
 
   worst_seams = seams.worst(output, options.max_seams, difference)
@@ -388,7 +388,7 @@ fn lay_patches<T: Owned + Copy>(
   }
 
   claim any history: History<T> {
-    history.records(old output, output, result, stock, spacing, options.max_candidates, difference)
+    history.records(old output, output, result, stock, spacing, options, difference)
   }
 
   var patches = List<Patch>()
@@ -407,15 +407,7 @@ fn lay_patches<T: Owned + Copy>(
       }
     }
 
-    invariant history.records(
-      old output,
-      output,
-      patches,
-      stock,
-      spacing,
-      options.max_candidates,
-      difference,
-    )
+    invariant history.records(old output, output, patches, stock, spacing, options, difference)
 
     at = output.place_of(tile)
     follow_ons = if options.follow_ons {
@@ -447,7 +439,19 @@ fn lay_patches<T: Owned + Copy>(
       edit rng,
       difference,
     )
-    prove is_drawn_from(candidates, stock, spacing, patch, patches, options.max_candidates)
+    prove is_drawn_from(candidates, stock, spacing, patch, patches, options) by {
+      prove every candidate: Candidate {
+        follow_ons.has(candidate)
+          == (stock.has(candidate) and options.is_follow_on(candidate, at, patches, spacing.frame))
+      }
+
+      count_same(
+        candidates,
+        candidate => not follow_ons.has(candidate),
+        candidate => not options.is_follow_on(candidate, patch.at, patches, spacing.frame),
+      )
+    }
+
     places.add(at)
     if options.follow_ons { overlapping.add(at) }
     patches.push(patch)

@@ -19,8 +19,14 @@ fn draw_spaced(
 
   proved require places.has(at), places.corners.size == patches.size
   proved require every number, patch in patches { places.corners[number] == patch.at }
+  proved require every candidate in follow_ons { stock.has(candidate) }
   claim if result is some(drawn) {
-    stock.could_draw(drawn, count, candidate => spacing.leaves(candidate, at, patches))
+    stock.could_draw_beside(
+      drawn,
+      candidate => follow_ons.has(candidate),
+      count,
+      candidate => spacing.leaves(candidate, at, patches),
+    )
   } else {
     every candidate: Candidate {
       if stock.has(candidate) { not spacing.leaves(candidate, at, patches) }
@@ -79,14 +85,14 @@ fn is_repeat(patch: Patch, candidate: Candidate, at: Position, places: Places) -
   if right <= left or bottom <= top { return false }
   if 2 * (right - left) * (bottom - top) <= patch.width * patch.height { return false }
 
-  spec spacing = spacing_of(places, false)
+  spec frame = frame_of(places)
   for y in top..bottom {
     invariant every row in top..y {
-      every column in left..right { spacing.lands_alike(column, row, patch, candidate, at) }
+      every column in left..right { frame.lands_alike(column, row, patch, candidate, at) }
     }
 
     for x in left..right {
-      invariant every column in left..x { spacing.lands_alike(column, y, patch, candidate, at) }
+      invariant every column in left..x { frame.lands_alike(column, y, patch, candidate, at) }
 
       one = patch.pose.landing(x - first.x, y - first.y, patch.width, patch.height)
       other = candidate.pose.landing(x - second.x, y - second.y, patch.width, patch.height)

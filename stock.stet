@@ -15,12 +15,13 @@ pub type Stock {
   pub readonly poses: List<Pose>,
 
   // The top left corners of the blocks that are the patch's shape, and of those that are its shape
-  // on its side. A square patch only needs the first. Both are in reading order.
+  // on its side. A square patch only needs the first.
   level: List<Position>,
   sideways: List<Position>,
   is_square: Bool,
 }
   claim @level.all_distinct(corner => corner) and @sideways.all_distinct(corner => corner)
+  claim is_in_reading_order(@level) and is_in_reading_order(@sideways)
   claim @poses.all_distinct(way => way)
 
 // The width and the height are the patch's, in the output.
@@ -66,13 +67,11 @@ fn Stock.corners(self, pose: Pose) -> [Position] {
 }
 
 pub fn Stock.contains(self, candidate: Candidate) -> Bool {
-  corners = @corners(candidate.pose)
-  index = corners.partition_point(corner => comes_before(corner, candidate.corner))
-  @poses.has(candidate.pose) and corners.get(index) == candidate.corner
-}
+  claim result == @has(candidate)
 
-fn comes_before(one: Position, other: Position) -> Bool {
-  one.y < other.y or (one.y == other.y and one.x < other.x)
+  corners = @corners(candidate.pose)
+  index = corners.partition_point(corner => corner.is_before(candidate.corner))
+  @poses.has(candidate.pose) and corners.get(index) == candidate.corner
 }
 
 // Draws `count` different candidates evenly, or all of them if there are no more.
@@ -117,6 +116,9 @@ pub fn Stock.draw_beside(
   count: Size,
   edit rng: random.Rng,
 ) -> List<Candidate> {
+  proved require every candidate in sure { @has(candidate) }
+  claim @could_draw_beside(result, candidate => sure.has(candidate), count, _ => true)
+
   if sure.is_empty() { return @draw(count, edit rng) }
   @draw_beside_where(sure, count, edit rng, _ => true)
 }
@@ -129,11 +131,30 @@ pub fn Stock.draw_beside_where(
   edit rng: random.Rng,
   is_wanted: pure fn(Candidate) -> Bool,
 ) -> List<Candidate> {
+  require count >= 1
+  proved require every candidate in sure { @has(candidate) }
+  claim @could_draw_beside(result, candidate => sure.has(candidate), count, is_wanted)
+  claim every candidate: Candidate {
+    if @has(candidate)
+        and (sure.has(candidate) or result.count(each => not sure.has(each)) < count) {
+      ask(is_wanted, candidate) returns _
+    }
+  }
+
   if sure.is_empty() { return @draw_where(count, edit rng, is_wanted) }
 
   // The sure ones go first, since a good score early on lets the search give up on others sooner.
-  sure.keys().filter(candidate => is_wanted(candidate))
-    + @draw_where(count, edit rng, candidate => not sure.has(candidate) and is_wanted(candidate))
+  taken = sure.keys().filter(candidate => ask(is_wanted, candidate))
+  drawn =
+    @draw_where(count, edit rng, candidate => not sure.has(candidate) and ask(is_wanted, candidate))
+  prove (taken + drawn).count(candidate => not sure.has(candidate)) == drawn.size by {
+    prove taken.count(candidate => not sure.has(candidate)) == 0
+    prove every candidate in drawn { not sure.has(candidate) }
+    prove drawn.count(candidate => not sure.has(candidate)) == drawn.size
+    count_join(taken, drawn, candidate => not sure.has(candidate))
+  }
+
+  taken + drawn
 }
 
 // If plenty are wanted, then guessing finds enough without looking at the rest. It gives up unless
@@ -206,6 +227,32 @@ pub spec fn Stock.could_draw(
     and (drawn.size == count or every candidate: Candidate {
       if @has(candidate) and is_wanted(candidate) { drawn.has(candidate) }
     })
+}
+
+// These are different candidates that are wanted: each that's sure, and `count` of the rest, or
+// else all of the rest.
+pub spec fn Stock.could_draw_beside(
+  self,
+  candidates: [Candidate],
+  is_sure: pure fn(Candidate) -> Bool,
+  count: Int,
+  is_wanted: pure fn(Candidate) -> Bool,
+) -> Bool {
+  drawn = candidates.count(candidate => not is_sure(candidate))
+  drawn <= count
+    and candidates.all_distinct(candidate => candidate)
+    and every candidate in candidates { @has(candidate) and is_wanted(candidate) }
+    and every candidate: Candidate {
+      if @has(candidate) and (is_sure(candidate) or drawn < count) and is_wanted(candidate) {
+        candidates.has(candidate)
+      }
+    }
+}
+
+spec fn is_in_reading_order(corners: [Position]) -> Bool {
+  every j in 0..corners.size {
+    every i in 0..j { corners[i].is_before(corners[j]) }
+  }
 }
 
 // The list has each wanted candidate once, up to this corner of this pose.

@@ -16,7 +16,7 @@ pub fn Swatch.clear_blocks(self, width: Size, height: Size) -> List<Position> {
   }
 
   claim every j in 0..result.size {
-    every i in 0..j { result[i] != result[j] }
+    every i in 0..j { result[i].is_before(result[j]) }
   }
 
   prove every corner: Position {

@@ -84,7 +84,7 @@ pub spec fn Options.is_spaced<T: Owned + Copy>(
 ) -> Bool {
   opaque
 
-  shape = @shape(spacing.width, spacing.height)
+  shape = @shape(spacing.frame.width, spacing.frame.height)
   @offers(sample, holes, patch.candidate(), shape)
     and if patch.is_crowded {
       every candidate: Candidate {
@@ -134,7 +134,8 @@ pub spec fn Quilt.runs_between(self, first: Stage<T>, last: Stage<T>) -> Bool {
 }
 
 // A patch's candidates are all different, and may be used. Unless it's crowded, spacing leaves each
-// of them. There are `max_candidates` of them, or else they're all that there are.
+// of them. They include every such follow-on. Besides those there are `max_candidates`, or else all
+// that there are.
 pub spec fn Options.could_draw<T: Owned + Copy>(
   self,
   candidates: [Candidate],
@@ -146,38 +147,65 @@ pub spec fn Options.could_draw<T: Owned + Copy>(
 ) -> Bool {
   opaque
 
-  shape = @shape(spacing.width, spacing.height)
-  candidates.size <= @max_candidates
+  shape = @shape(spacing.frame.width, spacing.frame.height)
+  drawn =
+    candidates.count(candidate => not @is_follow_on(candidate, patch.at, earlier, spacing.frame))
+  drawn <= @max_candidates
     and candidates.all_distinct(candidate => candidate)
     and every candidate in candidates {
       @offers(sample, holes, candidate, shape) and spacing.admits(candidate, patch, earlier)
     }
-    and (candidates.size == @max_candidates or every candidate: Candidate {
-      if @offers(sample, holes, candidate, shape) and spacing.admits(candidate, patch, earlier) {
+    and every candidate: Candidate {
+      if @offers(sample, holes, candidate, shape)
+          and spacing.admits(candidate, patch, earlier)
+          and (@is_follow_on(candidate, patch.at, earlier, spacing.frame)
+            or drawn < @max_candidates) {
         candidates.has(candidate)
       }
-    })
+    }
 }
+
+// With the option off, nothing is a follow-on.
+pub spec fn Options.is_follow_on(
+  self,
+  candidate: Candidate,
+  at: Position,
+  earlier: [Patch],
+  frame: Frame,
+) -> Bool {
+  opaque
+
+  @follow_ons and any patch in earlier { frame.carries_on(patch, candidate, at) }
+}
+
+// In this place, the candidate has the patch's pose, and puts a cell of the sample just where the
+// patch put it. So the two overlap, and the one continues the other.
+pub spec fn Frame.carries_on(self, patch: Patch, candidate: Candidate, at: Position) -> Bool {
+  opaque
+
+  (width, height) = patch.pose.turned_shape((patch.width, patch.height))
+  columns = in_both(patch.source.x, width, candidate.corner.x, width)
+  rows = in_both(patch.source.y, height, candidate.corner.y, height)
+  candidate.pose == patch.pose and any y in rows.0..rows.1 {
+    any x in columns.0..columns.1 { @lands_alike(x, y, patch, candidate, at) }
+  }
+}
+
+// The output's size, and which of its edges meet.
+pub spec data Frame { width: Int, height: Int, wraps_across: Bool, wraps_down: Bool }
 
 // The spacing, and the output that it's measured in.
-pub spec data Spacing {
-  cells: Int,
-  width: Int,
-  height: Int,
-  wraps_across: Bool,
-  wraps_down: Bool,
-  is_repair: Bool,
-}
+pub spec data Spacing { cells: Int, frame: Frame, is_repair: Bool }
 
 pub spec fn Options.spacing_in(self, width: Int, height: Int, is_repair: Bool) -> Spacing {
-  Spacing {
-    cells: @spacing,
+  frame = Frame {
     width,
     height,
     wraps_across: @wrap is :horizontal | :both and width > 1,
     wraps_down: @wrap is :vertical | :both and height > 1,
-    is_repair,
   }
+
+  Spacing { cells: @spacing, frame, is_repair }
 }
 
 pub spec fn Spacing.admits(self, candidate: Candidate, patch: Patch, earlier: [Patch]) -> Bool {
@@ -195,8 +223,8 @@ pub spec fn Spacing.leaves(self, candidate: Candidate, at: Position, earlier: [P
 pub spec fn Spacing.are_near(self, one: Position, other: Position) -> Bool {
   (across, down) = ((one.x - other.x).abs(), (one.y - other.y).abs())
   @cells > 0
-    and (across < @cells or (@wraps_across and @width - across < @cells))
-    and (down < @cells or (@wraps_down and @height - down < @cells))
+    and (across < @cells or (@frame.wraps_across and @frame.width - across < @cells))
+    and (down < @cells or (@frame.wraps_down and @frame.height - down < @cells))
 }
 
 pub spec fn Spacing.are_twins(self, patch: Patch, candidate: Candidate, at: Position) -> Bool {
@@ -213,12 +241,12 @@ pub spec fn Spacing.repeats(self, patch: Patch, candidate: Candidate, at: Positi
   rows = in_both(patch.source.y, one.1, candidate.corner.y, other.1)
   2 * (columns.1 - columns.0) * (rows.1 - rows.0) > patch.width * patch.height
     and any y in rows.0..rows.1 {
-      any x in columns.0..columns.1 { not @lands_alike(x, y, patch, candidate, at) }
+      any x in columns.0..columns.1 { not @frame.lands_alike(x, y, patch, candidate, at) }
     }
 }
 
 // This cell of the sample lands on the same cell of the output in the patch and in the candidate.
-pub spec fn Spacing.lands_alike(
+pub spec fn Frame.lands_alike(
   self,
   x: Int,
   y: Int,
@@ -237,7 +265,7 @@ pub spec fn in_both(start: Int, size: Int, other_start: Int, other_size: Int) ->
 }
 
 // The cell of the output that a cell of the sample lands on, if a candidate is laid in this place.
-pub spec fn Spacing.landing(
+pub spec fn Frame.landing(
   self,
   x: Int,
   y: Int,

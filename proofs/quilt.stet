@@ -163,24 +163,26 @@ proof fn pasting_leads_on<T: Owned + Copy>(
 }
 
 spec fn spacing_on<T: Owned + Copy>(output: Canvas<T>, cells: Int, is_repair: Bool) -> Spacing {
-  Spacing {
-    cells,
+  frame = Frame {
     width: output.columns.length,
     height: output.rows.length,
     wraps_across: output.columns.wraps,
     wraps_down: output.rows.wraps,
-    is_repair,
   }
+
+  Spacing { cells, frame, is_repair }
 }
 
 spec fn spacing_of(places: Places, is_repair: Bool) -> Spacing {
-  Spacing {
-    cells: places.spacing,
+  Spacing { cells: places.spacing, frame: frame_of(places), is_repair }
+}
+
+spec fn frame_of(places: Places) -> Frame {
+  Frame {
     width: places.across.length,
     height: places.down.length,
     wraps_across: places.across.wraps,
     wraps_down: places.down.wraps,
-    is_repair,
   }
 }
 
@@ -191,11 +193,16 @@ spec fn is_drawn_from(
   spacing: Spacing,
   patch: Patch,
   earlier: [Patch],
-  count: Int,
+  options: Options,
 ) -> Bool {
   opaque
 
-  stock.could_draw(candidates, count, candidate => spacing.admits(candidate, patch, earlier))
+  stock.could_draw_beside(
+    candidates,
+    candidate => options.is_follow_on(candidate, patch.at, earlier, spacing.frame),
+    options.max_candidates,
+    candidate => spacing.admits(candidate, patch, earlier),
+  )
     and candidates.has(patch.candidate())
     and if patch.is_crowded {
       every candidate: Candidate {
@@ -212,21 +219,14 @@ spec fn History.records(
   patches: [Patch],
   stock: Stock,
   spacing: Spacing,
-  max_candidates: Int,
+  options: Options,
   difference: fn(T, T) -> u32,
 ) -> Bool {
   @explains(patches, end.swatch.grid, difference)
     and identical(@before(0), stage_of(start))
     and identical(@last, stage_of(end))
     and every number, step in @steps {
-      is_drawn_from(
-        step.candidates,
-        stock,
-        spacing,
-        patches[number],
-        patches[..number],
-        max_candidates,
-      )
+      is_drawn_from(step.candidates, stock, spacing, patches[number], patches[..number], options)
     }
 }
 
@@ -272,7 +272,7 @@ proof fn history_tells_all<T: Owned + Copy>(
 
   require spacing == options.spacing_in(made.grid.width, made.grid.height, holes is not none)
   require any history: History<T> {
-    history.records(start, end, made.patches, stock, spacing, options.max_candidates, difference)
+    history.records(start, end, made.patches, stock, spacing, options, difference)
   }
 
   require made.runs_between(stage_of(start), stage_of(end))
@@ -285,9 +285,7 @@ proof fn history_tells_all<T: Owned + Copy>(
   claim made.is_spaced(sample, holes, options)
 
   prove every history: History<T> {
-    if history.records(
-      start, end, made.patches, stock, spacing, options.max_candidates, difference,
-    ) {
+    if history.records(start, end, made.patches, stock, spacing, options, difference) {
       made.has_true_scores(sample, holes, options, difference)
         and made.is_spaced(sample, holes, options)
     }
@@ -326,9 +324,9 @@ proof fn draw_tells_all<T: Owned + Copy>(
   patch: Patch,
   earlier: [Patch],
 ) {
-  spec shape = options.shape(spacing.width, spacing.height)
+  spec shape = options.shape(spacing.frame.width, spacing.frame.height)
 
-  require is_drawn_from(candidates, stock, spacing, patch, earlier, options.max_candidates)
+  require is_drawn_from(candidates, stock, spacing, patch, earlier, options)
   require every candidate: Candidate {
     stock.has(candidate) == options.offers(sample, holes, candidate, shape)
   }
