@@ -64,6 +64,12 @@ fn blocks_after(patch: Patch, at: Position, places: Places) -> List<Candidate> {
     (right, down) = shift_of(patch, candidate)
     prove blocks.has(candidate)
       == (candidate.pose == patch.pose and rights.has(right) and downs.has(down))
+
+    // The two lists have just the shifts that are short enough, and that lead to the place.
+    prove (rights.has(right) and downs.has(down))
+      == (right.abs() < patch.width
+        and down.abs() < patch.height
+        and shift_arrives(frame_of(places), patch, candidate, at))
     carrying_on_is_shifting(frame_of(places), patch, candidate, at)
   }
 

@@ -27,7 +27,6 @@ proof fn wrap_alike(one: Int, other: Int, offset: Int, length: Int, wraps: Bool)
     wraps_once(one, offset, length)
     wraps_once(other, offset, length)
     wraps_once(one + offset, -offset, length)
-    wraps_once(other + offset, -offset, length)
   }
 }
 
@@ -46,6 +45,8 @@ proof fn cells_land_together(
   shift = shift_of(patch, candidate)
   shape = (patch.width, patch.height)
   (right, down) = patch.pose.moved(x - candidate.corner.x, y - candidate.corner.y, shape)
+
+  // Any cell is just the shift farther along in the patch than it is in the candidate.
   prove patch.pose.moved(x - patch.source.x, y - patch.source.y, shape)
     == (shift.0 + right, shift.1 + down)
   wrap_alike(patch.at.x + shift.0, at.x, right, frame.width, frame.wraps_across)
@@ -63,8 +64,9 @@ proof fn carrying_on_is_shifting(frame: Frame, patch: Patch, candidate: Candidat
     (width, height) = patch.pose.turned_shape((patch.width, patch.height))
     columns = in_both(patch.source.x, width, candidate.corner.x, width)
     rows = in_both(patch.source.y, height, candidate.corner.y, height)
+
+    // The blocks share a cell just when the shift is short enough for their places to overlap.
     prove is_short == (columns.0 < columns.1 and rows.0 < rows.1)
-    cells_land_together(frame, patch, candidate, at, columns.0, rows.0)
     prove every y in rows.0..rows.1 {
       every x in columns.0..columns.1 {
         frame.lands_alike(x, y, patch, candidate, at) == shift_arrives(frame, patch, candidate, at)
