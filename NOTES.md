@@ -36,7 +36,5 @@ None.
 - The refusal for lack of room gives the patch's size in the output, even if every allowed pose would turn its block.
 - Spacing counts every earlier patch, even one that's crowded or has since been covered over.
 - With spacing, the best score and the number examined are about the follow-ons and drawn candidates that remained, so one that was set aside may have scored better.
-- Each earlier patch whose place overlaps the new one's offers a follow-on, even if it's crowded, took none of the cells there, or has since been covered over. It offers one for each way that they overlap, so up to four if both sides wrap. Fixed cells offer none.
-- The follow-ons are examined once each, and `max_candidates` more are drawn evenly from the rest. A follow-on gets no other favor.
-- Rules 3 and 8 hold for a follow-on too. There's none where its block has an excluded cell or a hole, or runs off the sample's edge, and spacing sets one aside like any candidate.
+- An earlier patch offers a follow-on by its place alone, even if it's crowded or took none of the cells there. If both sides wrap, it may offer up to four.
 - A patch isn't crowded while a follow-on remains. A crowded patch examines all of its follow-ons, as if there were no spacing.

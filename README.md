@@ -1,5 +1,5 @@
 # quilt
-Makes more of a texture. Give it a small grid of any values, such as a swatch of gravel, fabric or map, and a way to say how unlike two cells are. It lays overlapping patches of the sample, choosing each to suit what's already there, and cuts every overlap along the path of least mismatch. It can fill around cells that you fix, mend holes, make an output that tiles, keep repeats apart, and mirror and turn its patches.
+Makes more of a texture. Give it a small grid of any values, such as a swatch of gravel, fabric or map, and a way to say how unlike two cells are. It lays overlapping patches of the sample, choosing each to suit what's already there, and cuts every overlap along the path of least mismatch. It can fill around cells that you fix, mend holes, make an output that tiles, keep repeats apart, mirror and turn its patches, and let one carry on from its neighbor.
 
 Add it to a Stet project with `stet add PATH/TO/THIS/FOLDER art/quilt`, and then:
 
@@ -39,12 +39,13 @@ Make a `Grid` with `of_rows`, `of_cells`, `filled` or `filled_by`, and read it w
 | `patch_size` | | The side of a patch, with its overlaps. Try three times the size of the sample's features, and well under the sample's own size. |
 | `overlap` | About a quarter of that | How far a patch reaches over its neighbors on each side. It has to be under half of `patch_size`. |
 | `tolerance_percent` | 10 | A patch is picked at random from the candidates that score no more than this above the best. |
-| `max_candidates` | 2000 | How many candidates are drawn and examined for each patch. One is a usable block of the sample in an allowed pose. Raise it for closer matches from a large sample, or for a regular pattern (see below). |
+| `max_candidates` | 2000 | How many candidates are drawn and examined for each patch, on top of any follow-ons. One is a usable block of the sample in an allowed pose. Raise it for closer matches from a large sample, or for a regular pattern (see below). |
 | `wrap` | `:neither` | Or `:horizontal`, `:vertical` or `:both`, for an output that tiles. |
 | `excluded` | none | A `Grid<Bool>` of the sample's size, true where the sample must not be used. |
 | `max_seams` | 10 | How many seams to report. |
 | `poses` | `[:upright]` | The ways in which a block may be laid. `Pose.all` has all eight (see below). |
 | `spacing` | 0 | How many cells apart to keep repeats (see below). 0 turns it off. |
+| `follow_ons` | `false` | Always examines the blocks that would carry on from a patch's neighbors (see below). |
 
 The result has:
 - `grid`, `sources`, which has each cell's position in the sample, and `poses`, which has its pose. The last two are none for a fixed cell.
@@ -82,6 +83,23 @@ With a spacing that spans the output, nearly all are crowded, and each patch als
 
 Patches may still share up to half of a block, so some small repeats stay. In the demo, 37% of the cells have another copy of their source within 32 cells without spacing, and 5% with a spacing of 48. With all eight poses too it's 13%.
 
+## Follow-ons
+The block that comes next to a neighbor's in the sample joins it with no seam, but a draw may miss it. With `follow_ons: true`, each earlier patch that overlaps the new one's place offers a follow-on, even if it has since been covered over. That's the block, in the earlier patch's pose, that puts the same cells of the sample on the same cells of the output where the two overlap. Overlaps across a wrapped edge count, and a patch that overlaps the place at both ends offers one for each. Fixed cells offer none, and there's none where the block would run off the sample's edge, or has a hole or an excluded cell.
+
+The follow-ons are examined once each, and `max_candidates` more are drawn evenly from the rest. A patch's `best_score` and `examined`, and the tolerance, cover both kinds. A follow-on gets no other favor, so spacing sets one aside like any candidate.
+
+**Turn it on if you see seams, and there are many more candidates than `max_candidates`,** as with a large photo or all eight poses. It gains nothing if every candidate is examined already, or if patches don't overlap. These are for extending the demo's gravel to 384 by 384, with a patch of 32:
+
+| Sample | Mismatch of all the seams, against the option off |
+|-|-|
+| 128 by 128 | 69% |
+| 128 by 128, with eight poses | 52% |
+| 1000 by 1000 | 23% |
+
+**Longer stretches of the sample then show whole,** since a run of patches may copy one part of it until they reach its edge. So the result looks more like pieces of the original, and a feature that stands out is easier to recognize. Leave it off if you want the sample well shuffled. Spacing doesn't break up such a stretch, since a patch that continues another isn't its twin.
+
+Each of those ran a little faster with it on, since a good score lets other candidates be ruled out sooner. It can be slower, though. With a patch of 4, the gravel took about 2.5 times as long. With an overlap of nearly half a patch, a place may have hundreds of follow-ons, however low `max_candidates` is.
+
 ## Regular patterns
 A pattern that repeats exactly comes out without a flaw only if a block that lines up is examined for every patch. That's so when:
 - `max_candidates` is at least the number of candidates. The sample's number of cells, times the number of poses, is always enough.
@@ -93,6 +111,8 @@ A pattern that repeats exactly comes out without a flaw only if a block that lin
 
 The default of 2000 candidates is too few for a long repeat. One of 40 by 40 cells has 1600 alignments, so about one draw in four lacks the right one, and that flaw spreads to later patches. With a 160 by 160 sample and a patch of 32, most patches of a 256 by 256 output don't match. Raise `max_candidates`, or crop the sample.
 
+`follow_ons` helps with a long repeat, but needn't make it flawless, since a patch whose follow-ons run off the sample's edge depends on the draw again. For eight seeds of that example, it left from 0 to 34 of the 256 patches not matching, against 165 or more without it.
+
 With several poses, the first patch may lay the pattern in any of them, unless fixed cells decide. The rest keep to it, within the other limits above, if the overlap also tells the poses apart. To keep a pattern the right way up, allow only poses that leave it looking the same.
 
 Leave spacing at 0 for a regular pattern, since its repeats are the point. Spacing can set aside every block that lines up, and then one that doesn't is laid, without the patch being crowded. Only a sample with many repeats to spare comes through.
@@ -103,7 +123,8 @@ These hold for every `extend`, `fill` or `repair` that comes to an end without a
 - The output has the size that you asked for, and no cell is left empty. Each fixed cell is unchanged, and every other cell is an exact copy of its recorded source, in every pose.
 - No cell is copied from an excluded part of the sample, or from a hole that's being repaired, in any pose.
 - Each patch is a usable block in an allowed pose. Unless it's marked as crowded, it's no earlier patch's twin, and doesn't repair from nearby. It's marked only if no candidate remained.
-- Each patch scores within the tolerance of the best candidate examined. Its recorded score is the true sum of its differences from all the cells that were under it at the time, and its recorded best is the true least among its candidates. Those are `max_candidates` different ones that remained, or all that did. For a crowded patch, they're from all the candidates. Laying a patch changes a cell only to what its block has there, once it's mirrored and turned.
+- Each patch scores within the tolerance of the best candidate examined. Its recorded score is the true sum of its differences from all the cells that were under it at the time, and its recorded best is the true least among its candidates. Laying a patch changes a cell only to what its block has there, once it's mirrored and turned.
+- With `follow_ons` on, a patch's candidates include every follow-on that's a usable block and that spacing left, whatever the random numbers. Besides those, or with it off, they're `max_candidates` different ones that remained, or all that did. For a crowded patch, spacing sets none of either kind aside.
 
 The search for a cut is proved too: given what each join would cost, no other cut costs less, where an old join counts for no more than the two joins that could replace it. Working out those costs from the cells, and taking the cells that the cut chose, are only tested.
 
@@ -114,7 +135,7 @@ The proofs are checked for Int cells with any `difference` that returns, and for
 It isn't proved that a call ends, or that it never panics. Indexes and sums that aren't proved safe are checked at run time. An output that's too large for memory isn't refused, and stops the program, even if the request has another problem too. To survive that, make the call inside `tasks.isolated` with a `memory` limit.
 
 ## What's only tested
-Thousands of small quilts are made again by a plain model, with absolute, squared and all-or-nothing differences, fixed and excluded cells, wrapped edges, poses, spacing, repairs and patches of up to 9. These have to agree exactly:
+Thousands of small quilts are made again by a plain model, with absolute, squared and all-or-nothing differences, fixed and excluded cells, wrapped edges, poses, spacing, follow-ons, repairs and patches of up to 9. These have to agree exactly:
 - Where the patches go, how far they overlap, and their order.
 - Each cell's recorded pose, which the proofs only say is there.
 - Each cut, which the model finds by trying every choice. In both, an old join that could be covered over counts for no more than the two joins that could replace it. So a cut can leave more mismatch than the true least. Of 100,000 small random cuts with squared differences, 0.7% did, and the worst left 2.3 times the least. With absolute differences, 0.1% did, and the worst left 1.35 times. Those aren't limits.
@@ -122,8 +143,9 @@ Thousands of small quilts are made again by a plain model, with absolute, square
 
 Other tests check that:
 - With old joins counted in full, a cut is never worse than keeping every old cell, and is flawless whenever some cut would be.
-- Candidates are drawn afresh and evenly for each patch, from those that remain and across the poses, and any within the tolerance can be picked.
+- Candidates are drawn afresh and evenly for each patch, from those that remain and across the poses, and any within the tolerance can be picked. A follow-on that ties is picked no more often than the others.
 - Holes, and excluded cells of the sample, are never passed to `difference`. But in a repair, an excluded cell that isn't a hole stays in the output, and a patch that reaches it is compared with it like any fixed cell.
 - Regular patterns are continued and repaired without a flaw, and line up with fixed cells, stray ones included, within the limits above.
-- The same inputs and random numbers give the same result, in whatever order the poses are listed. With the default `poses` and `spacing`, it's the one from before those options.
+- The same inputs and random numbers give the same result, in whatever order the poses are listed. With the default `poses` and `spacing`, it's the one from before those options, and with `follow_ons` off, it's the one from before that.
 - A spacing of 48 leaves under a tenth of the demo's gravel with a copy close by. With eight poses too, extending it or repairing a large picture takes at most five times as long as with neither.
+- Follow-ons take at least a fifth off the mismatch of the gravel's seams, in at most twice the time, and leave far fewer patches of a long repeat out of step.
