@@ -122,15 +122,18 @@ These hold for every `extend`, `fill` or `repair` that comes to an end without a
 - It fails exactly when one of the five problems above applies, and names that problem. Any other request succeeds. A block is only needed if there's a cell to fill.
 - The output has the size that you asked for, and no cell is left empty. Each fixed cell is unchanged, and every other cell is an exact copy of its recorded source, in every pose.
 - No cell is copied from an excluded part of the sample, or from a hole that's being repaired, in any pose.
-- Each patch is a usable block in an allowed pose. Unless it's marked as crowded, it's no earlier patch's twin, and doesn't repair from nearby. It's marked only if no candidate remained.
-- Each patch scores within the tolerance of the best candidate examined. Its recorded score is the true sum of its differences from all the cells that were under it at the time, and its recorded best is the true least among its candidates. Laying a patch changes a cell only to what its block has there, once it's mirrored and turned.
-- With `follow_ons` on, a patch's candidates include every follow-on that's a usable block and that spacing left, whatever the random numbers. Besides those, or with it off, they're `max_candidates` different ones that remained, or all that did. For a crowded patch, spacing sets none of either kind aside.
+- Each patch is a usable block in an allowed pose. Laying it changes a cell only to what that block has there, once it's mirrored and turned.
+- Unless a patch is marked as crowded, it's no earlier patch's twin, and doesn't repair from nearby. It's marked only if spacing set every candidate aside.
+- Each patch scores within the tolerance of the best candidate examined. Its `score` is the true sum of its differences from all the cells that were under it at the time, and its `best_score` is the true least among those candidates.
+- Each patch examines `max_candidates` different candidates, or all of them if there are fewer. With `follow_ons` on, it examines every follow-on as well, whatever the random numbers. Both leave out what spacing set aside, unless the patch is crowded.
 
-The search for a cut is proved too: given what each join would cost, no other cut costs less, where an old join counts for no more than the two joins that could replace it. Working out those costs from the cells, and taking the cells that the cut chose, are only tested.
+Of the cuts, only the search is proved: given a cost for each join between two neighboring cells, it finds the cheapest cut. But it counts an old join for no more than the two joins that could replace it, so **a cut can leave more mismatch than the true least** (see below). Working out the costs from the cells, and taking the cells that the cut chose, are only tested. So are the reported seams, and that patches overlap, across a wrapped edge too.
 
 The compiler also checks that the three calls use no clock, file or other source of random numbers, apart from what your `difference` does.
 
-The proofs are checked for Int cells with any `difference` that returns, and for the demos' cells. They rely on the claims of Stet's `random`. The claims are in quilt.stet and cut.stet, and terms.stet and pose.stet define their words.
+The proofs here cover the demos' cells, and Int cells with any `difference` that returns and whose answer depends only on the two cells. When you run `stet release` on your program, it tries them again for your own cells and `difference`, and releases nothing if one fails. That now happens with the example at the top of this page, and REVIEWS.md lists some that pass.
+
+The proofs rely on the claims of Stet's `random`. This package's claims are in quilt.stet and cut.stet, and terms.stet and pose.stet define their words.
 
 It isn't proved that a call ends, or that it never panics. Indexes and sums that aren't proved safe are checked at run time. An output that's too large for memory isn't refused, and stops the program, even if the request has another problem too. To survive that, make the call inside `tasks.isolated` with a `memory` limit.
 
