@@ -31,3 +31,26 @@ README.md or NOTES.md names each of these. I tried them, and they could hurt a u
 - 4,000 fills of a known pattern whose every cell tells its alignment, around scattered fixed cells. The ticket's cases 1 to 3, for 1,000 seeds each.
 - Cells that are optionals, floats with NaN, Texts, records, arrays and Bools. Both demos, with the gravel down to one pixel.
 - Times for flat, smooth, sparse, striped and noisy samples with patches of 32 to 256, for overlaps of nearly half a patch, and for outputs of a million cells by one.
+
+## 2027-01-07, of f3b2069
+One new bug. The code hasn't changed since the review above, so its two bugs are still open. I tried the first again, and it fails as described.
+
+### Bugs
+**3. With a small patch, a moderate spacing turns seconds into minutes, though the sample isn't running out.**
+- Input: `var rng = random.new(1)`, and the gravel demo's `paint_gravel(128, edit rng)` and `difference`. Extend it to 512 by 512 with `Options { patch_size: 8, spacing: 48 }`. That's the demo's own spacing, with a smaller patch.
+- Right answer: a result in seconds. It takes 5 without spacing, and with a patch of 32 that spacing takes under twice as long as none. README.md says to raise the spacing while repeats show, and that it's too large if a patch is crowded or `examined` falls. It puts the extra time down to few candidates remaining, or to a spacing that spans the output.
+- What happened: it took 258 seconds, over 50 times as long. Neither warning sign showed: no patch was crowded, and each examined the full 2000. The scores were only 7% higher, so it's a spacing that a user would want.
+- A spacing of 24 takes 88 seconds, and README.md's starting value, 12, takes 29. A swatch of 1000 by 1000, with candidates to spare, takes 74 seconds with 48, against 10 with none. With one channel of the gravel, a patch of 4 and a spacing of 24 took 282 seconds for only 256 by 256, against 3. Up to three runs shared four cores.
+- This isn't the gap that's listed above, where the spacing spans the output or the picture.
+
+### Gaps, for the owner to decide
+Neither breaks a stated rule, but each could hurt a user.
+- **A map with a coast can come out blank, with no warning.** No page mentions this. Take a sample of 32 by 32 that's 0 (sea) where `x + y >= 38`, and `1 + (x * x + 3 * y * y + x * y) % 7` elsewhere, so it's 32% sea. Extend it to 100 by 100 with `Options { patch_size: 8 }` and the absolute difference. With seed 1 every cell is sea, and 80 of seeds 1 to 100 give at least 90% sea. With the sea in the opposite corner (`x + y <= 24`), the median is under 1%. Follow-ons don't help and a spacing of 12 helps little, but all eight poses bring it to about a quarter.
+- **Fixing more cells in one place spoils the blend in another.** NOTES.md says that a smaller group is blended "less well", and README.md doesn't say so. In a target of 192 by 192, a fixed 10 by 10 piece of the gravel joined its surroundings with no mismatch for 8 of 8 seeds, with a patch of 32 and every candidate examined. With an 11 by 11 piece fixed 100 cells away, it had a seam for all 8. With two pieces of 10 by 10, it again had none.
+
+### Tried, with nothing found
+- 6,000 extends and fills of known patterns whose cells all differ within a repeat, with random sets of poses, narrow outputs, every wrap, follow-ons, and one fixed piece in any allowed pose. None was refused or reported a seam.
+- Callers: README.md's advice on `tasks.isolated` with a memory limit, a CPU limit, four calls at once, and a `difference` that counts and logs. A web page builds with the package, and its test gets the native result, with differences near the top of a u32. There was no browser to run it in. `stet release` of the package itself passes.
+- Follow-ons on against off, with wraps, spacing, poses, few candidates, uneven lighting and a repair. On average they always left less mismatch. Tolerances from 0 to 4 billion.
+- Strips of 1, 2 and 32 rows with patches of 2048 to 8192, outputs barely larger than a patch of 256 or 512, and 300 specks repaired in a picture of 4000 by 3000.
+- The gravel demo with bad arguments, with a folder in its file's way, and at 4096, which took 129 seconds and 802 MB and has only the swatch's colors.
