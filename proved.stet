@@ -3,7 +3,13 @@
 import random
 import ./quilt { Grid, Options, Quilt }
 
-pub data Measure { difference: fn(Int, Int) -> u32 }
+// The prover takes a stored function to return. A caller's `difference` may not, as when its
+// arithmetic can overflow, so this one panics for whichever cells `amount` gives none.
+pub data Measure { amount: fn(Int, Int) -> u32? }
+
+fn Measure.difference(self, a: Int, b: Int) -> u32 {
+  @amount(a, b) else panic("these cells can't be compared")
+}
 
 pub fn extend(
   sample: Grid<Int>,
@@ -13,7 +19,7 @@ pub fn extend(
   edit rng: random.Rng,
   measure: Measure,
 ) -> Quilt<Int> {
-  quilt.extend(sample, width, height, options, edit rng, measure.difference)
+  quilt.extend(sample, width, height, options, edit rng, (a, b) => measure.difference(a, b))
 }
 
 pub fn repair(
@@ -23,5 +29,5 @@ pub fn repair(
   edit rng: random.Rng,
   measure: Measure,
 ) -> Quilt<Int> {
-  quilt.repair(picture, holes, options, edit rng, measure.difference)
+  quilt.repair(picture, holes, options, edit rng, (a, b) => measure.difference(a, b))
 }
