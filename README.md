@@ -131,9 +131,9 @@ Of the cuts, only the search is proved: given a cost for each join between two n
 
 The compiler also checks that the three calls use no clock, file or other source of random numbers, apart from what your `difference` does.
 
-The proofs here cover the demos' cells, and Int cells with any `difference` that returns and whose answer depends only on the two cells. When you run `stet release` on your program, it tries them again for your own cells and `difference`, and releases nothing if one fails. That now happens with the example at the top of this page, and REVIEWS.md lists some that pass.
+The proofs here cover the demos' cells, and Int cells with any `difference` whose answer depends only on the two cells, even one that can overflow or panic. When you run `stet release` on your program, it proves them again for your own cells and `difference`, with nothing for you to write. That takes a minute or two the first time. `slow/release.sh` tries it with the example at the top of this page.
 
-The proofs rely on the claims of Stet's `random`. This package's claims are in quilt.stet and cut.stet, and terms.stet and pose.stet define their words.
+The proofs rely on the claims of Stet's `random`. This package's claims are in quilt.stet and cut.stet, and terms.stet, pose.stet and search.stet define their words.
 
 It isn't proved that a call ends, or that it never panics. Indexes and sums that aren't proved safe are checked at run time. An output that's too large for memory isn't refused, and stops the program, even if the request has another problem too. To survive that, make the call inside `tasks.isolated` with a `memory` limit.
 

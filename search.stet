@@ -118,13 +118,18 @@ simd fn score_up_to<T: Owned + Copy>(
       invariant score
         == before + run_score(sample, corner + run.offset, run.values[..index], difference)
 
-      score += difference(value, landing[index])
+      score += compare(value, landing[index], difference)
     }
 
     if score > limit { return none }
   }
 
   score
+}
+
+// A claim can ask whether a function returns, but not whether a closure does.
+fn compare<T: Owned + Copy>(one: T, other: T, difference: fn(T, T) -> u32) -> u32 {
+  difference(one, other)
 }
 
 pub spec fn trial_score<T: Owned + Copy>(
@@ -168,8 +173,19 @@ pub spec fn cell_score<T: Owned + Copy>(
   difference: fn(T, T) -> u32,
 ) -> Int {
   if laid is some(value) and sample.get(index) is some(landing) {
-    difference(value, landing)
+    difference_of(value, landing, difference)
   } else {
     0
   }
+}
+
+// What `difference` returns for two cells. Claims use this and never call it themselves, since it
+// may panic, and then a sum of its results has no value to prove anything about. Counting such a
+// pair as 0 excuses nothing, because a call that compared those cells wouldn't have returned.
+pub spec fn difference_of<T: Owned + Copy>(one: T, other: T, difference: fn(T, T) -> u32) -> Int {
+  opaque
+
+  claim result >= 0
+
+  if compare(one, other, difference) returns _ { compare(one, other, difference) } else { 0 }
 }

@@ -330,7 +330,7 @@ pub spec fn Stage.nth_score(
   cell = @cells.get(@under(patch, candidate.pose, n)) else return 0
   laid = cell else return 0
   landing = sample.cells.get(patch.in_block(candidate, n, sample.width)) else return 0
-  difference(laid, landing)
+  search.difference_of(laid, landing, difference)
 }
 
 // The patch is one of the candidates. Its score is what it truly scores, and its best score is the
