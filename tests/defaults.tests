@@ -1,5 +1,5 @@
 // People keep a seed in place of a picture, so a new option mustn't change what the defaults give.
-import quilt { Grid, Options, Pose, Quilt }
+import quilt { Grid, Options, Pose, Quilt, Wrap }
 import random
 import ./jobs { Job, distance, random_job, random_repair }
 
@@ -64,4 +64,30 @@ test "so do larger ones, and they use up the same random numbers" {
   }
 
   expect fingerprint(numbers + [rng.below(1 << 30)]) == 464793520
+}
+
+test "spacing gives what it always has, where a place has hundreds of patches near it" {
+  set_time_limit(120s)
+  var rng = random.new(1), numbers = List<Int>()
+  sample = Grid<Int>.filled_by(50, 50, (_, _) => rng.below(100))
+  holes = Grid<Bool>.filled_by(50, 50, (x, y) => 8 <= x < 29 and 20 <= y < 37)
+  target = Grid<Int?>.filled_by(40, 36, (x, y) => if x == 20 and y == 18 { 0 } else { none })
+  for patch_size in [1, 2, 4, 7] {
+    for spacing in [5, 14, 100] {
+      options = Options {
+        patch_size,
+        spacing,
+        max_candidates: 20,
+        wrap: Wrap.all[rng.below(4)],
+        poses: rng.sample(Pose.all, rng.between(1, 3)),
+        follow_ons: rng.chance(0.5),
+      }
+
+      numbers += posed_numbers_in(quilt.extend(sample, 90, 3, options, edit rng, distance))
+      numbers += posed_numbers_in(quilt.fill(sample, target, options, edit rng, distance))
+      numbers += posed_numbers_in(quilt.repair(sample, holes, options, edit rng, distance))
+    }
+  }
+
+  expect fingerprint(numbers + [rng.below(1 << 30)]) == 921439874
 }
