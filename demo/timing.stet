@@ -1,6 +1,6 @@
-// Spacing and all eight poses may only take a few times as long as neither, however large the
-// sample, and follow-ons only twice as long as none. test/speed.sh runs this, since tests have no
-// real clock.
+// Spacing may only take a few times as long as none, however small the patch, and with all eight
+// poses too, however large the sample. Follow-ons may take twice as long as none. test/speed.sh
+// runs this, since tests have no real clock.
 import quilt { Grid, Options, Pose }
 import random
 import ./gravel
@@ -33,6 +33,39 @@ fn extend(swatch: Grid<gravel.Color>, side: Size, options: Options, edit rng: ra
   _ = quilt.extend(swatch, side, side, options, edit rng, gravel.difference) catch e {
     panic("{e}")
   }
+}
+
+fn distance(a: Int, b: Int) -> u32 { u32((a - b).abs()) }
+
+// Times a fill with its spacing and without. The limit only holds while candidates are plentiful.
+fn spaces_quickly<T: Owned + Copy>(
+  name: Str,
+  sample: Grid<T>,
+  target: Grid<T?>,
+  spaced: Options,
+  difference: fn(T, T) -> u32,
+) -> Bool {
+  title = "{name} with a patch of {spaced.patch_size} and a spacing of {spaced.spacing}"
+  is_quick(title, Options { ..spaced, spacing: 0 }, spaced, 5, options => {
+    var rng = random.new(1)
+    made = quilt.fill(sample, target, options, edit rng, difference) catch e { panic("{e}") }
+    if made.patches.any(patch => patch.is_crowded or patch.examined < options.max_candidates) {
+      panic("the sample ran out")
+    }
+  })
+}
+
+fn blank<T: Owned + Copy>(side: Size) -> Grid<T?> { Grid<T?>.filled(side, side, none) }
+
+fn spaces_small_patches_quickly(swatch: Grid<gravel.Color>, noise: Grid<Int>) -> Bool {
+  red = swatch.map(color => Int(color.red))
+  small = Options { patch_size: 8, spacing: 48 }
+  verdicts = [
+    spaces_quickly("Gravel", swatch, blank<gravel.Color>(128), small, gravel.difference),
+    spaces_quickly("Red", red, blank<Int>(64), Options { patch_size: 4, spacing: 24 }, distance),
+    spaces_quickly("Noise", noise, blank<Int>(160), Options { ..small, spacing: 256 }, distance),
+  ]
+  not verdicts.has(false)
 }
 
 fn main() -> u8 {
@@ -69,5 +102,12 @@ fn main() -> u8 {
     },
   )
 
-  if extends_quickly and follows_quickly and repairs_quickly { 0 } else { 1 }
+  noise = Grid<Int>.filled_by(1000, 1000, (_, _) => rng.below(256))
+  verdicts = [
+    extends_quickly,
+    follows_quickly,
+    repairs_quickly,
+    spaces_small_patches_quickly(swatch, noise),
+  ]
+  if verdicts.has(false) { 1 } else { 0 }
 }
