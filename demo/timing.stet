@@ -68,6 +68,25 @@ fn spaces_small_patches_quickly(swatch: Grid<gravel.Color>, noise: Grid<Int>) ->
   not verdicts.has(false)
 }
 
+// Few candidates are drawn, so that any work for each near patch shows, even if it's only done once
+// for each place. Patches that spread from the middle are laid on two sides by turns.
+fn spaces_any_patch_quickly(noise: Grid<Int>) -> Bool {
+  var verdicts = List<Bool>()
+  for (patch_size, side) in [(1, 80), (2, 160), (3, 80), (6, 160), (12, 240)] {
+    spanning = Options { patch_size, spacing: side, max_candidates: 50 }
+    verdicts.push(spaces_quickly("From a corner", noise, blank<Int>(side), spanning, distance))
+
+    var seeded = blank<Int>(side)
+    seeded.set(side / 2, side / 2, 0)
+    partial = Options { patch_size, spacing: side / 3, max_candidates: 150, wrap: :both }
+    verdicts.push(spaces_quickly("From the middle", noise, seeded, partial, distance))
+  }
+
+  strip = Grid<Int?>.filled(16_000, 2, none)
+  turned = Options { patch_size: 4, spacing: 8000, max_candidates: 50, poses: Pose.all }
+  spaces_quickly("A strip", noise, strip, turned, distance) and not verdicts.has(false)
+}
+
 fn main() -> u8 {
   var rng = random.new(1)
   swatch = gravel.paint_gravel(128, edit rng)
@@ -108,6 +127,7 @@ fn main() -> u8 {
     follows_quickly,
     repairs_quickly,
     spaces_small_patches_quickly(swatch, noise),
+    spaces_any_patch_quickly(noise),
   ]
   if verdicts.has(false) { 1 } else { 0 }
 }
