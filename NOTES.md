@@ -10,10 +10,12 @@ None.
 4. Each patch scores within my tolerance of the best candidate that was examined for its place.
 5. Each overlap is cut where the mismatch is least, across the edges of a wraparound output too, given that an old join counts for no more than the two joins that could replace it.
 6. The seams that I'm told of are the worst that are left.
-7. The same inputs and the same random numbers give me the same result.
+7. The same inputs and the same random numbers give me the same result, in later versions too.
 8. Unless a patch is marked as crowded, it's no earlier patch's twin, and doesn't repair from nearby. It's marked only if no candidate remained.
 9. With `follow_ons` on, a follow-on is never missed through the luck of the draw.
 10. With it off, every result is what it was before there was such an option.
+11. Whatever is proved here is also proved in my program, with nothing for me to add, even if my difference can overflow.
+12. While candidates are plentiful, spacing takes at most about five times as long as none, however small the patch and however large the spacing.
 
 ## Other rules that a user would notice
 - The tolerance is a percentage above the best score. So when an examined candidate matches exactly, only an exact match can be chosen.

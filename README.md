@@ -54,7 +54,7 @@ The result has:
 
 A call fails with a `Problem` if the overlap is too large, a mask is the wrong size, the output has more cells than a list can hold (2^48), `poses` is empty, or no allowed pose has a patch-sized block that's free of excluded cells.
 
-On one core, the gravel demo makes 512 by 512 pixels in about 1.5 seconds, and 4096 by 4096 in about 100 seconds and 800 MB. Without its spacing, it takes a little over half as long. A sample of millions of cells is several times slower. So are large patches, whose cuts take longer for each cell: for 1024 by 1024 cells of noise, with 20 candidates, a patch of 32 took under a second, one of 256 took 7 seconds and one of 512 took 33.
+On one core, the gravel demo makes 512 by 512 pixels in about a second, and 4096 by 4096 in about 70 seconds and 800 MB. Its spacing adds about a sixth of that. A sample of millions of cells is several times slower. So are large patches, whose cuts take longer for each cell: for 1024 by 1024 cells of noise, with 20 candidates, a patch of 32 took under a second, one of 256 took 7 seconds and one of 512 took 33.
 
 ## Poses
 A block is mirrored left to right or not, and then turned clockwise. That gives `:upright`, `:quarter_turn`, `:half_turn`, `:three_quarter_turn`, `:mirrored`, `:mirrored_quarter_turn`, `:mirrored_half_turn` and `:mirrored_three_quarter_turn`. The list's order and any duplicates make no difference.
@@ -70,16 +70,27 @@ A candidate is set aside if it would be an earlier patch's twin. In a repair, so
 
 **Start at one and a half times `patch_size`,** and raise it while you can still see repeats. Patches are about `patch_size` less two overlaps apart, so a spacing that's no more than that does little. If any patch is crowded, or `examined` falls well below what it was, then the sample is running out: lower the spacing, or use a larger sample. More poses won't make room, since a block is its own twin in any pose.
 
-**Too large a spacing costs seams and time, and brings the repeats back.** Patches first have to take poor matches, and then are crowded and repeat freely. When few candidates remain, every one is looked at for each patch. These are for the gravel demo, with a sample of 128 by 128, a patch of 32 and 1024 patches:
+**Too large a spacing costs seams, and brings the repeats back.** Patches first have to take poor matches, and then are crowded and repeat freely. These are for the gravel demo, with a sample of 128 by 128, a patch of 32 and 1024 patches:
 
 | Spacing | Average score | Crowded patches | Seconds | With eight poses |
 |-|-|-|-|-|
-| 0 | 100% | 0 | 0.8 | 1.2 |
-| 48 | 104% | 0 | 1.5 | 2 |
-| 64 | 110% | 0 | 1.7 | 4 |
-| 80 | 135% | 33 | 1.5 | 8 |
+| 0 | 100% | 0 | 0.9 | 1.7 |
+| 48 | 104% | 0 | 1.1 | 1.9 |
+| 64 | 110% | 0 | 1 | 2.2 |
+| 80 | 135% | 33 | 0.7 | 2.2 |
 
-With a spacing that spans the output, nearly all are crowded, and each patch also takes longer than the last. Repairing 100 by 100 cells of 2000 by 2000 with eight poses takes 0.3 seconds with a spacing of 48, and about 10 with one of 2000.
+With a spacing that spans that output, nearly all are crowded, and it takes no longer.
+
+**While candidates are plentiful, spacing takes at most about five times as long as none,** however small the patch, and even if it spans the output. It's usually under twice as long, and takes 8 more bytes for each cell of the sample.
+
+| Sample | Output | Patch | Spacing | Seconds | With none |
+|-|-|-|-|-|-|
+| The demo's gravel | 512 by 512 | 8 | 12 | 5 | 3.5 |
+| The demo's gravel | 512 by 512 | 8 | 48 | 6 | 3.5 |
+| Its red channel | 256 by 256 | 4 | 24 | 4.5 | 2.3 |
+| 1000 by 1000 of noise | 256 by 256 | 8 | 256 | 4 | 2.3 |
+
+It can be slower once a large sample is running out, with only a few candidates in a hundred left, since it takes many looks to find each. Repairing 100 by 100 cells of 2000 by 2000 with eight poses takes half a second with a spacing of 48, and about 8 seconds with one of 2000, which leaves none. It also weighs more if you lower `max_candidates` far below the default.
 
 Patches may still share up to half of a block, so some small repeats stay. In the demo, 37% of the cells have another copy of their source within 32 cells without spacing, and 5% with a spacing of 48. With all eight poses too it's 13%.
 
@@ -149,6 +160,7 @@ Other tests check that:
 - Candidates are drawn afresh and evenly for each patch, from those that remain and across the poses, and any within the tolerance can be picked. A follow-on that ties is picked no more often than the others.
 - Holes, and excluded cells of the sample, are never passed to `difference`. But in a repair, an excluded cell that isn't a hole stays in the output, and a patch that reaches it is compared with it like any fixed cell.
 - Regular patterns are continued and repaired without a flaw, and line up with fixed cells, stray ones included, within the limits above.
-- The same inputs and random numbers give the same result, in whatever order the poses are listed. With the default `poses` and `spacing`, it's the one from before those options, and with `follow_ons` off, it's the one from before that.
+- The same inputs and random numbers give the same result, in whatever order the poses are listed. Results that were recorded earlier still come out, with and without poses, spacing and follow-ons.
 - A spacing of 48 leaves under a tenth of the demo's gravel with a copy close by. With eight poses too, extending it or repairing a large picture takes at most five times as long as with neither.
+- Spacing takes at most five times as long as none with patches of 1 to 12, from a corner or from the middle, and when it spans the output.
 - Follow-ons take at least a fifth off the mismatch of the gravel's seams, in at most twice the time, and leave far fewer patches of a long repeat out of step.

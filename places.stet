@@ -109,18 +109,66 @@ pub fn Side.steps_under(self, limit: Size, from: Int, to: Int) -> List<Int> {
   steps.filter(step => step.abs() < limit)
 }
 
-fn Side.distance(self, one: Int, other: Int) -> Int {
+// Returns the step from one coordinate to another. On a side that wraps, it never goes backward.
+pub fn Side.step_forward(self, from: Int, to: Int) -> Int {
+  claim every step in 0..@length {
+    if from + step == to or (@wraps and (from + step).floor_mod(@length) == to.floor_mod(@length)) {
+      result == step
+    }
+  }
+
+  if @wraps { (to - from).floor_mod(@length) } else { to - from }
+}
+
+// Returns the coordinates that are less than the spacing from one and not from the other. The time
+// that it takes depends on how far apart those are, and not on how many are near both.
+pub fn Side.left_behind(self, from: Int, to: Int, spacing: Size) -> List<Int> {
+  require spacing > 0
+  proved require 0 <= from < @length, 0 <= to < @length
+  claim every other in 0..@length {
+    if @distance(other, from) < spacing <= @distance(other, to) { result.has(other) }
+  }
+
+  size = min((to - from).abs(), 2 * spacing - 1)
+  first = if from < to { from - spacing + 1 } else { from + spacing - size }
+  var behind = List<Int>()
+  for n in first..first + size {
+    invariant every other in 0..@length {
+      if @distance(other, to) >= spacing
+          and (first <= other < n
+            or (@wraps and (first <= other - @length < n or first <= other + @length < n))) {
+        behind.has(other)
+      }
+    }
+
+    other = if not @wraps {
+      n
+    } else if n < 0 {
+      n + @length
+    } else if n >= @length {
+      n - @length
+    } else {
+      n
+    }
+
+    if 0 <= other < @length and @distance(other, to) >= spacing { behind.push(other) }
+  }
+
+  behind
+}
+
+pub fn Side.distance(self, one: Int, other: Int) -> Int {
   direct = (one - other).abs()
   if @wraps { min(direct, @length - direct) } else { direct }
 }
 
 // The last district takes in what's left over. A narrow one could lie between two near places.
-fn Side.district(self, coordinate: Int, spacing: Size) -> Int {
+pub fn Side.district(self, coordinate: Int, spacing: Size) -> Int {
   min(coordinate / spacing, max(0, @length / spacing - 1))
 }
 
 // Returns a coordinate's district and those on either side of it, each once.
-fn Side.districts_around(self, coordinate: Int, spacing: Size) -> List<Int> {
+pub fn Side.districts_around(self, coordinate: Int, spacing: Size) -> List<Int> {
   require spacing > 0, 0 <= coordinate < @length
   claim every other in 0..@length {
     if @distance(other, coordinate) < spacing { result.has(@district(other, spacing)) }

@@ -46,3 +46,17 @@ test steps_under {
   true, 5, 0, 2  => [-4, 2]
   true, 5, 2, 0  => [-2, 4]
 }
+
+fn left_behind(wraps: Bool, from: Int, to: Int, spacing: Size) -> List<Int> {
+  Side { length: 12, wraps }.left_behind(from, to, spacing).sorted()
+}
+
+test left_behind {
+  false, 5, 5, 3       => []
+  false, 5, 6, 3       => [3]
+  false, 5, 3, 3       => [6, 7]
+  false, 1, 11, 3      => [0, 1, 2, 3]
+  true, 0, 1, 3        => [10]
+  true, 1, 11, 3       => [2, 3]
+  true, 0, 11, 1 << 56 => []
+}

@@ -3,12 +3,13 @@
 
 pub module
 
-part follow_ons, spacing, terms, proofs/follow_ons, proofs/quilt
+part follow_ons, spacing, terms, proofs/follow_ons, proofs/quilt, proofs/spacing
 
 import random
 import ./canvas { Canvas, Covered, Tile }
 import ./grid
 import ./layout { Axis }
+import ./neighborhood { Neighborhood }
 import ./order
 import ./places { Places, Side }
 import ./pose
@@ -17,6 +18,7 @@ import ./seams
 import ./stitch
 import ./stock { Stock }
 import ./swatch { Swatch }
+import ./tally { Tally }
 
 pub type Grid<T: Owned + Copy> = grid.Grid<T>
 pub type Position = grid.Position
@@ -394,7 +396,12 @@ fn lay_patches<T: Owned + Copy>(
   var patches = List<Patch>()
   across = Side { length: output.columns.length, wraps: output.columns.wraps }
   down = Side { length: output.rows.length, wraps: output.rows.wraps }
-  var places = Places.new(options.spacing, across, down)
+  var spacer = Spacer.new(
+    Places.new(options.spacing, across, down),
+    is_repair,
+    (output.swatch.grid.width, output.swatch.grid.height),
+    (output.columns.patch_size, output.rows.patch_size),
+  )
 
   // Places that overlap are near by this measure. They're only filed for follow-ons.
   var overlapping = Places.new(max(output.columns.patch_size, output.rows.patch_size), across, down)
@@ -408,6 +415,9 @@ fn lay_patches<T: Owned + Copy>(
     }
 
     invariant history.records(old output, output, patches, stock, spacing, options, difference)
+    invariant spacer.tracks(patches)
+      and spacer.rule() == spacing
+      and spacer.nearby.shape() == output.patch_shape()
 
     at = output.place_of(tile)
     follow_ons = if options.follow_ons {
@@ -416,16 +426,8 @@ fn lay_patches<T: Owned + Copy>(
       Set<Candidate>()
     }
 
-    spaced = draw_spaced(
-      stock,
-      follow_ons,
-      patches,
-      places,
-      at,
-      is_repair,
-      options.max_candidates,
-      edit rng,
-    )
+    spaced =
+      draw_spaced(stock, follow_ons, patches, edit spacer, at, options.max_candidates, edit rng)
     is_crowded = spaced is none
     candidates = spaced else stock.draw_beside(follow_ons, options.max_candidates, edit rng)
     patch = lay_patch(
@@ -452,8 +454,8 @@ fn lay_patches<T: Owned + Copy>(
       )
     }
 
-    places.add(at)
     if options.follow_ons { overlapping.add(at) }
+    spacer.add(patch)
     patches.push(patch)
 
     spec history = History<T> {

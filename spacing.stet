@@ -1,25 +1,68 @@
 // Keeps a part of the sample from showing twice close together.
+//
+// A candidate is the twin of each near patch that has most of its block, unless it continues that
+// patch. So it remains if there are just as many of the one kind as of the other.
 
 part of quilt
 
+// What spacing keeps track of. `touching` finds the near patches that are close enough to continue.
+type Spacer { is_repair: Bool, nearby: Neighborhood, touching: Places }
+  claim @touching.across == @nearby.places.across and @touching.down == @nearby.places.down
+  claim @touching.spacing == min(@nearby.places.spacing, max(@nearby.shape().0, @nearby.shape().1))
+  claim @touching.corners == @nearby.places.corners
+  claim @nearby.shape().0 <= @touching.across.length and @nearby.shape().1 <= @touching.down.length
+
+// `places` has no corners yet. The sizes are the sample's and a patch's.
+fn Spacer.new(
+  places: Places,
+  is_repair: Bool,
+  sample: (Size, Size),
+  patch: (Size, Size),
+) -> Spacer {
+  proved require places.corners.is_empty()
+  proved require patch.0 <= places.across.length, patch.1 <= places.down.length
+  claim result.rule() == spacing_of(places, is_repair) and result.nearby.shape() == patch
+  claim result.tracks([])
+
+  // With no spacing, there's nothing to count.
+  (columns, rows) = if places.spacing > 0 { sample } else { (0, 0) }
+  Spacer {
+    is_repair,
+    nearby: Neighborhood.new(places, Tally.new(columns, rows, patch.0, patch.1)),
+    touching: Places.new(min(places.spacing, max(patch.0, patch.1)), places.across, places.down),
+  }
+}
+
+fn Spacer.add(edit self, patch: Patch) {
+  proved require @nearby.places.has(patch.at), (patch.width, patch.height) == @nearby.shape()
+  claim @rule() == (old self).rule() and @nearby.shape() == (old self).nearby.shape()
+  claim every earlier: List<Patch> {
+    if (old self).tracks(earlier) { @tracks(earlier + [patch]) }
+  }
+
+  if @nearby.places.spacing == 0 { return }
+  @nearby.add(patch.at, Candidate { corner: patch.source, pose: patch.pose })
+  @touching.add(patch.at)
+}
+
 // Takes the follow-ons that spacing doesn't set aside for a place, and draws from the other
-// candidates that remain. `places` has the corners of the patches so far. Returns none if the place
-// is crowded, which is when no candidate remains.
+// candidates that remain. Returns none if the place is crowded, which is when no candidate remains.
 fn draw_spaced(
   stock: Stock,
   follow_ons: Set<Candidate>,
   patches: [Patch],
-  places: Places,
+  edit spacer: Spacer,
   at: Position,
-  is_repair: Bool,
   count: Positive,
   edit rng: random.Rng,
 ) -> List<Candidate>? {
-  spec spacing = spacing_of(places, is_repair)
+  spec spacing = (old spacer).rule()
 
-  proved require places.has(at), places.corners.size == patches.size
-  proved require every number, patch in patches { places.corners[number] == patch.at }
+  proved require spacer.nearby.places.has(at), spacer.tracks(patches)
   proved require every candidate in follow_ons { stock.has(candidate) }
+  claim spacer.tracks(patches)
+    and spacer.rule() == spacing
+    and spacer.nearby.shape() == (old spacer).nearby.shape()
   claim if result is some(drawn) {
     stock.could_draw_beside(
       drawn,
@@ -33,49 +76,147 @@ fn draw_spaced(
     }
   }
 
-  if places.spacing == 0 { return stock.draw_beside(follow_ons, count, edit rng) }
+  if spacer.nearby.places.spacing == 0 { return stock.draw_beside(follow_ons, count, edit rng) }
 
-  neighbors = places.near(at).map(number => patches[number])
+  spacer.nearby.move_to(at)
+  neighbors = Set.of(spacer.touching.near(at)).keys()
+  continued = count_continued(patches, neighbors, stock.poses, at, spacer.touching)
   prove every patch in patches {
-    places.has(patch.at) and places.are_near(patch.at, at) == spacing.are_near(patch.at, at)
+    spacer.touching.has(patch.at)
+      and spacer.touching.are_near(patch.at, at)
+        == spacing_of(spacer.touching, false).are_near(patch.at, at)
   }
 
+  prove neighbors.all_distinct(number => number)
+  prove every number in neighbors { number < patches.size }
+  prove every number, patch in patches {
+    neighbors.has(number) == spacing_of(spacer.touching, false).are_near(patch.at, at)
+  }
+
+  prove spacer.tracks(patches)
   prove every candidate: Candidate {
-    spacing.leaves(candidate, at, patches) == spacing.leaves(candidate, at, neighbors)
+    if stock.has(candidate) {
+      spacing.leaves(candidate, at, patches) == spacer.counts_agree(candidate, at, continued)
+    }
+  } by {
+    counts_tell(spacer, candidate, at, patches, neighbors)
   }
 
   drawn = stock.draw_beside_where(follow_ons, count, edit rng, candidate => {
-    remains(candidate, at, neighbors, places, is_repair)
+    spacer.leaves(candidate, at, continued)
   })
 
   if drawn.is_empty() { none } else { drawn }
 }
 
-// The neighbors are the earlier patches that are near the place.
-fn remains(
-  candidate: Candidate,
-  at: Position,
-  neighbors: [Patch],
-  places: Places,
-  is_repair: Bool,
-) -> Bool {
-  spec spacing = spacing_of(places, is_repair)
-
-  claim if places.spacing > 0 and every patch in neighbors { spacing.are_near(patch.at, at) } {
-    result == spacing.leaves(candidate, at, neighbors)
-  }
+fn Spacer.leaves(self, candidate: Candidate, at: Position, continued: Map<Candidate, Int>) -> Bool {
+  claim if @nearby.places.spacing > 0 { result == @counts_agree(candidate, at, continued) }
 
   // In a repair, the block itself still shows where it is in the picture.
-  if is_repair and places.are_near(candidate.corner, at) { return false }
-  not neighbors.any(patch => is_repeat(patch, candidate, at, places))
+  if @is_repair and @nearby.places.are_near(candidate.corner, at) { return false }
+  sharing = @nearby.count(candidate)
+  sharing == 0 or continued.get(candidate) == sharing
 }
 
-// Whether a candidate in this place would show more than half of a patch's block over again. It
-// doesn't if each shared cell lands where the patch put it, since then it only continues the patch.
-fn is_repeat(patch: Patch, candidate: Candidate, at: Position, places: Places) -> Bool {
-  claim every is_repair: Bool {
-    result == spacing_of(places, is_repair).repeats(patch, candidate, at)
+// Returns how many of the neighbors each candidate continues in this place, if it continues any.
+fn count_continued(
+  patches: [Patch],
+  neighbors: [Size],
+  poses: [Pose],
+  at: Position,
+  places: Places,
+) -> Map<Candidate, Int> {
+  spec frame = frame_of(places)
+
+  proved require poses.all_distinct(way => way), places.has(at)
+  proved require every patch in patches {
+    places.has(patch.at)
+      and patch.width <= places.across.length
+      and patch.height <= places.down.length
   }
+
+  claim every candidate: Candidate {
+    if poses.has(candidate.pose) {
+      (result.get(candidate) else 0) == frame.count_continued(patches, neighbors, candidate, at)
+    }
+  }
+
+  var counts = Map<Candidate, Int>()
+  for turn, way in poses {
+    invariant every candidate: Candidate {
+      (counts.get(candidate) else 0)
+        == if poses[..turn].has(candidate.pose) {
+          frame.count_continued(patches, neighbors, candidate, at)
+        } else {
+          0
+        }
+    }
+
+    spec before = counts
+    for done, number in neighbors {
+      invariant every candidate: Candidate {
+        (counts.get(candidate) else 0)
+          == (before.get(candidate) else 0)
+            + if candidate.pose == way {
+              frame.count_continued(patches, neighbors[..done], candidate, at)
+            } else {
+              0
+            }
+      }
+
+      aligned = aligned_with(patches[number], way, at, places)
+      if continues(patches[number], aligned, at, places) { counts.increment(aligned) }
+    }
+  }
+
+  counts
+}
+
+// Returns the only candidate in this pose that could continue a patch. That's the one whose middle
+// cell would land where the patch put the same cell of the sample.
+fn aligned_with(patch: Patch, way: Pose, at: Position, places: Places) -> Candidate {
+  proved require places.has(at), places.has(patch.at)
+  proved require patch.width <= places.across.length, patch.height <= places.down.length
+  claim result.pose == way
+  claim every candidate: Candidate {
+    if candidate.pose == way and frame_of(places).continues(patch, candidate, at) {
+      candidate == result
+    }
+  }
+
+  (width, height) = way.block_size(patch.width, patch.height)
+  middle = way.landing(width / 2, height / 2, patch.width, patch.height)
+  right = places.across.step_forward(patch.at.x, at.x + middle.x)
+  down = places.down.step_forward(patch.at.y, at.y + middle.y)
+  first = patch.pose.landing(0, 0, patch.width, patch.height)
+  step = patch.pose.step_in_sample(right - first.x, down - first.y)
+  corner = Position {
+    x: patch.source.x + step.x - width / 2,
+    y: patch.source.y + step.y - height / 2,
+  }
+
+  prove every candidate: Candidate {
+    if candidate.pose == way and frame_of(places).continues(patch, candidate, at) {
+      candidate.corner == corner
+    }
+  } by {
+    shape = (patch.width, patch.height)
+    (x, y) = (
+      candidate.corner.x + width / 2 - patch.source.x,
+      candidate.corner.y + height / 2 - patch.source.y,
+    )
+    middle_lands_alike(frame_of(places), patch, candidate, at)
+    prove patch.pose.moved(x, y, shape) == (right, down)
+    one_cell_lands(patch.pose, x, y, step.x, step.y, shape)
+  }
+
+  Candidate { corner, pose: way }
+}
+
+// Whether a candidate in this place has more than half of a patch's block, and puts each cell that
+// they share where the patch put it.
+fn continues(patch: Patch, candidate: Candidate, at: Position, places: Places) -> Bool {
+  claim result == frame_of(places).continues(patch, candidate, at)
 
   (first, second) = (patch.source, candidate.corner)
   (first_width, first_height) = patch.pose.block_size(patch.width, patch.height)
@@ -98,10 +239,10 @@ fn is_repeat(patch: Patch, candidate: Candidate, at: Position, places: Places) -
       other = candidate.pose.landing(x - second.x, y - second.y, patch.width, patch.height)
       if not places.across.is_same(patch.at.x + one.x, at.x + other.x)
           or not places.down.is_same(patch.at.y + one.y, at.y + other.y) {
-        return true
+        return false
       }
     }
   }
 
-  false
+  true
 }

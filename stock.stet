@@ -95,7 +95,9 @@ pub fn Stock.draw_where(
   require count >= 1
   claim @could_draw(result, count, is_wanted)
 
-  // Callers' proofs need to know that `is_wanted` was really asked about each one that's left out.
+  // Callers' proofs need to know that `is_wanted` was really asked about each one that's drawn, and
+  // each that's left out.
+  claim every candidate in result { ask(is_wanted, candidate) returns _ }
   claim if result.size < count {
     every candidate: Candidate {
       if @has(candidate) { ask(is_wanted, candidate) returns _ }
@@ -134,6 +136,7 @@ pub fn Stock.draw_beside_where(
   require count >= 1
   proved require every candidate in sure { @has(candidate) }
   claim @could_draw_beside(result, candidate => sure.has(candidate), count, is_wanted)
+  claim every candidate in result { ask(is_wanted, candidate) returns _ }
   claim every candidate: Candidate {
     if @has(candidate)
         and (sure.has(candidate) or result.count(each => not sure.has(each)) < count) {
@@ -146,7 +149,20 @@ pub fn Stock.draw_beside_where(
   // The sure ones go first, since a good score early on lets the search give up on others sooner.
   taken = sure.keys().filter(candidate => ask(is_wanted, candidate))
   drawn =
-    @draw_where(count, edit rng, candidate => not sure.has(candidate) and ask(is_wanted, candidate))
+    @draw_where(count, edit rng, candidate => ask(is_wanted, candidate) and not sure.has(candidate))
+  prove every candidate in sure { ask(is_wanted, candidate) returns _ }
+  prove every candidate in sure {
+    if is_wanted(candidate) { taken.has(candidate) }
+  }
+
+  prove every candidate in taken { ask(is_wanted, candidate) returns _ }
+  prove every candidate in drawn { ask(is_wanted, candidate) returns _ }
+  prove if drawn.size < count {
+    every candidate: Candidate {
+      if @has(candidate) { ask(is_wanted, candidate) returns _ }
+    }
+  }
+
   prove (taken + drawn).count(candidate => not sure.has(candidate)) == drawn.size by {
     prove taken.count(candidate => not sure.has(candidate)) == 0
     prove every candidate in drawn { not sure.has(candidate) }
@@ -168,6 +184,9 @@ fn Stock.guess(
 ) -> List<Candidate>? {
   require count >= 1
   claim if result is some(drawn) { drawn.size == count and @could_draw(drawn, count, is_wanted) }
+  claim if result is some(drawn) {
+    every candidate in drawn { ask(is_wanted, candidate) returns _ }
+  }
 
   longest = max(@level.size, @sideways.size)
   guesses_each = @poses.size * longest / 4 / count
@@ -175,13 +194,14 @@ fn Stock.guess(
   while guesses < guesses_each * (found.size + head_start) {
     invariant found.size < count
     invariant every candidate in found { @has(candidate) and is_wanted(candidate) }
+    invariant every candidate in found { ask(is_wanted, candidate) returns _ }
 
     guesses += 1
 
     // A guess past the end of the shorter list is lost, so that each candidate is as likely.
     pose = @poses[rng.below(@poses.size)]
     corner = @corners(pose).get(rng.below(longest)) else continue
-    if is_wanted(Candidate { corner, pose }) { found.add(Candidate { corner, pose }) }
+    if ask(is_wanted, Candidate { corner, pose }) { found.add(Candidate { corner, pose }) }
     if found.size == count { return found.keys() }
   }
 

@@ -82,6 +82,9 @@ fn spaces_any_patch_quickly(noise: Grid<Int>) -> Bool {
     verdicts.push(spaces_quickly("From the middle", noise, seeded, partial, distance))
   }
 
+  wide = Options { patch_size: 9, overlap: 4, spacing: 13, max_candidates: 500 }
+  verdicts.push(spaces_quickly("A wide overlap", noise, blank<Int>(40), wide, distance))
+
   strip = Grid<Int?>.filled(16_000, 2, none)
   turned = Options { patch_size: 4, spacing: 8000, max_candidates: 50, poses: Pose.all }
   spaces_quickly("A strip", noise, strip, turned, distance) and not verdicts.has(false)
