@@ -106,7 +106,6 @@ fn View.move_to(edit self, at: Position, changed: [Size], places: Places, blocks
 
   @at = at
   for done, number in changed {
-    invariant @tally.members.size == blocks.size
     invariant every each in 0..blocks.size {
       @is_true_at(each, places, blocks) or changed[done..].has(each)
     }

@@ -81,6 +81,8 @@ fn draw_spaced(
   spacer.nearby.move_to(at)
   neighbors = Set.of(spacer.touching.near(at)).keys()
   continued = count_continued(patches, neighbors, stock.poses, at, spacer.touching)
+
+  // The neighbors are just the touching patches, each once, so the two counts can be compared.
   prove every patch in patches {
     spacer.touching.has(patch.at)
       and spacer.touching.are_near(patch.at, at)
@@ -207,7 +209,6 @@ fn aligned_with(patch: Patch, way: Pose, at: Position, places: Places) -> Candid
     )
     middle_lands_alike(frame_of(places), patch, candidate, at)
     prove patch.pose.moved(x, y, shape) == (right, down)
-    one_cell_lands(patch.pose, x, y, step.x, step.y, shape)
   }
 
   Candidate { corner, pose: way }

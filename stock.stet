@@ -150,6 +150,8 @@ pub fn Stock.draw_beside_where(
   taken = sure.keys().filter(candidate => ask(is_wanted, candidate))
   drawn =
     @draw_where(count, edit rng, candidate => ask(is_wanted, candidate) and not sure.has(candidate))
+
+  // `is_wanted` was asked about each sure one, and first about each that the draw looked at.
   prove every candidate in sure { ask(is_wanted, candidate) returns _ }
   prove every candidate in sure {
     if is_wanted(candidate) { taken.has(candidate) }

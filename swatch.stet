@@ -55,6 +55,8 @@ pub fn Swatch.clear_blocks(self, width: Size, height: Size) -> List<Position> {
 
       clear_cells = if @is_usable(x, y) { clear_cells + 1 } else { 0 }
       clear_rows[x] = if clear_cells >= width { clear_rows[x] + 1 } else { 0 }
+
+      // This column's count now takes in this row.
       prove @has_clear_rows(x + 1, y + 1, width, clear_rows[x])
       if clear_rows[x] >= height {
         corners.push(Position { x: x + 1 - width, y: y + 1 - height })

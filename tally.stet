@@ -65,11 +65,6 @@ pub fn Tally.count(self, candidate: Candidate) -> Int {
     layer.count(x, y) == @members.count(member => layer.is_covered(x, y, member, (@width, @height)))
   }
 
-  proof count_same(
-    @members,
-    member => layer.is_covered(x, y, member, (@width, @height)),
-    member => shares_most(member, candidate, (@width, @height)),
-  )
   layer.counts.at(x, y)
 }
 
@@ -104,16 +99,8 @@ fn Layer.adjust(edit self, member: Candidate, patch_width: Size, patch_height: S
   }
 
   for y in top..top + height {
-    invariant @counts.is_same_size(old @counts)
-    invariant every row in 0..@counts.height, column in 0..@counts.width {
-      @count(column, row)
-        == (old self).count(column, row)
-          + if row < y and @is_covered(column, row, member, shape) { change } else { 0 }
-    }
-
     down = in_common(top, height, y - @height / 2, @height)
     for x in left..left + width {
-      invariant @counts.is_same_size(old @counts)
       invariant every row in 0..@counts.height, column in 0..@counts.width {
         @count(column, row)
           == (old self).count(column, row)

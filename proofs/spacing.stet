@@ -99,21 +99,8 @@ proof fn middle_lands_alike(frame: Frame, patch: Patch, candidate: Candidate, at
 
   if frame.continues(patch, candidate, at) {
     (columns, rows) = shared_cells(patch, candidate)
-    prove size.0 * size.1 == patch.width * patch.height
     over_half(columns.1 - columns.0, rows.1 - rows.0, size.0, size.1)
-    prove columns.0 <= x < columns.1 and rows.0 <= y < rows.1
     prove frame.lands_alike(x, y, patch, candidate, at)
-  }
-}
-
-// A cell that lands a step away from a block's first is that step from it in the sample, once
-// posed.
-proof fn one_cell_lands(way: Pose, x: Int, y: Int, right: Int, down: Int, shape: (Int, Int)) {
-  spec first = way.moved(0, 0, shape)
-  spec landing = way.moved(x, y, shape)
-
-  claim if way.moved(right, down, (1, 1)) == (landing.0 - first.0, landing.1 - first.1) {
-    (x, y) == (right, down)
   }
 }
 
