@@ -1,9 +1,10 @@
 // Slanted and sparse patterns, where a few cells may look the same in several alignments.
-import quilt { Grid, Options }
+import quilt { Grid, Options, Pose, Position, Wrap }
 import random
 import ./jobs { distance }
+import ./model
 
-// One repeat of a pattern.
+// One repeat of a pattern, which is square.
 data Motif { cells: Grid<Int> }
 
 fn slanted(side: Size, across: Int, down: Int) -> Motif {
@@ -20,22 +21,32 @@ fn Motif.part(self, alignment: Int, width: Size, height: Size) -> Grid<Int> {
   })
 }
 
-fn Motif.parts(self, width: Size, height: Size) -> List<Grid<Int>> {
-  List.filled_by(@cells.cells.size, alignment => @part(alignment, width, height))
+// The different parts of this size that the pattern has, in any of these poses.
+fn Motif.parts(self, poses: [Pose], width: Size, height: Size) -> Set<List<Int>> {
+  var parts = Set<List<Int>>()
+  for pose in poses {
+    block = model.posed_block(Position { x: 0, y: 0 }, pose, @cells.width, @cells.height)
+    posed = Motif { cells: block.map(at => @cells.at(at.x, at.y)) }
+    for alignment in 0..@cells.cells.size { parts.add(posed.part(alignment, width, height).cells) }
+  }
+
+  parts
 }
 
-fn Motif.has(self, grid: Grid<Int>) -> Bool { @parts(grid.width, grid.height).has(grid) }
+fn Motif.has(self, poses: [Pose], grid: Grid<Int>) -> Bool {
+  @parts(poses, grid.width, grid.height).has(grid.cells)
+}
 
 // Parts of this size only look alike where the whole pattern does.
-fn Motif.is_told_by(self, width: Size, height: Size) -> Bool {
-  wholes = @parts(@cells.width, @cells.height)
-  Set.of(@parts(width, height).map(part => part.cells)).size
-    == Set.of(wholes.map(whole => whole.cells)).size
+fn Motif.is_told_by(self, poses: [Pose], width: Size, height: Size) -> Bool {
+  @parts(poses, width, height).size == @parts(poses, @cells.width, @cells.height).size
 }
 
 // README.md's limit on the overlap.
-fn Motif.is_within_limit(self, patch_size: Size, overlap: Size) -> Bool {
-  @is_told_by(overlap, patch_size) and @is_told_by(patch_size, overlap)
+fn Motif.is_within_limit(self, options: Options, _width: Size, _height: Size) -> Bool {
+  overlap = options.overlap else ((options.patch_size + 1) / 4)
+  @is_told_by(options.poses, overlap, options.patch_size)
+    and @is_told_by(options.poses, options.patch_size, overlap)
 }
 
 const stripes = slanted(8, 1, 1)
@@ -45,5 +56,52 @@ test "stripes 8 apart with a patch of 8 are either outside the limit, or evenly 
   overlap: Size = each(2, 3)
   options = Options { patch_size: 8, overlap }
   made = quilt.extend(stripes.part(0, 20, 20), 32, 32, options, edit rng, distance)
-  expect not stripes.is_within_limit(8, overlap) or stripes.has(made.grid)
+  expect not stripes.is_within_limit(options, 32, 32) or stripes.has([:upright], made.grid)
+}
+
+fn random_motif(edit rng: random.Rng) -> Motif {
+  side: Size = rng.between(2, 6)
+  match rng.below(3) {
+    0 => slanted(side, rng.below(side), rng.below(side))
+    1 => Motif { cells: Grid<Int>.filled_by(side, side, (x, y) => Int(x + y == 0)) }
+    else => Motif { cells: Grid<Int>.filled_by(side, side, (_, _) => Int(rng.chance(0.2))) }
+  }
+}
+
+// Draws requests that meet README.md's other limits, until one meets the limit on the overlap too.
+// The patch grows slowly, so that most only just do.
+fn random_request(motif: Motif, edit rng: random.Rng) -> (Options, Size, Size) {
+  poses: List<Pose> = if rng.chance(0.7) { [:upright] } else { rng.sample(Pose.all, 2) }
+  var tries = 0
+  loop {
+    tries += 1
+    patch_size = 3 + tries / 4
+    options = Options {
+      patch_size,
+      overlap: if rng.chance(0.7) { Size(rng.between(1, (patch_size - 1) / 2)) } else { none },
+      tolerance_percent: u32(rng.below(1000)),
+      wrap: Wrap.all[rng.below(4)],
+      poses,
+      follow_ons: rng.chance(0.5),
+    }
+
+    width = random_side(motif, patch_size, options.wrap.joins_sides, edit rng)
+    height = random_side(motif, patch_size, options.wrap.joins_top_and_bottom, edit rng)
+    if motif.is_within_limit(options, width, height) { return (options, width, height) }
+  }
+}
+
+fn random_side(motif: Motif, patch_size: Int, wraps: Bool, edit rng: random.Rng) -> Size {
+  if not wraps { return rng.between(1, patch_size + 8) }
+  (patch_size + rng.between(1, 8)).round_up(motif.cells.width)
+}
+
+test "a slanted or sparse pattern within the limits has no flaw" (seed: Int) {
+  set_time_limit(120s)
+  var rng = random.new(seed)
+  motif = random_motif(edit rng)
+  (options, width, height) = random_request(motif, edit rng)
+  side = options.patch_size + motif.cells.width - 1
+  made = quilt.extend(motif.part(0, side, side), width, height, options, edit rng, distance)
+  expect motif.has(options.poses, made.grid) and made.worst_seams.is_empty()
 }
