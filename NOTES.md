@@ -16,6 +16,7 @@ None.
 10. With it off, every result is what it was before there was such an option.
 11. Whatever is proved here is also proved in my program, with nothing for me to add, even if my difference can overflow.
 12. While candidates are plentiful, spacing takes at most about five times as long as none, however small the patch and however large the spacing.
+13. Within the limits that README.md gives, a regular pattern has no flaw.
 
 ## Other rules that a user would notice
 - The tolerance is a percentage above the best score. So when an examined candidate matches exactly, only an exact match can be chosen.

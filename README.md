@@ -112,19 +112,27 @@ The follow-ons are examined once each, and `max_candidates` more are drawn evenl
 Each of those ran a little faster with it on, since a good score lets other candidates be ruled out sooner. It can be slower, though. With a patch of 4, the gravel took about 2.5 times as long. With an overlap of nearly half a patch, a place may have hundreds of follow-ons, however low `max_candidates` is.
 
 ## Regular patterns
-A pattern that repeats exactly comes out without a flaw only if a block that lines up is examined for every patch. That's so when:
+A pattern that repeats exactly comes out without a flaw if you keep to all of the limits below. A *repeat* is how far you go straight across, or straight down, before the whole pattern is the same again. So diagonal stripes that are 8 apart have a repeat of 8 by 8.
+
+A patch may have only a small square of filled cells to line up with, and not the whole length of its overlap. The side of this *telling square* is `min(overlap, (patch_size + 1) / 2 - overlap)`, rounding down. With the default overlap it's just the overlap, and **it's never larger than that: a wider overlap shrinks it.**
+
+- The telling square tells the pattern's alignments apart, wherever you put it. That is, two such squares of the pattern only look alike to your `difference` where the whole pattern lines up. Check the emptiest ones first, since two blank squares look alike.
+- The output is at least as wide and as tall as that square.
 - `max_candidates` is at least the number of candidates. The sample's number of cells, times the number of poses, is always enough.
-- The usable part of the sample is at least a patch plus one repeat, less a cell, both ways.
-- The overlap is wide enough to tell the pattern's alignments apart.
+- The sample has a rectangle with no excluded cell or hole that's at least a patch plus one repeat, less a cell, both ways.
 - Any fixed cells belong to the pattern, and wherever a patch covers the most of them, those tell its alignment. An intact square that's two patches across is enough.
 - A side that wraps is a whole number of repeats, and is longer than a patch.
 - There's no spacing, and the only pose is upright. Otherwise, see below.
+
+A square that holds a whole repeat always tells, so **a patch of four times the repeat's longer side, with the default overlap, meets the first limit for any pattern.** One dot in each repeat needs about that much. If no two cells of a repeat are alike, a square of 1 will do. Thin diagonal stripes 8 apart need a square of 4, which takes a patch of 15 or more. A patch of 8 has a square of 2, or of 1 with an overlap of 3, and most seeds then space those stripes unevenly.
+
+**Outside these limits, a pattern can be out of step with no seam reported.** A seam only compares cells that are side by side, so a blank stretch that's too long or too short doesn't show as one, and every patch may score 0.
 
 The default of 2000 candidates is too few for a long repeat. One of 40 by 40 cells has 1600 alignments, so about one draw in four lacks the right one, and that flaw spreads to later patches. With a 160 by 160 sample and a patch of 32, most patches of a 256 by 256 output don't match. Raise `max_candidates`, or crop the sample.
 
 `follow_ons` helps with a long repeat, but needn't make it flawless, since a patch whose follow-ons run off the sample's edge depends on the draw again. For eight seeds of that example, it left from 0 to 34 of the 256 patches not matching, against 165 or more without it.
 
-With several poses, the first patch may lay the pattern in any of them, unless fixed cells decide. The rest keep to it, within the other limits above, if the overlap also tells the poses apart. To keep a pattern the right way up, allow only poses that leave it looking the same.
+With several poses, the first patch may lay the pattern in any of them, unless fixed cells decide. The rest keep to it, within the other limits above, if the telling square also tells apart the poses that look different, and a side that wraps is a whole number of repeats in each pose. To keep a pattern the right way up, allow only poses that leave it looking the same.
 
 Leave spacing at 0 for a regular pattern, since its repeats are the point. Spacing can set aside every block that lines up, and then one that doesn't is laid, without the patch being crowded. Only a sample with many repeats to spare comes through.
 
@@ -159,7 +167,7 @@ Other tests check that:
 - With old joins counted in full, a cut is never worse than keeping every old cell, and is flawless whenever some cut would be.
 - Candidates are drawn afresh and evenly for each patch, from those that remain and across the poses, and any within the tolerance can be picked. A follow-on that ties is picked no more often than the others.
 - Holes, and excluded cells of the sample, are never passed to `difference`. But in a repair, an excluded cell that isn't a hole stays in the output, and a patch that reaches it is compared with it like any fixed cell.
-- Regular patterns are continued and repaired without a flaw, and line up with fixed cells, stray ones included, within the limits above.
+- Regular patterns are continued and repaired without a flaw, and line up with fixed cells, stray ones included, within the limits above. That includes slanted and sparse ones.
 - The same inputs and random numbers give the same result, in whatever order the poses are listed. Results that were recorded earlier still come out, with and without poses, spacing and follow-ons.
 - A spacing of 48 leaves under a tenth of the demo's gravel with a copy close by. With eight poses too, extending it or repairing a large picture takes at most five times as long as with neither.
 - Spacing takes at most five times as long as none with patches of 1 to 12, from a corner or from the middle, and when it spans the output.

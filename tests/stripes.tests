@@ -37,26 +37,41 @@ fn Motif.has(self, poses: [Pose], grid: Grid<Int>) -> Bool {
   @parts(poses, grid.width, grid.height).has(grid.cells)
 }
 
-// Parts of this size only look alike where the whole pattern does.
-fn Motif.is_told_by(self, poses: [Pose], width: Size, height: Size) -> Bool {
-  @parts(poses, width, height).size == @parts(poses, @cells.width, @cells.height).size
+// Squares of this side only look alike where the whole pattern does.
+fn Motif.is_told_by(self, poses: [Pose], side: Size) -> Bool {
+  @parts(poses, side, side).size == @parts(poses, @cells.width, @cells.height).size
 }
 
-// README.md's limit on the overlap.
-fn Motif.is_within_limit(self, options: Options, _width: Size, _height: Size) -> Bool {
+// README.md's limits on the telling square.
+fn Motif.is_within_limit(self, options: Options, width: Size, height: Size) -> Bool {
   overlap = options.overlap else ((options.patch_size + 1) / 4)
-  @is_told_by(options.poses, overlap, options.patch_size)
-    and @is_told_by(options.poses, options.patch_size, overlap)
+  side = min(overlap, options.patch_size.ceil_div(2) - overlap)
+  @is_told_by(options.poses, side) and width >= side and height >= side
 }
 
 const stripes = slanted(8, 1, 1)
 
-test "stripes 8 apart with a patch of 8 are either outside the limit, or evenly spaced" {
+test "stripes 8 apart are outside the limit with a patch of 8, and may be uneven with no seam" {
+  expect not stripes.is_within_limit(Options { patch_size: 8, overlap: each(2, 3) }, 32, 32)
+
   var rng = random.new(14)
-  overlap: Size = each(2, 3)
-  options = Options { patch_size: 8, overlap }
-  made = quilt.extend(stripes.part(0, 20, 20), 32, 32, options, edit rng, distance)
-  expect not stripes.is_within_limit(options, 32, 32) or stripes.has([:upright], made.grid)
+  made =
+    quilt.extend(stripes.part(0, 20, 20), 32, 32, Options { patch_size: 8 }, edit rng, distance)
+  expect made.grid.row(0) == List.filled_by(32, x => Int(x is 7 | 16 | 23 | 31))
+  expect made.worst_seams.is_empty()
+}
+
+test "a square of 4 tells them apart, so a patch of 15 is the first that's within the limit" {
+  patch_size: quilt.Positive = each(1..=40)
+  expect stripes.is_within_limit(Options { patch_size }, 80, 80) == (patch_size >= 15)
+}
+
+test "with a patch of 24, every square output from 25 to 80 has a stripe every 8 cells" {
+  set_time_limit(120s)
+  (side, options) = (each(25..=80), Options { patch_size: 24 })
+  var rng = random.new(side)
+  made = quilt.extend(stripes.part(0, 40, 40), side, side, options, edit rng, distance)
+  expect stripes.is_within_limit(options, side, side) and stripes.has([:upright], made.grid)
 }
 
 fn random_motif(edit rng: random.Rng) -> Motif {
@@ -68,8 +83,8 @@ fn random_motif(edit rng: random.Rng) -> Motif {
   }
 }
 
-// Draws requests that meet README.md's other limits, until one meets the limit on the overlap too.
-// The patch grows slowly, so that most only just do.
+// Draws requests that meet README.md's other limits, until one meets those on the telling square
+// too. The patch grows slowly, so that most only just do.
 fn random_request(motif: Motif, edit rng: random.Rng) -> (Options, Size, Size) {
   poses: List<Pose> = if rng.chance(0.7) { [:upright] } else { rng.sample(Pose.all, 2) }
   var tries = 0
@@ -104,4 +119,23 @@ test "a slanted or sparse pattern within the limits has no flaw" (seed: Int) {
   side = options.patch_size + motif.cells.width - 1
   made = quilt.extend(motif.part(0, side, side), width, height, options, edit rng, distance)
   expect motif.has(options.poses, made.grid) and made.worst_seams.is_empty()
+}
+
+test "it lines up with an intact square that's two patches across" (seed: Int) {
+  set_time_limit(120s)
+  var rng = random.new(seed)
+  motif = random_motif(edit rng)
+  (drawn, _, _) = random_request(motif, edit rng)
+  (options, intact) = (Options { ..drawn, poses: [:upright] }, 2 * drawn.patch_size)
+  side = (intact + rng.between(1, 8)).round_up(motif.cells.width)
+  picture = motif.part(0, side, side)
+  (left, top) = (rng.between(0, side - intact), rng.between(0, side - intact))
+  holes = Grid<Bool>.filled_by(side, side, (x, y) => {
+    not (left <= x < left + intact and top <= y < top + intact) and rng.chance(0.95)
+  })
+
+  target = picture.combine(holes, (cell, is_hole) => if is_hole { none } else { some(cell) })
+  sample_side = options.patch_size + motif.cells.width - 1
+  sample = motif.part(0, sample_side, sample_side)
+  expect quilt.fill(sample, target, options, edit rng, distance).grid == picture
 }
