@@ -28,7 +28,7 @@ Each also takes `options`, `edit rng` and `difference`. That should return 0 for
 
 | Call | What it does |
 |-|-|
-| `extend(sample, width, height, …)` | Makes a new grid. |
+| `extend(sample, width, height, …)` | Makes a new grid. It may not have the sample's mix of land and sea (see Regions). |
 | `fill(sample, target, …)` | Fills the cells of a `Grid<T?>` that are none. The others are fixed. |
 | `repair(picture, holes, …)` | Fills the cells where a `Grid<Bool>` is true, from the rest of the same picture. |
 
@@ -55,6 +55,26 @@ The result has:
 A call fails with a `Problem` if the overlap is too large, a mask is the wrong size, the output has more cells than a list can hold (2^48), `poses` is empty, or no allowed pose has a patch-sized block that's free of excluded cells.
 
 On one core, the gravel demo makes 512 by 512 pixels in about a second, and 4096 by 4096 in about 70 seconds and 800 MB. Its spacing adds about a sixth of that. A sample of millions of cells is several times slower. So are large patches, whose cuts take longer for each cell: for 1024 by 1024 cells of noise, with 20 candidates, a patch of 32 took under a second, one of 256 took 7 seconds and one of 512 took 33.
+
+## Regions
+**The shares of a sample's regions aren't kept,** such as how much of a map is sea. Each patch only has to suit its neighbors, so one region can take over the output or vanish from it, with no failure and perhaps no seam.
+
+Patches spread right and down from the top left corner. So a region that runs off the sample's right or bottom edge can be entered but never left, and tends to take over. One that runs off the left or top edge can be left but not entered again, and tends to vanish. Around fixed cells, patches spread in every direction, so a region at any edge can take over that side of the output.
+
+These are for a sample of 32 by 32 that's about 32% sea, extended to 100 by 100 with a patch of 8, for 100 seeds:
+
+| The sample's sea | Poses | Median share of sea | Least to most |
+|-|-|-|-|
+| In the bottom right corner | Upright | 98% | 23% to 100% |
+| In the top left corner | Upright | Under 1% | 0% to 8% |
+| In the bottom right corner | Upright and the half turn | 29% | 1% to 65% |
+| A lake in the middle | Upright | 55% | 47% to 69% |
+
+What helps is a way both into each region and out of it:
+- Allow `:half_turn` as well as `:upright`, or `Pose.all`, if the texture looks right that way.
+- Or use a sample in which each region has others on all of its sides, like a lake or an island.
+
+Neither sets the share, so if it matters, count the result's cells and try another seed. Follow-ons don't help, and spacing helps little.
 
 ## Poses
 A block is mirrored left to right or not, and then turned clockwise. That gives `:upright`, `:quarter_turn`, `:half_turn`, `:three_quarter_turn`, `:mirrored`, `:mirrored_quarter_turn`, `:mirrored_half_turn` and `:mirrored_three_quarter_turn`. The list's order and any duplicates make no difference.
@@ -168,6 +188,7 @@ Other tests check that:
 - Candidates are drawn afresh and evenly for each patch, from those that remain and across the poses, and any within the tolerance can be picked. A follow-on that ties is picked no more often than the others.
 - Holes, and excluded cells of the sample, are never passed to `difference`. But in a repair, an excluded cell that isn't a hole stays in the output, and a patch that reaches it is compared with it like any fixed cell.
 - Regular patterns are continued and repaired without a flaw, and line up with fixed cells, stray ones included, within the limits above. That includes slanted and sparse ones.
+- A corner of sea takes over or vanishes, and the half turn or a lake prevents that, as under Regions.
 - The same inputs and random numbers give the same result, in whatever order the poses are listed. Results that were recorded earlier still come out, with and without poses, spacing and follow-ons.
 - A spacing of 48 leaves under a tenth of the demo's gravel with a copy close by. With eight poses too, extending it or repairing a large picture takes at most five times as long as with neither.
 - Spacing takes at most five times as long as none with patches of 1 to 12, from a corner or from the middle, and when it spans the output.
