@@ -30,7 +30,6 @@ None.
 - An output with nothing to fill succeeds, however small the sample is, and so does one with no cells, however long its other side is. Its options are still checked.
 - If a request has several problems, too many cells is reported first, then the overlap and the masks, then an empty list of poses, and no room for a patch last. `repair` checks the masks before the overlap, and the other calls check the overlap first.
 - The default overlap is the whole number nearest to a quarter of the patch, and a tie rounds down.
-- Patches spread outward from the places where one covers the most fixed cells, or from the top left corner if there are none. A smaller group of fixed cells starts no patches, and is blended in, less well, when they reach it.
 - Where keeping an earlier patch's cell and taking the new one's cost the same, the new one's is taken.
 - A join between two fixed cells is never a seam.
 - Where a cell is fixed, or its neighbor in the sample is missing or excluded, a join's other comparison counts twice. If neither can be made, the two cells' own difference counts twice.

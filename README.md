@@ -29,7 +29,7 @@ Each also takes `options`, `edit rng` and `difference`. That should return 0 for
 | Call | What it does |
 |-|-|
 | `extend(sample, width, height, …)` | Makes a new grid. It may not have the sample's mix of land and sea (see Regions). |
-| `fill(sample, target, …)` | Fills the cells of a `Grid<T?>` that are none. The others are fixed. |
+| `fill(sample, target, …)` | Fills the cells of a `Grid<T?>` that are none. The others are fixed, and some of those are blended better than others (see below). |
 | `repair(picture, holes, …)` | Fills the cells where a `Grid<Bool>` is true, from the rest of the same picture. |
 
 Make a `Grid` with `of_rows`, `of_cells`, `filled` or `filled_by`, and read it with `at(x, y)`, `row(y)` or `cells`.
@@ -55,6 +55,18 @@ The result has:
 A call fails with a `Problem` if the overlap is too large, a mask is the wrong size, the output has more cells than a list can hold (2^48), `poses` is empty, or no allowed pose has a patch-sized block that's free of excluded cells.
 
 On one core, the gravel demo makes 512 by 512 pixels in about a second, and 4096 by 4096 in about 70 seconds and 800 MB. Its spacing adds about a sixth of that. A sample of millions of cells is several times slower. So are large patches, whose cuts take longer for each cell: for 1024 by 1024 cells of noise, with 20 candidates, a patch of 32 took under a second, one of 256 took 7 seconds and one of 512 took 33.
+
+## Filling around fixed cells
+In `fill` and `repair`, patches start wherever one covers the most fixed cells, and spread outward from all such places at once. **The fixed cells there are blended best,** since those patches have nothing else to match. Any other group is only met when the patches reach it, and by then they have to match their neighbors too, so it's likely to get a seam.
+
+So fixing cells in one place can spoil the blend in another, however far away. With a patch of 32 and every candidate examined, a piece of the demo's gravel that's 10 by 10 joins with no seam. It gets one if a piece of 11 by 11 is fixed too, and has none if that's also 10 by 10.
+
+To have patches start at every piece:
+- Give the pieces the same number of cells. That's enough if each is at most `2 * overlap + 1` across and down, so that one patch covers all of it, and if no patch reaches two of them.
+- Or make each at least two patches across and down, so that it fills a whole patch.
+- Or first `fill` a target of that size around each piece by itself, and then fix those results in the whole target.
+
+The patches from different pieces still have to meet, so any seams move to between them. `worst_seams` lists one along fixed cells with no `earlier_patch`.
 
 ## Regions
 **The shares of a sample's regions aren't kept,** such as how much of a map is sea. Each patch only has to suit its neighbors, so one region can take over the output or vanish from it, with no failure and perhaps no seam.
@@ -188,6 +200,7 @@ Other tests check that:
 - Candidates are drawn afresh and evenly for each patch, from those that remain and across the poses, and any within the tolerance can be picked. A follow-on that ties is picked no more often than the others.
 - Holes, and excluded cells of the sample, are never passed to `difference`. But in a repair, an excluded cell that isn't a hole stays in the output, and a patch that reaches it is compared with it like any fixed cell.
 - Regular patterns are continued and repaired without a flaw, and line up with fixed cells, stray ones included, within the limits above. That includes slanted and sparse ones.
+- A larger fixed piece gives a smaller one a seam, and making them the same size or filling around each first prevents that.
 - A corner of sea takes over or vanishes, and the half turn or a lake prevents that, as under Regions.
 - The same inputs and random numbers give the same result, in whatever order the poses are listed. Results that were recorded earlier still come out, with and without poses, spacing and follow-ons.
 - A spacing of 48 leaves under a tenth of the demo's gravel with a copy close by. With eight poses too, extending it or repairing a large picture takes at most five times as long as with neither.

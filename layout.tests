@@ -45,3 +45,21 @@ test "a patch's total is the sum of the counts that it covers" (counts: List<u8>
     List.filled_by(axis.patch_size, n => Int(counts[(span.start + n).floor_mod(counts.size)])).sum()
   })
 }
+
+// README.md's advice on fixed pieces relies on these.
+test "a short stretch lies under one patch, and a stretch of two patches holds a whole one" {
+  (wraps, patch_size) = (each(false, true), each(1..14))
+  for length in patch_size + 1..40 {
+    for overlap in 0..=(patch_size - 1) / 2 {
+      starts = Axis.new(length, wraps, patch_size, overlap).spans.map(span => span.start)
+      laps = if wraps { starts.flat_map(n => [n - length, n, n + length]) } else { starts }
+      for first in 0..length - 2 * overlap {
+        expect laps.any(start => start <= first and first + 2 * overlap < start + patch_size)
+      }
+
+      for first in 0..=length - 2 * patch_size {
+        expect laps.any(start => first <= start <= first + patch_size)
+      }
+    }
+  }
+}
