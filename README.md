@@ -182,7 +182,7 @@ Of the cuts, only the search is proved: given a cost for each join between two n
 
 The compiler also checks that the three calls use no clock, file or other source of random numbers, apart from what your `difference` does.
 
-The proofs here cover the demos' cells, and Int cells with any `difference` whose answer depends only on the two cells, even one that can overflow or panic. When you run `stet release` on your program, it proves them again for your own cells and `difference`, with nothing for you to write. That takes a minute or two the first time. `slow/release.sh` tries it with the example at the top of this page.
+The proofs here cover the demos' cells, and Int cells with any `difference` whose answer depends only on the two cells, even one that can overflow or panic. When you run `stet release` on your program, it proves them again for your own cells and `difference`, with nothing for you to write. That takes a minute or two the first time, and five or more if your `difference` has effects, such as counting or logging. `slow/release.sh` tries it with the example at the top of this page.
 
 The proofs rely on the claims of Stet's `random`. This package's claims are in quilt.stet and cut.stet, and terms.stet, pose.stet and search.stet define their words.
 

@@ -23,3 +23,4 @@ releases() {
 
 releases "as it's written" '' 1496705223607671632398925076705298927052
 releases "with the squared difference" 's/(a - b).abs()/(a - b) * (a - b)/' '[0-9]\{40\}'
+releases "with a difference that can't panic" 's/(a - b).abs()/a != b/' '[0-9]\{40\}'
