@@ -24,7 +24,7 @@ fn main() {
 There are two demos. `stet build demo/main.stet -o tmp/map && tmp/map` prints a map that wraps around, with its islands in every pose. `stet build demo/gravel.stet -o tmp/gravel && cd tmp && ./gravel` saves a swatch and a larger picture, whose repeats are spaced apart, as BMP files.
 
 ## Calls
-Each also takes `options`, `edit rng` and `difference`. That should return 0 for cells that look alike, and the same for two cells in either order. For colors, the sum of the channels' squared differences works well.
+Each also takes `options`, `edit rng` and `difference`. That should return 0 for cells that look alike, and the same for two cells in either order. It's a whole number, so that scores and cuts are exact: scale and round any floats. For colors, the sum of the channels' squared differences works well.
 
 | Call | What it does |
 |-|-|
@@ -38,8 +38,8 @@ Make a `Grid` with `of_rows`, `of_cells`, `filled` or `filled_by`, and read it w
 |-|-|-|
 | `patch_size` | | The side of a patch, with its overlaps. Try three times the size of the sample's features, and well under the sample's own size. |
 | `overlap` | About a quarter of that | How far a patch reaches over its neighbors on each side. It has to be under half of `patch_size`. |
-| `tolerance_percent` | 10 | A patch is picked at random from the candidates that score no more than this above the best. |
-| `max_candidates` | 2000 | How many candidates are drawn and examined for each patch, on top of any follow-ons. One is a usable block of the sample in an allowed pose. Raise it for closer matches from a large sample, or for a regular pattern (see below). |
+| `tolerance_percent` | 10 | A patch is picked at random from the candidates that score no more than this above the best. So if one matches exactly, only an exact match is picked. |
+| `max_candidates` | 2000 | How many candidates are drawn and examined for each patch, on top of any follow-ons. One is a usable block of the sample in an allowed pose, even if it looks like another. Raise it for closer matches from a large sample, or for a regular pattern (see below). |
 | `wrap` | `:neither` | Or `:horizontal`, `:vertical` or `:both`, for an output that tiles. |
 | `excluded` | none | A `Grid<Bool>` of the sample's size, true where the sample must not be used. |
 | `max_seams` | 10 | How many seams to report. |
@@ -49,7 +49,7 @@ Make a `Grid` with `of_rows`, `of_cells`, `filled` or `filled_by`, and read it w
 
 The result has:
 - `grid`, `sources`, which has each cell's position in the sample, and `poses`, which has its pose. The last two are none for a fixed cell.
-- `worst_seams`, the worst first. A seam is the border between two patches, or between a patch and fixed cells. It lists the pairs of cells along it that mismatch. To measure that, each cell is compared with what its neighbor had beside it in the sample, in that neighbor's pose, so an edge that belongs to the texture doesn't count.
+- `worst_seams`, the worst first. A seam is the border between two patches, or between a patch and fixed cells. It lists the pairs of cells along it that mismatch, and the worst is the one whose mismatch adds up to the most. To measure that, each cell is compared with what its neighbor had beside it in the sample, in that neighbor's pose, so an edge that belongs to the texture doesn't count.
 - `patches`, with each one's place, source, pose and score, the best score that was seen, and `is_crowded`. The source is its block's top left corner in the sample, whatever the pose. A score is the sum of the differences from the cells that were already under the patch.
 
 A call fails with a `Problem` if the overlap is too large, a mask is the wrong size, the output has more cells than a list can hold (2^48), `poses` is empty, or no allowed pose has a patch-sized block that's free of excluded cells.
@@ -127,9 +127,9 @@ It can be slower once a large sample is running out, with only a few candidates 
 Patches may still share up to half of a block, so some small repeats stay. In the demo, 37% of the cells have another copy of their source within 32 cells without spacing, and 5% with a spacing of 48. With all eight poses too it's 13%.
 
 ## Follow-ons
-The block that comes next to a neighbor's in the sample joins it with no seam, but a draw may miss it. With `follow_ons: true`, each earlier patch that overlaps the new one's place offers a follow-on, even if it has since been covered over. That's the block, in the earlier patch's pose, that puts the same cells of the sample on the same cells of the output where the two overlap. Overlaps across a wrapped edge count, and a patch that overlaps the place at both ends offers one for each. Fixed cells offer none, and there's none where the block would run off the sample's edge, or has a hole or an excluded cell.
+The block that comes next to a neighbor's in the sample joins it with no seam, but a draw may miss it. With `follow_ons: true`, each earlier patch that overlaps the new one's place offers a follow-on, even if it has since been covered over. That's the block, in the earlier patch's pose, that puts the same cells of the sample on the same cells of the output where the two overlap. Overlaps across a wrapped edge count, and a patch that overlaps the place at both ends offers one for each, or up to four if both sides wrap. Fixed cells offer none, and there's none where the block would run off the sample's edge, or has a hole or an excluded cell.
 
-The follow-ons are examined once each, and `max_candidates` more are drawn evenly from the rest. A patch's `best_score` and `examined`, and the tolerance, cover both kinds. A follow-on gets no other favor, so spacing sets one aside like any candidate.
+The follow-ons are examined once each, and `max_candidates` more are drawn evenly from the rest. A patch's `best_score` and `examined`, and the tolerance, cover both kinds. A follow-on gets no other favor, so spacing sets one aside like any candidate. What's set aside isn't examined, and may have scored better than `best_score`.
 
 **Turn it on if you see seams, and there are many more candidates than `max_candidates`,** as with a large photo or all eight poses. It gains nothing if every candidate is examined already, or if patches don't overlap. These are for extending the demo's gravel to 384 by 384, with a patch of 32:
 
