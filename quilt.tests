@@ -1,4 +1,5 @@
-import ./tests/jobs { distance, random_job }
+import ./tests/helpers { distance }
+import ./tests/jobs { random_job }
 import ./tests/model
 
 // The score of a candidate in a tile's place, worked out a cell at a time.

@@ -1,7 +1,6 @@
 import ./grid { Grid, Position }
 import ./pose { Pose }
-
-fn distance(a: Int, b: Int) -> u32 { u32((a - b).abs()) }
+import ./tests/helpers { distance }
 
 // The mismatch between two cells of a one-row sample, or a fixed 50 where there's no column.
 fn between(first: Int?, second: Int?) -> Int {

@@ -1,6 +1,5 @@
 import random
-
-fn distance(a: u8, b: u8) -> u32 { u32((Int(a) - Int(b)).abs()) }
+import ./tests/helpers { distance }
 
 // The cells that are picked from a sample by 200 searches for a single 0.
 fn picks(sample: [u8], tolerance_percent: u32) -> List<u8> {
@@ -8,9 +7,9 @@ fn picks(sample: [u8], tolerance_percent: u32) -> List<u8> {
   candidates = List.filled_by(sample.size, index => Trial { corner: index, overlap: 0 })
   overlaps: List<List<Run<u8>>> = [[Run<u8> { offset: 0, values: [0] }]]
   for _ in 0..200 {
-    picked.add(
-      sample[choose(sample, candidates, overlaps, tolerance_percent, edit rng, distance).candidate]
-    )
+    choice =
+      choose(sample, candidates, overlaps, tolerance_percent, edit rng, (a, b) => distance(a, b))
+    picked.add(sample[choice.candidate])
   }
 
   picked.keys().sorted()
@@ -40,7 +39,7 @@ test "stopping early changes no score" (sample: [u8; 12], laid: [u8; 3], toleran
   })
 
   candidates = corners.map(corner => Trial { corner, overlap: 0 })
-  choice = choose(sample, candidates, [overlap], tolerance, edit rng, distance)
+  choice = choose(sample, candidates, [overlap], tolerance, edit rng, (a, b) => distance(a, b))
   expect choice.score == scores[choice.candidate] and scores.min() == choice.best_score
   expect choice.score * 100 <= choice.best_score * (100 + Int(tolerance))
 }

@@ -4,7 +4,7 @@ import ./layout { Axis }
 import ./order
 import ./pose { Pose }
 import ./swatch { Swatch }
-import ./tests/jobs { distance }
+import ./tests/helpers { distance, numbers }
 import ./tests/model { Laid, Pair }
 
 fn snapshot(output: Canvas<Int>) -> Grid<Laid?> {
@@ -74,8 +74,9 @@ test "no other cut of an overlap leaves less mismatch, in any pose" (seed: Int) 
     })
 
     totals = List.filled_by(1 << contested.size, bits => {
-      chosen =
-        range_of(contested.size).filter(bit => ((bits >> bit) & 1) == 1).map(bit => contested[bit])
+      chosen = numbers(0, contested.size)
+        .filter(bit => ((bits >> bit) & 1) == 1)
+        .map(bit => contested[bit])
       total_cost(sample, pairs, caps, pasted(least, sample, chosen, candidate))
     })
 
@@ -87,8 +88,7 @@ test "no other cut of an overlap leaves less mismatch, in any pose" (seed: Int) 
   }
 }
 
-fn range_of(count: Size) -> List<Int> { List.filled_by(count, index => index) }
-
 fn total_cost(sample: Grid<Int>, pairs: [Pair], caps: [Int], cells: Grid<Laid?>) -> Int {
-  range_of(pairs.size).sum(index => min(pair_cost(sample, pairs[index], cells, cells), caps[index]))
+  numbers(0, pairs.size)
+    .sum(index => min(pair_cost(sample, pairs[index], cells, cells), caps[index]))
 }

@@ -1,7 +1,8 @@
 // People keep a seed in place of a picture, so a new option mustn't change what the defaults give.
 import quilt { Grid, Options, Pose, Quilt, Wrap }
 import random
-import ./jobs { Job, distance, random_job, random_repair }
+import ./helpers { distance }
+import ./jobs { Job, random_job, random_repair }
 
 fn numbers_in(made: Quilt<Int>) -> List<Int> {
   made.sources.cells.flat_map(source => [source?.x else -1, source?.y else -1])

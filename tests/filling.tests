@@ -1,6 +1,7 @@
 import quilt { Grid, Options, Wrap }
 import random
-import ./jobs { distance, random_job }
+import ./helpers { distance }
+import ./jobs { random_job }
 import ./model { poison }
 
 test "each cell is fixed and unchanged, or is a copy of a source that isn't excluded" (seed: Int) {

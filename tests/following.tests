@@ -1,11 +1,7 @@
 import quilt { Grid, Options, Position, Quilt }
 import random
 import /demo/gravel
-import ./jobs { distance }
-
-fn counting(width: Size, height: Size = 1) -> Grid<Int> {
-  Grid<Int>.filled_by(width, height, (x, y) => y * width + x + 1)
-}
+import ./helpers { counting, distance, repair_row }
 
 fn examined(made: Quilt<Int>) -> List<Size> { made.patches.map(patch => patch.examined) }
 
@@ -147,23 +143,17 @@ test "a patch isn't crowded while its follow-on remains" (seed: Int) {
   expect made.patches.all(patch => patch.examined == 1 and not patch.is_crowded)
 }
 
-// Repairs columns 4 and 5 of a row of 14, by two patches that are one cell apart.
-fn repair_row(spacing: Size, seed: Int) -> Quilt<Int> {
-  var rng = random.new(seed)
-  holes = Grid<Bool>.filled_by(14, 1, (x, _) => x is 4 | 5)
-  quilt.repair(counting(14), holes, Options { ..one_drawn, spacing }, edit rng, distance)
-}
-
 test "a follow-on that would reach a hole is no candidate" {
+  // The holes are repaired by two patches that are one cell apart.
   seconds = List
-    .filled_by(100, seed => repair_row(0, seed))
+    .filled_by(100, seed => repair_row(14, one_drawn, seed))
     .map(made => (made.patches[0].source.x, made.patches[1].examined))
   expect Set.of(seconds)
     == Set.of([(0, 2), (1, 1), (6, 2), (7, 2), (8, 2), (9, 2), (10, 2), (11, 1)])
 }
 
 test "a crowded patch still examines its follow-on" (seed: Int) {
-  crowded = repair_row(20, seed)
+  crowded = repair_row(14, Options { ..one_drawn, spacing: 20 }, seed)
   expect crowded.patches.all(patch => patch.is_crowded)
   expect crowded.patches[1].examined == if crowded.patches[0].source.x is 1 | 11 { 1 } else { 2 }
 }

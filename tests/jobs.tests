@@ -3,8 +3,6 @@ import quilt { Grid, Options, Pose, Quilt, Wrap }
 import random
 import ./model { Measure, poison }
 
-pub fn distance(a: Int, b: Int) -> u32 { u32((a - b).abs()) }
-
 pub data Job {
   sample: Grid<Int>,
   target: Grid<Int?>,

@@ -1,7 +1,8 @@
 // Each option has to reach the code that it controls, so these go through the public calls.
 import quilt { Grid, Options, Patch, Position }
 import random
-import ./jobs { distance, random_job }
+import ./helpers { distance }
+import ./jobs { random_job }
 import ./model { poison }
 
 fn patches_on_flat_sample(width: Size, height: Size, options: Options) -> List<Patch> {

@@ -1,7 +1,7 @@
 // The limits within which README.md says that a regular pattern comes out without a flaw.
 import quilt { Grid, Options, Pose, Quilt, Wrap }
 import random
-import ./jobs { distance }
+import ./helpers { distance }
 
 // A pattern that has no two cells alike within one repeat.
 data Repeat { width: Int, height: Int }

@@ -1,12 +1,12 @@
 import quilt { Grid, Options, Pose, Position, Quilt }
 import random
-import ./jobs { Job, distance, random_job }
+import ./helpers { counting, distance }
+import ./jobs { Job, random_job }
 
 // Extends 1 2 3 / 4 5 6.
 fn extend_six(width: Size, height: Size, options: Options) -> Quilt<Int> {
   var rng = random.new(1)
-  sample = Grid<Int>.filled_by(3, 2, (x, y) => 3 * y + x + 1)
-  quilt.extend(sample, width, height, options, edit rng, distance)
+  quilt.extend(counting(3, 2), width, height, options, edit rng, distance)
 }
 
 test "a quarter turn takes a block with its width and height swapped" {
@@ -53,7 +53,7 @@ fn fill_mirrored(second: Int, seed: Int) -> Quilt<Int> {
   target.set(0, 0, 4)
   target.set(1, 0, second)
   options = Options { patch_size: 3, overlap: 1, poses: [:mirrored] }
-  quilt.fill(Grid<Int>.filled_by(4, 1, (x, _) => x + 1), target, options, edit rng, distance)
+  quilt.fill(counting(4), target, options, edit rng, distance)
 }
 
 test "what a cell had beside it follows its pose" (seed: Int) {

@@ -1,7 +1,7 @@
 // What README.md says becomes of a sample's regions, whose shares aren't kept.
 import quilt { Grid, Options }
 import random
-import ./jobs { distance }
+import ./helpers { distance }
 
 // Where the sea is. Each has 31% or 32% of the sample.
 type Sea = bottom_right | top_left | lake

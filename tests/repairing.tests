@@ -1,6 +1,6 @@
 import quilt { Grid, Options }
 import random
-import ./jobs { distance }
+import ./helpers { distance }
 
 fn bricks(x: Int, y: Int) -> Int { (x + 2 * (y / 2)) % 4 + 4 * (y % 2) }
 

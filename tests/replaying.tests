@@ -3,6 +3,7 @@
 // same.
 import quilt { Candidate, Grid, Join, Options, Patch, Pose, Position, Seam }
 import random
+import ./helpers { numbers }
 import ./jobs { Job, random_job, random_repair }
 import ./model { Laid, Pair, poison }
 import ./plain_cut { Overlap }
@@ -10,10 +11,6 @@ import ./plain_cut { Overlap }
 // The columns or the rows of the output that a patch covers, and those of them that it has to fill.
 data Stretch { covers: List<Int>, core: List<Int> }
 data Place { columns: Stretch, rows: Stretch }
-
-fn numbers(start: Int, end: Int) -> List<Int> {
-  List.filled_by(max(0, end - start), n => start + n)
-}
 
 fn positions(columns: [Int], rows: [Int]) -> List<Position> {
   rows.flat_map(y => columns.map(x => Position { x, y }))

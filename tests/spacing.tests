@@ -1,8 +1,6 @@
 import quilt { Grid, Options, Patch, Quilt }
 import random
-import ./jobs { distance }
-
-fn counting(width: Size) -> Grid<Int> { Grid<Int>.filled_by(width, 1, (x, _) => x + 1) }
+import ./helpers { counting, distance, numbers, repair_row }
 
 const pairs = Options { patch_size: 2, overlap: 0 }
 
@@ -13,7 +11,7 @@ fn extend_row(options: Options, seed: Int) -> List<Patch> {
 }
 
 fn crowded(patches: [Patch]) -> List<Int> {
-  List.filled_by(patches.size, number => number).filter(number => patches[number].is_crowded)
+  numbers(0, patches.size).filter(number => patches[number].is_crowded)
 }
 
 test "each near patch takes a block away, and one that's left with none is crowded" (seed: Int) {
@@ -49,25 +47,23 @@ test "a patch may continue another" (seed: Int) {
   expect made.grid == counting(6) and crowded(made.patches).is_empty()
 }
 
-// Repairs columns 4 and 5 of a row of 12.
-fn repair_row(options: Options, seed: Int) -> Patch {
-  var rng = random.new(seed)
-  holes = Grid<Bool>.filled_by(12, 1, (x, _) => x is 4 | 5)
-  patches = quilt.repair(counting(12), holes, options, edit rng, distance).patches
+// The one patch that repairs columns 4 and 5 of a row of 12.
+fn repairing_patch(options: Options, seed: Int) -> Patch {
+  patches = repair_row(12, options, seed).patches
   expect patches.size == 1
   patches[0]
 }
 
 test "a repair doesn't copy from nearby, unless it's crowded" (seed: Int) {
-  far = repair_row(Options { ..pairs, spacing: 5 }, seed)
+  far = repairing_patch(Options { ..pairs, spacing: 5 }, seed)
   expect far.examined == 2 and far.source.x is 9 | 10 and not far.is_crowded
-  near = repair_row(Options { ..pairs, spacing: 7 }, seed)
+  near = repairing_patch(Options { ..pairs, spacing: 7 }, seed)
   expect near.examined == 8 and near.is_crowded
 }
 
 test "a repair measures the short way around too" (seed: Int) {
   // Column 10 is 6 away in both directions.
-  patch = repair_row(Options { ..pairs, spacing: 6, wrap: :horizontal }, seed)
+  patch = repairing_patch(Options { ..pairs, spacing: 6, wrap: :horizontal }, seed)
   expect patch.examined == 1 and patch.source.x == 10
 
   var rng = random.new(seed)

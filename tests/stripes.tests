@@ -1,7 +1,7 @@
 // Slanted and sparse patterns, where a few cells may look the same in several alignments.
 import quilt { Grid, Options, Pose, Position, Wrap }
 import random
-import ./jobs { distance }
+import ./helpers { distance }
 import ./model
 
 // One repeat of a pattern, which is square.

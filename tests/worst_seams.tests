@@ -1,6 +1,7 @@
 import quilt { Grid, Join, Options, Position, Quilt }
 import random
-import ./jobs { Job, distance, random_job }
+import ./helpers { distance }
+import ./jobs { Job, random_job }
 import ./model { Laid }
 
 fn with_max_seams(job: Job, max_seams: Size) -> Job {
