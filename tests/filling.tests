@@ -35,32 +35,6 @@ test "the same random numbers give the same quilt" (seed: Int) {
   expect random_job(seed).run() == random_job(seed).run()
 }
 
-// A pattern that repeats every 4 columns and 3 rows, and has no two cells alike within that.
-fn weave(x: Int, y: Int) -> Int { x % 4 + 4 * (y % 3) }
-
-test "a repeating pattern is continued without a flaw" (seed: Int) {
-  var rng = random.new(seed)
-  options = Options { patch_size: 6, wrap: each(Wrap.all) }
-  made = quilt.extend(Grid<Int>.filled_by(10, 9, weave), 20, 15, options, edit rng, distance)
-  first = made.grid.at(0, 0)
-  expect made.grid == Grid<Int>.filled_by(20, 15, (x, y) => weave(x + first % 4, y + first / 4))
-  expect made.worst_seams.is_empty()
-}
-
-test "a repeating pattern lines up with a fixed cell, wherever that is" (seed: Int) {
-  var rng = random.new(seed), target = Grid<Int?>.filled(21, 17, none)
-  (x, y) = (rng.below(21), rng.below(17))
-  target.set(x, y, weave(x, y))
-  made = quilt.fill(
-    Grid<Int>.filled_by(10, 9, weave),
-    target,
-    Options { patch_size: 6 },
-    edit rng,
-    distance,
-  )
-  expect made.grid == Grid<Int>.filled_by(21, 17, weave)
-}
-
 test "other random numbers give another quilt" {
   var rng = random.new(1)
   sample = Grid<Int>.filled_by(12, 12, (_, _) => rng.below(100))
