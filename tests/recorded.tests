@@ -1,4 +1,4 @@
-// People keep a seed in place of a picture, so a new option mustn't change what the defaults give.
+// Recorded results. People keep a seed in place of a picture, so no later version may change these.
 import quilt { Grid, Options, Pose, Quilt, Wrap }
 import random
 import ./helpers { distance }
@@ -16,7 +16,7 @@ fn fingerprint(numbers: [Int]) -> Int {
   hash
 }
 
-test "small fills give what they did before there were poses and spacing" {
+test "small upright fills give their recorded results" {
   fingerprints = List.filled_by(200, seed => {
     job = random_job(seed)
     plain = Job {
@@ -30,7 +30,7 @@ test "small fills give what they did before there were poses and spacing" {
   expect fingerprint(fingerprints) == 624969397
 }
 
-test "so do extend and repair, and they use up the same random numbers" {
+test "with the defaults, extend and repair give their recorded results and next random number" {
   var rng = random.new(1)
   sample = Grid<Int>.filled_by(60, 60, (_, _) => rng.below(100))
   holes = Grid<Bool>.filled_by(60, 60, (x, y) => 20 <= x < 29 and 30 <= y < 37)
@@ -44,7 +44,7 @@ fn posed_numbers_in(made: Quilt<Int>) -> List<Int> {
   numbers_in(made) + made.patches.flat_map(patch => [Int(patch.pose), Int(patch.is_crowded)])
 }
 
-test "with poses and spacing, small jobs give what they did before there were follow-ons" {
+test "small jobs with poses and spacing give their recorded results" {
   fingerprints = List.filled_by(400, seed => {
     job = if seed % 2 == 0 { random_job(seed) } else { random_repair(seed) }
     plain = Job { ..job, options: Options { ..job.options, follow_ons: false } }
@@ -54,7 +54,7 @@ test "with poses and spacing, small jobs give what they did before there were fo
   expect fingerprint(fingerprints) == 659477883
 }
 
-test "so do larger ones, and they use up the same random numbers" {
+test "larger jobs with poses and spacing give their recorded results and next random number" {
   var rng = random.new(1), numbers = List<Int>()
   sample = Grid<Int>.filled_by(60, 60, (_, _) => rng.below(100))
   holes = Grid<Bool>.filled_by(60, 60, (x, y) => 20 <= x < 29 and 30 <= y < 37)
@@ -67,7 +67,7 @@ test "so do larger ones, and they use up the same random numbers" {
   expect fingerprint(numbers + [rng.below(1 << 30)]) == 464793520
 }
 
-test "spacing gives what it always has, where a place has hundreds of patches near it" {
+test "spacing gives its recorded results where a place has hundreds of patches near it" {
   set_time_limit(120s)
   var rng = random.new(1), numbers = List<Int>()
   sample = Grid<Int>.filled_by(50, 50, (_, _) => rng.below(100))
