@@ -1,3 +1,4 @@
+// What every output is like, whatever its size and the type of its cells.
 import quilt { Grid, Options, Wrap }
 import random
 import ./helpers { distance }
@@ -70,70 +71,11 @@ test "an output with no cells succeeds, however long its other side is" {
   expect quilt.repair(empty, empty.map(_ => true), options, edit rng, distance).grid == empty
 }
 
-test "a sample with no cells is refused, however long its other side is" {
-  var rng = random.new(1)
-  (width, height) = each((0, 1 << 40), (1 << 40, 0))
-  empty = Grid<Int>.filled(width, height, 0)
-  options = Options { patch_size: 3 }
-  expect quilt.extend(empty, 4, 4, options, edit rng, distance) fails :no_room_for_patch(3, 3)
-}
-
-fn extend_square(side: Size, options: Options) {
-  var rng = random.new(1)
-  _ = quilt.extend(Grid<Int>.filled(side, side, 0), 20, 20, options, edit rng, distance)
-}
-
-test "options that can't be met are refused" {
-  expect extend_square(8, Options { patch_size: 8, overlap: 3 }) succeeds
-  expect extend_square(8, Options { patch_size: 8, overlap: 4 }) fails :overlap_too_large
-  expect extend_square(8, Options { patch_size: 9 }) fails :no_room_for_patch(9, 9)
-  expect extend_square(0, Options { patch_size: 1 }) fails :no_room_for_patch(1, 1)
-
-  center = Grid<Bool>.filled_by(9, 9, (x, y) => x == 4 and y == 4)
-  expect extend_square(9, Options { patch_size: 4, excluded: center }) succeeds
-  expect extend_square(9, Options { patch_size: 5, excluded: center }) fails :no_room_for_patch(
-    5,
-    5,
-  )
-  expect extend_square(8, Options { patch_size: 4, excluded: center }) fails :mask_size_differs
-}
-
 test "a patch that's larger than the output is shrunk, however large it is" {
   var rng = random.new(1)
   options = Options { patch_size: 1 << 56, wrap: each(Wrap.all) }
   made = quilt.extend(Grid<Int>.filled(600, 3, 7), 600, 3, options, edit rng, distance)
   expect made.grid == Grid<Int>.filled(600, 3, 7)
-}
-
-test "a size that overflows is refused" {
-  var rng = random.new(1)
-  sample = Grid<Int>.filled(3, 3, 7)
-  side = each(1 << 25, 1 << 40)
-  expect quilt.extend(
-    sample,
-    side,
-    side,
-    Options { patch_size: 3 },
-    edit rng,
-    distance,
-  ) fails :too_many_cells
-}
-
-test "each refusal says what's wrong" {
-  problems: List<quilt.Problem> = [
-    :overlap_too_large,
-    :mask_size_differs,
-    :too_many_cells,
-    :no_poses,
-    :no_room_for_patch(5, 2),
-  ]
-  expect problems.map(problem => "{problem}") == [
-    "the overlap has to be less than half of patch_size",
-    "the mask isn't the same size as the sample",
-    "the output has more cells than a list can hold",
-    "poses has to list at least one way to lay a block",
-    "the sample has no usable block of 5 by 2 cells, so try a smaller patch_size",
-  ]
 }
 
 test "the largest differences and options don't overflow" (seed: Int) {

@@ -20,3 +20,9 @@ pub fn repair_row(width: Size, options: Options, seed: Int) -> Quilt<Int> {
   holes = Grid<Bool>.filled_by(width, 1, (x, _) => x is 4 | 5)
   quilt.repair(counting(width), holes, options, edit rng, distance)
 }
+
+// Extends 1 2 3 / 4 5 6.
+pub fn extend_six(width: Size, height: Size, options: Options) -> Quilt<Int> {
+  var rng = random.new(1)
+  quilt.extend(counting(3, 2), width, height, options, edit rng, distance)
+}

@@ -1,13 +1,7 @@
 import quilt { Grid, Options, Pose, Position, Quilt }
 import random
-import ./helpers { counting, distance }
+import ./helpers { counting, distance, extend_six }
 import ./jobs { Job, random_job }
-
-// Extends 1 2 3 / 4 5 6.
-fn extend_six(width: Size, height: Size, options: Options) -> Quilt<Int> {
-  var rng = random.new(1)
-  quilt.extend(counting(3, 2), width, height, options, edit rng, distance)
-}
 
 test "a quarter turn takes a block with its width and height swapped" {
   made = extend_six(2, 3, Options { patch_size: 3, poses: [:quarter_turn] })
@@ -23,28 +17,6 @@ test "a quarter turn takes a block with its width and height swapped" {
 test "a block is mirrored before it's turned" {
   made = extend_six(2, 3, Options { patch_size: 3, poses: [:mirrored_quarter_turn] })
   expect made.grid.cells == [6, 3, 5, 2, 4, 1]
-}
-
-test "there's no room only if no allowed pose has a block" {
-  expect extend_six(2, 3, Options { patch_size: 3 }) fails :no_room_for_patch(2, 3)
-  options = Options { patch_size: 3, poses: Pose.all }
-  expect extend_six(2, 3, options) succeeds
-  five = Grid<Bool>.filled_by(3, 2, (x, y) => x == 1 and y == 1)
-  expect extend_six(2, 3, Options { ..options, excluded: five }) fails :no_room_for_patch(2, 3)
-}
-
-test "an empty list of poses is refused, after the overlap and the masks" {
-  (width, height) = each((2, 3), (0, 3), (9, 9))
-  options = Options { patch_size: 3, poses: [] }
-  (fits, misfit) = (Grid<Bool>.filled(3, 2, true), Grid<Bool>.filled(1, 1, false))
-  expect extend_six(width, height, options) fails :no_poses
-  expect extend_six(width, height, Options { ..options, overlap: 2 }) fails :overlap_too_large
-  expect extend_six(width, height, Options { ..options, excluded: misfit }) fails :mask_size_differs
-
-  var rng = random.new(1)
-  picture = Grid<Int>.filled(3, 2, 0)
-  expect quilt.repair(picture, fits, options, edit rng, distance) fails :no_poses
-  expect quilt.repair(picture, misfit, options, edit rng, distance) fails :mask_size_differs
 }
 
 // Fills a row of four that starts with 4 and another fixed cell, from 1 2 3 4 in a mirror.

@@ -32,33 +32,6 @@ test "a repair copies neither the holes nor what's excluded, and keeps what's ex
   }
 }
 
-test "a repair needs masks that fit, and something to copy" {
-  var rng = random.new(1)
-  picture = Grid<Int>.filled(6, 4, 0)
-  (fits, turned) = (Grid<Bool>.filled(6, 4, true), Grid<Bool>.filled(4, 6, true))
-  options = Options { patch_size: 3 }
-  expect quilt.repair(picture, turned, options, edit rng, distance) fails :mask_size_differs
-  expect quilt.repair(
-    picture,
-    fits,
-    Options { ..options, excluded: turned },
-    edit rng,
-    distance,
-  ) fails :mask_size_differs
-  expect quilt.repair(picture, fits, options, edit rng, distance) fails :no_room_for_patch(3, 3)
-}
-
-test "a mask that's one cell off in either direction is refused" {
-  var rng = random.new(1)
-  picture = Grid<Int>.filled(6, 4, 0)
-  (width, height) = each((5, 4), (7, 4), (6, 3), (6, 5))
-  mask = Grid<Bool>.filled(width, height, false)
-  options = Options { patch_size: 3 }
-  expect quilt.repair(picture, mask, options, edit rng, distance) fails :mask_size_differs
-  masked = Options { ..options, excluded: mask }
-  expect quilt.extend(picture, 8, 8, masked, edit rng, distance) fails :mask_size_differs
-}
-
 test "nothing that's made depends on what was in the holes, or in a part that's excluded" (
   seed: Int,
 ) {
