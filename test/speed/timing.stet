@@ -3,7 +3,7 @@
 // runs this, since tests have no real clock.
 import quilt { Grid, Options, Pose }
 import random
-import ./gravel
+import /demo/gravel
 
 fn spaced_and_posed(plain: Options) -> Options { Options { ..plain, spacing: 48, poses: Pose.all } }
 
@@ -57,7 +57,8 @@ fn spaces_quickly<T: Owned + Copy>(
 
 fn blank<T: Owned + Copy>(side: Size) -> Grid<T?> { Grid<T?>.filled(side, side, none) }
 
-fn spaces_small_patches_quickly(swatch: Grid<gravel.Color>, noise: Grid<Int>) -> Bool {
+// Thousands of candidates are drawn, so that any work for each candidate shows.
+fn spaces_quickly_with_default_candidates(swatch: Grid<gravel.Color>, noise: Grid<Int>) -> Bool {
   red = swatch.map(color => Int(color.red))
   small = Options { patch_size: 8, spacing: 48 }
   verdicts = [
@@ -70,7 +71,7 @@ fn spaces_small_patches_quickly(swatch: Grid<gravel.Color>, noise: Grid<Int>) ->
 
 // Few candidates are drawn, so that any work for each near patch shows, even if it's only done once
 // for each place. Patches that spread from the middle are laid on two sides by turns.
-fn spaces_any_patch_quickly(noise: Grid<Int>) -> Bool {
+fn spaces_quickly_with_few_candidates(noise: Grid<Int>) -> Bool {
   var verdicts = List<Bool>()
   for (patch_size, side) in [(1, 80), (2, 160), (3, 80), (6, 160), (12, 240)] {
     spanning = Options { patch_size, spacing: side, max_candidates: 50 }
@@ -129,8 +130,8 @@ fn main() -> u8 {
     extends_quickly,
     follows_quickly,
     repairs_quickly,
-    spaces_small_patches_quickly(swatch, noise),
-    spaces_any_patch_quickly(noise),
+    spaces_quickly_with_default_candidates(swatch, noise),
+    spaces_quickly_with_few_candidates(noise),
   ]
   if verdicts.has(false) { 1 } else { 0 }
 }
