@@ -21,6 +21,32 @@ fn main() {
 }
 ```
 
+It prints the new grid, where its first cell came from, and the ten worst seams:
+
+```text
+1496705223607671632398925076705298927052
+4729038545830903854521258309038521250385
+7052361878163236187854581632361854583618
+0385694101495459410187814965694187816941
+3618927434728782743410147298927410149274
+6941250878152126187843470521250743472507
+9274583101485459410176703854583076705830
+2507816434718782743409036187816309038163
+5830149667051015076732369410149632361496
+8163472990374348309065692743472965694729
+from 10, 7
+36 over 6 joins
+28 over 6 joins
+22 over 7 joins
+16 over 8 joins
+14 over 3 joins
+14 over 3 joins
+12 over 6 joins
+12 over 6 joins
+12 over 6 joins
+12 over 6 joins
+```
+
 There are two demos. `stet build demo/main.stet -o tmp/map && tmp/map` prints a map that wraps around, with its islands in every pose. `stet build demo/gravel.stet -o tmp/gravel && cd tmp && ./gravel` saves a swatch and a larger picture, whose repeats are spaced apart, as BMP files.
 
 ## Calls

@@ -1,7 +1,7 @@
 // What every output is like, whatever its size and the type of its cells.
 import quilt { Grid, Options, Wrap }
 import random
-import ./helpers { distance }
+import ./helpers { counting, distance }
 import ./jobs { random_job }
 import ./model { poison }
 
@@ -49,6 +49,22 @@ test "cells can be of any type, and a sample can be a single row" {
   sample = Grid<Text>.filled_by(9, 1, (x, _) => ["do", "re", "mi"][x % 3])
   made = quilt.extend(sample, 30, 1, Options { patch_size: 5 }, edit rng, (a, b) => u32(a != b))
   expect made.grid.cells.join("").contains("doremi".repeat(9))
+}
+
+test "where a cut is a tie, the new patch's cells are taken" (seed: Int) {
+  var rng = random.new(seed)
+  options = Options { patch_size: 3, overlap: 1 }
+  made = quilt.extend(Grid<Int>.filled(3, 1, 0), 5, 1, options, edit rng, distance)
+  expect made.patches.map(patch => patch.at.x) == [0, 0, 1, 2, 2]
+  expect made.sources.cells.map(source => source?.x) == [0, 0, 0, 1, 2]
+}
+
+test "a usable strip that's narrower than a patch is never copied" (seed: Int) {
+  var rng = random.new(seed)
+  options = Options { patch_size: 3, excluded: counting(6).map(value => value == 3) }
+  made = quilt.extend(counting(6), 9, 1, options, edit rng, distance)
+  expect made.grid.cells == [4, 4, 4, 4, 4, 4, 4, 5, 6]
+  expect made.patches.size == 9 and made.patches.all(patch => patch.examined == 1)
 }
 
 test "an output with nothing to fill needs no patch" {

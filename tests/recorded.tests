@@ -92,3 +92,14 @@ test "spacing gives its recorded results where a place has hundreds of patches n
 
   expect fingerprint(numbers + [rng.below(1 << 30)]) == 921439874
 }
+
+test "follow-ons with no spacing give their recorded result" {
+  var rng = random.new(1)
+  sample = Grid<Int>.filled_by(12, 12, (x, y) => (x * x + 3 * y) % 10)
+  options = Options { patch_size: 6, max_candidates: 3, follow_ons: true }
+  made = quilt.extend(sample, 20, 8, options, edit rng, distance)
+  expect [0, 7].map(y => made.grid.row(y).map(n => "{n}").join(""))
+    == ["54581632458312125076", "65692743569423632361"]
+  expect made.patches.map(patch => patch.examined) == [3, 3, 5, 3, 5, 3, 5, 3, 5, 4]
+  expect made.worst_seams.size == 9 and made.worst_seams.sum(seam => seam.mismatch) == 158
+}

@@ -53,6 +53,11 @@ test "there's no room only if no allowed pose has a block" {
   expect extend_six(2, 3, Options { ..options, excluded: five }) fails :no_room_for_patch(2, 3)
 }
 
+test "a lack of room gives the patch's size in the output, even if its block would be turned" {
+  options = Options { patch_size: 3, poses: [:quarter_turn] }
+  expect extend_six(3, 2, options) fails :no_room_for_patch(3, 2)
+}
+
 test "a repair needs masks that fit, and something to copy" {
   var rng = random.new(1)
   picture = Grid<Int>.filled(6, 4, 0)
@@ -92,6 +97,17 @@ test "an empty list of poses is refused, after the overlap and the masks" {
   picture = Grid<Int>.filled(3, 2, 0)
   expect quilt.repair(picture, fits, options, edit rng, distance) fails :no_poses
   expect quilt.repair(picture, misfit, options, edit rng, distance) fails :mask_size_differs
+}
+
+test "too many cells comes before the overlap, and that before a mask, except in a repair" {
+  var rng = random.new(1)
+  sample = Grid<Int>.filled(4, 4, 0)
+  options = Options { patch_size: 3, overlap: 2, excluded: Grid<Bool>.filled(3, 3, false) }
+  (target, holes, huge) = (Grid<Int?>.filled(5, 5, none), Grid<Bool>.filled(4, 4, true), 1 << 25)
+  expect quilt.extend(sample, 5, 5, options, edit rng, distance) fails :overlap_too_large
+  expect quilt.fill(sample, target, options, edit rng, distance) fails :overlap_too_large
+  expect quilt.repair(sample, holes, options, edit rng, distance) fails :mask_size_differs
+  expect quilt.extend(sample, huge, huge, options, edit rng, distance) fails :too_many_cells
 }
 
 test "each refusal says what's wrong" {

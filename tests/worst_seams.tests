@@ -92,3 +92,15 @@ test "seams that tie are listed in reading order, and not in the order of their 
   expect listed == expected.first_items(max_seams)
   expect made.worst_seams[0].joins[0].first == Position { x: 1, y: 0 }
 }
+
+test "a join between two fixed cells is no seam" (seed: Int) {
+  var rng = random.new(seed)
+  target = Grid<Int?>.filled_by(4, 1, (x, _) => [0, 100, 7].get(x))
+  made =
+    quilt.fill(Grid<Int>.filled(3, 1, 5), target, Options { patch_size: 3 }, edit rng, distance)
+  expect made.grid.cells == [0, 100, 7, 5] and made.worst_seams.size == 1
+  seam = made.worst_seams[0]
+  expect seam.earlier_patch is none and seam.mismatch == 4
+  expect seam.joins
+    == [Join { first: Position { x: 2, y: 0 }, second: Position { x: 3, y: 0 }, mismatch: 4 }]
+}
