@@ -429,7 +429,7 @@ fn lay_patches<T: Owned + Copy>(
     spaced =
       draw_spaced(stock, follow_ons, patches, edit spacer, at, options.max_candidates, edit rng)
     is_crowded = spaced is none
-    candidates = spaced else stock.draw_beside(follow_ons, options.max_candidates, edit rng)
+    candidates = spaced else stock.draw(follow_ons, options.max_candidates, edit rng)
     patch = lay_patch(
       edit output,
       tile,

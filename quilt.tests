@@ -33,7 +33,7 @@ test "a patch's scores are measured against all that lies under it" (seed: Int) 
   stock =
     Stock.new(output.swatch, job.options.poses, output.columns.patch_size, output.rows.patch_size)
   for number, tile in order.tiles_to_fill(output) {
-    candidates = stock.draw(5, edit rng)
+    candidates = stock.draw(Set(), 5, edit rng)
     scores = candidates.map(candidate => plain_score(output, tile, candidate))
     patch =
       lay_patch(edit output, tile, number, stock.poses, candidates, false, 20, edit rng, distance)

@@ -64,7 +64,7 @@ fn draw_spaced(
     and spacer.rule() == spacing
     and spacer.nearby.shape() == (old spacer).nearby.shape()
   claim if result is some(drawn) {
-    stock.could_draw_beside(
+    stock.could_draw(
       drawn,
       candidate => follow_ons.has(candidate),
       count,
@@ -76,7 +76,7 @@ fn draw_spaced(
     }
   }
 
-  if spacer.nearby.places.spacing == 0 { return stock.draw_beside(follow_ons, count, edit rng) }
+  if spacer.nearby.places.spacing == 0 { return stock.draw(follow_ons, count, edit rng) }
 
   spacer.nearby.move_to(at)
   neighbors = Set.of(spacer.touching.near(at)).keys()
@@ -104,7 +104,7 @@ fn draw_spaced(
     counts_tell(spacer, candidate, at, patches, neighbors)
   }
 
-  drawn = stock.draw_beside_where(follow_ons, count, edit rng, candidate => {
+  drawn = stock.draw_where(follow_ons, count, edit rng, candidate => {
     spacer.leaves(candidate, at, continued)
   })
 

@@ -1,6 +1,9 @@
 // The candidates for a patch: each usable block of the sample, in each pose that's allowed.
 //
 // A large sample has tens of millions of them, so the blocks are only listed once for each shape.
+//
+// A seed's picture depends on which random numbers a draw uses, and on the order of its result,
+// since the search picks by position. So each special case says whether the picture depends on it.
 
 import random
 import ./grid { Position }
@@ -74,60 +77,29 @@ pub fn Stock.contains(self, candidate: Candidate) -> Bool {
   @poses.has(candidate.pose) and corners.get(index) == candidate.corner
 }
 
-// Draws `count` different candidates evenly, or all of them if there are no more.
-pub fn Stock.draw(self, count: Size, edit rng: random.Rng) -> List<Candidate> {
-  claim @could_draw(result, count, _ => true)
+// Takes all of `sure`, and draws `count` of the rest evenly, or all of those if there are no more.
+pub fn Stock.draw(
+  self,
+  sure: Set<Candidate>,
+  count: Size,
+  edit rng: random.Rng,
+) -> List<Candidate> {
+  proved require every candidate in sure { @has(candidate) }
+  claim @could_draw(result, candidate => sure.has(candidate), count, _ => true)
 
-  // One pose keeps to `sample`, so that a seed gives the picture that it always has.
-  [pose] = @poses else return @draw_where(count, edit rng, _ => true)
-  corners = rng.sample(@corners(pose), count)
-  proof pigeonhole(corners, corner => corner, @corners(pose))
-  corners.map(corner => Candidate { corner, pose })
+  // Keeps a seed's picture: `draw_where` would be as even here, but uses other random numbers.
+  if sure.is_empty() and @poses is [pose] {
+    corners = rng.sample(@corners(pose), count)
+    proof pigeonhole(corners, corner => corner, @corners(pose))
+    return corners.map(corner => Candidate { corner, pose })
+  }
+
+  @draw_where(sure, count, edit rng, _ => true)
 }
 
 // Does the same among the candidates that are wanted.
 pub fn Stock.draw_where(
   self,
-  count: Size,
-  edit rng: random.Rng,
-  is_wanted: pure fn(Candidate) -> Bool,
-) -> List<Candidate> {
-  require count >= 1
-  claim @could_draw(result, count, is_wanted)
-
-  // Callers' proofs need to know that `is_wanted` was really asked about each one that's drawn, and
-  // each that's left out.
-  claim every candidate in result { ask(is_wanted, candidate) returns _ }
-  claim if result.size < count {
-    every candidate: Candidate {
-      if @has(candidate) { ask(is_wanted, candidate) returns _ }
-    }
-  }
-
-  if @guess(count, edit rng, is_wanted) is some(found) { return found }
-  wanted = @all_where(is_wanted)
-  drawn = rng.sample(wanted, count)
-  proof pigeonhole(drawn, candidate => candidate, wanted)
-  drawn
-}
-
-// Takes all of `sure`, and draws `count` more from the rest.
-pub fn Stock.draw_beside(
-  self,
-  sure: Set<Candidate>,
-  count: Size,
-  edit rng: random.Rng,
-) -> List<Candidate> {
-  proved require every candidate in sure { @has(candidate) }
-  claim @could_draw_beside(result, candidate => sure.has(candidate), count, _ => true)
-
-  if sure.is_empty() { return @draw(count, edit rng) }
-  @draw_beside_where(sure, count, edit rng, _ => true)
-}
-
-// Does the same among the candidates that are wanted.
-pub fn Stock.draw_beside_where(
-  self,
   sure: Set<Candidate>,
   count: Size,
   edit rng: random.Rng,
@@ -135,7 +107,7 @@ pub fn Stock.draw_beside_where(
 ) -> List<Candidate> {
   require count >= 1
   proved require every candidate in sure { @has(candidate) }
-  claim @could_draw_beside(result, candidate => sure.has(candidate), count, is_wanted)
+  claim @could_draw(result, candidate => sure.has(candidate), count, is_wanted)
   claim every candidate in result { ask(is_wanted, candidate) returns _ }
   claim every candidate: Candidate {
     if @has(candidate)
@@ -144,12 +116,16 @@ pub fn Stock.draw_beside_where(
     }
   }
 
-  if sure.is_empty() { return @draw_where(count, edit rng, is_wanted) }
+  // Only a shortcut: the lines below give the same draw, but look each candidate up in `sure`.
+  if sure.is_empty() { return @draw_evenly(count, edit rng, is_wanted) }
 
   // The sure ones go first, since a good score early on lets the search give up on others sooner.
   taken = sure.keys().filter(candidate => ask(is_wanted, candidate))
-  drawn =
-    @draw_where(count, edit rng, candidate => ask(is_wanted, candidate) and not sure.has(candidate))
+  drawn = @draw_evenly(
+    count,
+    edit rng,
+    candidate => ask(is_wanted, candidate) and not sure.has(candidate),
+  )
 
   // `is_wanted` was asked about each sure one, and first about each that the draw looked at.
   prove every candidate in sure { ask(is_wanted, candidate) returns _ }
@@ -175,6 +151,33 @@ pub fn Stock.draw_beside_where(
   taken + drawn
 }
 
+// Draws `count` different candidates that are wanted, or all of them if there are no more.
+fn Stock.draw_evenly(
+  self,
+  count: Size,
+  edit rng: random.Rng,
+  is_wanted: pure fn(Candidate) -> Bool,
+) -> List<Candidate> {
+  require count >= 1
+  claim @could_draw(result, _ => false, count, is_wanted)
+
+  // Callers' proofs need to know that `is_wanted` was really asked about each one that's drawn, and
+  // each that's left out.
+  claim every candidate in result { ask(is_wanted, candidate) returns _ }
+  claim if result.size < count {
+    every candidate: Candidate {
+      if @has(candidate) { ask(is_wanted, candidate) returns _ }
+    }
+  }
+
+  // Keeps a seed's picture: a guess is quicker than a search, but uses other random numbers.
+  if @guess(count, edit rng, is_wanted) is some(found) { return found }
+  wanted = @all_where(is_wanted)
+  drawn = rng.sample(wanted, count)
+  proof pigeonhole(drawn, candidate => candidate, wanted)
+  drawn
+}
+
 // If plenty are wanted, then guessing finds enough without looking at the rest. It gives up unless
 // it's on course to finish in a quarter of the looks that a full search takes. That depends only on
 // how many it has found, and not on which, so the draw stays even.
@@ -185,7 +188,10 @@ fn Stock.guess(
   is_wanted: pure fn(Candidate) -> Bool,
 ) -> List<Candidate>? {
   require count >= 1
-  claim if result is some(drawn) { drawn.size == count and @could_draw(drawn, count, is_wanted) }
+  claim if result is some(drawn) {
+    drawn.size == count and @could_draw(drawn, _ => false, count, is_wanted)
+  }
+
   claim if result is some(drawn) {
     every candidate in drawn { ask(is_wanted, candidate) returns _ }
   }
@@ -236,24 +242,9 @@ pub spec fn Stock.has(self, candidate: Candidate) -> Bool {
   @poses.has(candidate.pose) and @corners(candidate.pose).has(candidate.corner)
 }
 
-// These are `count` different candidates that are wanted, or else all of those that there are.
-pub spec fn Stock.could_draw(
-  self,
-  drawn: [Candidate],
-  count: Int,
-  is_wanted: pure fn(Candidate) -> Bool,
-) -> Bool {
-  drawn.size <= count
-    and drawn.all_distinct(candidate => candidate)
-    and every candidate in drawn { @has(candidate) and is_wanted(candidate) }
-    and (drawn.size == count or every candidate: Candidate {
-      if @has(candidate) and is_wanted(candidate) { drawn.has(candidate) }
-    })
-}
-
 // These are different candidates that are wanted: each that's sure, and `count` of the rest, or
 // else all of the rest.
-pub spec fn Stock.could_draw_beside(
+pub spec fn Stock.could_draw(
   self,
   candidates: [Candidate],
   is_sure: pure fn(Candidate) -> Bool,

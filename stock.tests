@@ -9,7 +9,7 @@ fn stock_of(poses: [Pose], width: Size, height: Size) -> Stock {
 
 fn count_all(poses: List<Pose>, width: Size, height: Size) -> Int {
   var rng = random.new(1)
-  stock_of(poses, width, height).draw(1000, edit rng).size
+  stock_of(poses, width, height).draw(Set(), 1000, edit rng).size
 }
 
 test count_all {
@@ -29,7 +29,7 @@ test "each wanted candidate is drawn as often as any other, whichever shape its 
   wanted = 4 * min(columns, 6) + min(columns, 7)
   var rng = random.new(1), times = Map<Candidate, Int>()
   for _ in 0..400 * wanted / count {
-    drawn = stock.draw_where(count, edit rng, candidate => candidate.corner.x < columns)
+    drawn = stock.draw_where(Set(), count, edit rng, candidate => candidate.corner.x < columns)
     expect drawn.size == count and Set.of(drawn).size == count
     for candidate in drawn { times.increment(candidate) }
   }
@@ -42,8 +42,8 @@ test "if too few are wanted, then just those are drawn" (seed: Int) {
   var rng = random.new(seed)
   stock = stock_of(Pose.all, 3, 2)
   only = Candidate { corner: Position { x: 6, y: 0 }, pose: :quarter_turn }
-  expect stock.draw_where(2, edit rng, candidate => candidate == only) == [only]
-  expect stock.draw_where(2, edit rng, _ => false).is_empty()
+  expect stock.draw_where(Set(), 2, edit rng, candidate => candidate == only) == [only]
+  expect stock.draw_where(Set(), 2, edit rng, _ => false).is_empty()
 }
 
 test "a stock contains just the candidates that can be drawn from it" (seed: Int) {
@@ -52,7 +52,7 @@ test "a stock contains just the candidates that can be drawn from it" (seed: Int
   excluded = sample.map(_ => rng.chance(0.1))
   poses = rng.sample(Pose.all, 3)
   stock = Stock.new(Swatch { grid: sample, excluded }, poses, rng.between(1, 4), rng.between(1, 4))
-  all = stock.draw(1000, edit rng)
+  all = stock.draw(Set(), 1000, edit rng)
   for pose in Pose.all {
     for y in -1..=sample.height {
       for x in -1..=sample.width {

@@ -197,7 +197,7 @@ spec fn is_drawn_from(
 ) -> Bool {
   opaque
 
-  stock.could_draw_beside(
+  stock.could_draw(
     candidates,
     candidate => options.is_follow_on(candidate, patch.at, earlier, spacing.frame),
     options.max_candidates,
