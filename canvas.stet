@@ -132,7 +132,7 @@ pub fn Tile.has_in_core(self, at: Position) -> Bool {
 
 // Lists the cells under a patch that have values, which are what its score is measured against.
 // Only the claim uses `_difference`.
-pub fn Canvas.overlap(self, covered: [Covered], _difference: fn(T, T) -> u32) -> List<Run<T>> {
+pub fn Canvas.runs_under(self, covered: [Covered], _difference: fn(T, T) -> u32) -> List<Run<T>> {
   claim every corner: Size {
     search.full_score(@swatch.grid.cells, corner, result, _difference)
       == covered.sum(spot => @spot_score(spot, corner, _difference))

@@ -2,6 +2,10 @@
 
 part of quilt
 
+// The candidates to examine for one place. It's crowded if spacing set every candidate aside, and
+// then these were drawn as if there were no spacing.
+type Draw { candidates: List<Candidate>, is_crowded: Bool }
+
 // Does the work of `fill` and `repair`. Only a repair has holes, and its sample is its picture.
 fn fill_target<T: Owned + Copy>(
   sample: Grid<T>,
@@ -165,25 +169,18 @@ fn lay_patches<T: Owned + Copy>(
       draw_spaced(stock, follow_ons, patches, edit spacer, at, options.max_candidates, edit rng)
     is_crowded = spaced is none
     candidates = spaced else stock.draw(follow_ons, options.max_candidates, edit rng)
-    patch = lay_patch(
-      edit output,
-      tile,
-      number,
-      stock.poses,
-      candidates,
-      is_crowded,
-      options.tolerance_percent,
-      edit rng,
-      difference,
-    )
-    prove is_drawn_from(candidates, stock, spacing, patch, patches, options) by {
+    draw = Draw { candidates, is_crowded }
+    patch =
+      choose_patch(output, tile, stock.poses, draw, options.tolerance_percent, edit rng, difference)
+    lay_patch(edit output, tile, patch, number, difference)
+    prove is_drawn_from(draw.candidates, stock, spacing, patch, patches, options) by {
       prove every candidate: Candidate {
         follow_ons.has(candidate)
           == (stock.has(candidate) and options.is_follow_on(candidate, at, patches, spacing.frame))
       }
 
       count_same(
-        candidates,
+        draw.candidates,
         candidate => not follow_ons.has(candidate),
         candidate => not options.is_follow_on(candidate, patch.at, patches, spacing.frame),
       )
@@ -194,7 +191,7 @@ fn lay_patches<T: Owned + Copy>(
     patches.push(patch)
 
     spec history = History<T> {
-      steps: history.steps + [Step<T> { before: history.last, candidates }],
+      steps: history.steps + [Step<T> { before: history.last, candidates: draw.candidates }],
       last: stage_of(output),
     }
   }
@@ -202,49 +199,32 @@ fn lay_patches<T: Owned + Copy>(
   patches
 }
 
-fn lay_patch<T: Owned + Copy>(
-  edit output: Canvas<T>,
+// Scores a draw's candidates in a tile's place, and picks one. Each is in one of these poses.
+fn choose_patch<T: Owned + Copy>(
+  output: Canvas<T>,
   tile: Tile,
-  number: Size,
   poses: [Pose],
-  candidates: [Candidate],
-  is_crowded: Bool,
+  draw: Draw,
   tolerance_percent: u32,
   edit rng: random.Rng,
   difference: fn(T, T) -> u32,
 ) -> Patch {
-  proved require every candidate in candidates { output.can_use(candidate) }
   proved require output.has_tile(tile)
   claim result.is_within(tolerance_percent)
-  claim is_placed(output, tile, result) and result.is_crowded == is_crowded
-  claim (result.width, result.height) == (output.columns.patch_size, output.rows.patch_size)
-  claim stage_of(old output).ranks(result, candidates, output.swatch.grid, difference)
-  claim stage_of(old output).leads_to(stage_of(output), result, output.swatch.grid)
-  claim every at: Position {
-    if tile.has_in_core(at) or (old output).is_filled(at.x, at.y) { output.is_filled(at.x, at.y) }
-  }
+  claim is_placed(output, tile, result)
+  claim draw.candidates.has(result.candidate()) and result.is_crowded == draw.is_crowded
+  claim stage_of(output).ranks(result, draw.candidates, output.swatch.grid, difference)
 
   sample = output.swatch.grid
-  var overlaps = List<List<Run<T>>>()
-  for done, way in poses {
-    invariant overlaps.size == done
-    invariant every n, overlap in overlaps {
-      scores_truly(output, tile, poses[n], overlap, difference)
-    }
-
-    covered = output.covered(tile, way)
-    overlap = output.overlap(covered, difference)
-    proof overlap_scores_truly(output, tile, way, covered, overlap, difference)
-    overlaps.push(overlap)
-  }
-
-  trials = candidates.map(candidate => Trial {
+  runs_by_pose = runs_in_poses(output, tile, poses, difference)
+  trials = draw.candidates.map(candidate => Trial {
     corner: candidate.corner.y * sample.width + candidate.corner.x,
-    overlap: poses.find(candidate.pose) else panic("each candidate is in one of the poses"),
+    pose_index: poses.find(candidate.pose) else panic("each candidate is in one of the poses"),
   })
 
-  choice = search.choose(sample.cells, trials, overlaps, tolerance_percent, edit rng, difference)
-  chosen = candidates[choice.candidate]
+  choice =
+    search.choose(sample.cells, trials, runs_by_pose, tolerance_percent, edit rng, difference)
+  chosen = draw.candidates[choice.candidate]
   patch = Patch {
     at: output.place_of(tile),
     source: chosen.corner,
@@ -253,20 +233,64 @@ fn lay_patch<T: Owned + Copy>(
     height: output.rows.patch_size,
     score: choice.score,
     best_score: choice.best_score,
-    examined: candidates.size,
-    is_crowded,
+    examined: draw.candidates.size,
+    is_crowded: draw.is_crowded,
+  }
+
+  prove every n, candidate in draw.candidates {
+    stage_of(output).score(patch, candidate, sample, difference)
+      == search.trial_score(sample.cells, trials[n], runs_by_pose, difference)
+  } by {
+    prove scores_truly(output, tile, candidate.pose, runs_by_pose[trials[n].pose_index], difference)
+  }
+
+  patch
+}
+
+// For each pose, lists the cells that a block is scored against in a tile's place.
+fn runs_in_poses<T: Owned + Copy>(
+  output: Canvas<T>,
+  tile: Tile,
+  poses: [Pose],
+  difference: fn(T, T) -> u32,
+) -> List<List<Run<T>>> {
+  proved require output.has_tile(tile)
+  claim result.size == poses.size
+  claim every n, runs in result { scores_truly(output, tile, poses[n], runs, difference) }
+
+  var runs_by_pose = List<List<Run<T>>>()
+  for done, way in poses {
+    invariant runs_by_pose.size == done
+    invariant every n, runs in runs_by_pose {
+      scores_truly(output, tile, poses[n], runs, difference)
+    }
+
+    covered = output.covered(tile, way)
+    runs = output.runs_under(covered, difference)
+    proof runs_score_truly(output, tile, way, covered, runs, difference)
+    runs_by_pose.push(runs)
+  }
+
+  runs_by_pose
+}
+
+// Cuts a patch's overlaps, and copies the cells that are on its side of the cut.
+fn lay_patch<T: Owned + Copy>(
+  edit output: Canvas<T>,
+  tile: Tile,
+  patch: Patch,
+  number: Size,
+  difference: fn(T, T) -> u32,
+) {
+  proved require is_placed(output, tile, patch), output.can_use(patch.candidate())
+  claim stage_of(old output).leads_to(stage_of(output), patch, output.swatch.grid)
+  claim every at: Position {
+    if tile.has_in_core(at) or (old output).is_filled(at.x, at.y) { output.is_filled(at.x, at.y) }
   }
 
   spec before = output
-  prove every n, candidate in candidates {
-    stage_of(output).score(patch, candidate, sample, difference)
-      == search.trial_score(sample.cells, trials[n], overlaps, difference)
-  } by {
-    prove scores_truly(output, tile, candidate.pose, overlaps[trials[n].overlap], difference)
-  }
-
-  taken = stitch.cells_to_take(output, tile, chosen, difference)
-  output.paste(taken, chosen, number)
+  block = Candidate { corner: patch.source, pose: patch.pose }
+  taken = stitch.cells_to_take(output, tile, block, difference)
+  output.paste(taken, block, number)
   proof pasting_leads_on(before, output, tile, patch, taken)
-  patch
 }

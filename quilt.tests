@@ -35,8 +35,9 @@ test "a patch's scores are measured against all that lies under it" (seed: Int) 
   for number, tile in order.tiles_to_fill(output) {
     candidates = stock.draw(Set(), 5, edit rng)
     scores = candidates.map(candidate => plain_score(output, tile, candidate))
-    patch =
-      lay_patch(edit output, tile, number, stock.poses, candidates, false, 20, edit rng, distance)
+    draw = Draw { candidates, is_crowded: false }
+    patch = choose_patch(output, tile, stock.poses, draw, 20, edit rng, distance)
+    lay_patch(edit output, tile, patch, number, distance)
     expect candidates.find(Candidate { corner: patch.source, pose: patch.pose }) is some(chosen)
       and patch.score == scores[chosen]
     expect scores.min() == patch.best_score and patch.examined == candidates.size

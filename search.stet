@@ -6,9 +6,9 @@ import random
 // left corner in the sample to the index of the cell that would land on the first of them.
 pub data Run<T: Owned + Copy> { offset: Size, values: List<T> }
 
-// A candidate to score: the index in the sample of its block's top left corner, and the position in
-// the list of overlaps of the one that's arranged for its pose.
-pub data Trial { corner: Size, overlap: Size }
+// A candidate to score: the index in the sample of its block's top left corner, and the index in
+// `runs_by_pose` of the runs that are arranged for its pose.
+pub data Trial { corner: Size, pose_index: Size }
 
 // `candidate` is a position in the list of candidates.
 pub data Choice { candidate: Size, score: Int, best_score: Int }
@@ -19,20 +19,20 @@ type Contender { candidate: Size, score: Int }
 pub fn choose<T: Owned + Copy>(
   sample: [T],
   candidates: [Trial],
-  overlaps: [List<Run<T>>],
+  runs_by_pose: [List<Run<T>>],
   tolerance_percent: u32,
   edit rng: random.Rng,
   difference: fn(T, T) -> u32,
 ) -> Choice {
-  require not candidates.is_empty(), all_fit(candidates, overlaps, sample.size)
+  require not candidates.is_empty(), all_fit(candidates, runs_by_pose, sample.size)
   claim result.candidate < candidates.size
-  claim result.score == trial_score(sample, candidates[result.candidate], overlaps, difference)
+  claim result.score == trial_score(sample, candidates[result.candidate], runs_by_pose, difference)
   claim every trial in candidates {
-    result.best_score <= trial_score(sample, trial, overlaps, difference)
+    result.best_score <= trial_score(sample, trial, runs_by_pose, difference)
   }
 
   claim any trial in candidates {
-    result.best_score == trial_score(sample, trial, overlaps, difference)
+    result.best_score == trial_score(sample, trial, runs_by_pose, difference)
   }
 
   claim result.best_score <= result.score
@@ -44,25 +44,27 @@ pub fn choose<T: Owned + Copy>(
     invariant if contenders.is_empty() {
       best == Int.max_value()
     } else {
-      any earlier in candidates { best == trial_score(sample, earlier, overlaps, difference) }
+      any earlier in candidates {
+        best == trial_score(sample, earlier, runs_by_pose, difference)
+      }
     }
 
     invariant 100 * limit <= (100 + tolerance_percent) * best
 
     // A candidate that was given up on is over the limit, so it can't have been the best.
     invariant every earlier in candidates[..candidate] {
-      best <= trial_score(sample, earlier, overlaps, difference)
+      best <= trial_score(sample, earlier, runs_by_pose, difference)
     }
 
     invariant every contender in contenders {
       contender.candidate < candidate
         and best <= contender.score
         and contender.score
-          == trial_score(sample, candidates[contender.candidate], overlaps, difference)
+          == trial_score(sample, candidates[contender.candidate], runs_by_pose, difference)
     }
 
-    score =
-      score_up_to(limit, sample, trial.corner, overlaps[trial.overlap], difference) else continue
+    score = score_up_to(limit, sample, trial.corner, runs_by_pose[trial.pose_index], difference)
+      else continue
     if score < best {
       best = score
       limit = highest_allowed(best, tolerance_percent)
@@ -78,16 +80,16 @@ pub fn choose<T: Owned + Copy>(
 
 fn all_fit<T: Owned + Copy>(
   candidates: [Trial],
-  overlaps: [List<Run<T>>],
+  runs_by_pose: [List<Run<T>>],
   sample_size: Size,
 ) -> Bool {
-  reaches = overlaps.map(overlap => reach(overlap))
-  candidates.all(trial => trial.corner + reaches[trial.overlap] <= sample_size)
+  reaches = runs_by_pose.map(runs => reach(runs))
+  candidates.all(trial => trial.corner + reaches[trial.pose_index] <= sample_size)
 }
 
-// How many cells of the sample an overlap spans, from a block's top left corner.
-fn reach<T: Owned + Copy>(overlap: [Run<T>]) -> Int {
-  overlap.map(run => run.offset + run.values.size).max() else 0
+// How many cells of the sample the runs span, from a block's top left corner.
+fn reach<T: Owned + Copy>(runs: [Run<T>]) -> Int {
+  runs.map(run => run.offset + run.values.size).max() else 0
 }
 
 fn highest_allowed(best: Int, tolerance_percent: u32) -> Int {
@@ -95,23 +97,23 @@ fn highest_allowed(best: Int, tolerance_percent: u32) -> Int {
   Int(min(i128(best) * (100 + i128(tolerance_percent)) / 100, i128(Int.max_value())))
 }
 
-// Returns the sum of the differences across the overlap, or none if that's over the limit. Most of
-// the package's time is spent here, and most candidates are ruled out after a part of the overlap.
+// Returns the sum of the differences across the runs, or none if that's over the limit. Most of
+// the package's time is spent here, and most candidates are ruled out after some of the runs.
 simd fn score_up_to<T: Owned + Copy>(
   limit: Int,
   sample: [T],
   corner: Size,
-  overlap: [Run<T>],
+  runs: [Run<T>],
   difference: fn(T, T) -> u32,
 ) -> Int? {
   claim if result is some(score) {
-    0 <= score == full_score(sample, corner, overlap, difference)
+    0 <= score == full_score(sample, corner, runs, difference)
   } else {
-    full_score(sample, corner, overlap, difference) > limit
+    full_score(sample, corner, runs, difference) > limit
   }
 
   var score = 0
-  for run in overlap {
+  for run in runs {
     spec before = score
     landing = sample[corner + run.offset..][..run.values.size]
     for index, value in run.values {
@@ -135,21 +137,21 @@ fn compare<T: Owned + Copy>(one: T, other: T, difference: fn(T, T) -> u32) -> u3
 pub spec fn trial_score<T: Owned + Copy>(
   sample: [T],
   trial: Trial,
-  overlaps: [List<Run<T>>],
+  runs_by_pose: [List<Run<T>>],
   difference: fn(T, T) -> u32,
 ) -> Int {
-  if trial.overlap >= overlaps.size { return 0 }
-  full_score(sample, trial.corner, overlaps[trial.overlap], difference)
+  if trial.pose_index >= runs_by_pose.size { return 0 }
+  full_score(sample, trial.corner, runs_by_pose[trial.pose_index], difference)
 }
 
-// The sum of the differences across the whole overlap, for the block that has this corner.
+// The sum of the differences across all the runs, for the block that has this corner.
 pub spec fn full_score<T: Owned + Copy>(
   sample: [T],
   corner: Int,
-  overlap: [Run<T>],
+  runs: [Run<T>],
   difference: fn(T, T) -> u32,
 ) -> Int {
-  overlap.sum(run => run_score(sample, corner + run.offset, run.values, difference))
+  runs.sum(run => run_score(sample, corner + run.offset, run.values, difference))
 }
 
 pub spec fn run_score<T: Owned + Copy>(

@@ -4,11 +4,17 @@ import ./tests/helpers { distance }
 // The cells that are picked from a sample by 200 searches for a single 0.
 fn picks(sample: [u8], tolerance_percent: u32) -> List<u8> {
   var rng = random.new(1), picked = Set<u8>()
-  candidates = List.filled_by(sample.size, index => Trial { corner: index, overlap: 0 })
-  overlaps: List<List<Run<u8>>> = [[Run<u8> { offset: 0, values: [0] }]]
+  candidates = List.filled_by(sample.size, index => Trial { corner: index, pose_index: 0 })
+  runs_by_pose: List<List<Run<u8>>> = [[Run<u8> { offset: 0, values: [0] }]]
   for _ in 0..200 {
-    choice =
-      choose(sample, candidates, overlaps, tolerance_percent, edit rng, (a, b) => distance(a, b))
+    choice = choose(
+      sample,
+      candidates,
+      runs_by_pose,
+      tolerance_percent,
+      edit rng,
+      (a, b) => distance(a, b),
+    )
     picked.add(sample[choice.candidate])
   }
 
@@ -28,7 +34,7 @@ test "a huge tolerance of a huge score doesn't overflow" {
 test "stopping early changes no score" (sample: [u8; 12], laid: [u8; 3], tolerance: u8, seed: Int) {
   var rng = random.new(seed)
   corners: List<Size> = [7, 0, 3, 1, 6, 2, 5, 4]
-  overlap: List<Run<u8>> = [
+  runs: List<Run<u8>> = [
     Run<u8> { offset: 0, values: [laid[0]] },
     Run<u8> { offset: 3, values: [laid[1], laid[2]] },
   ]
@@ -38,8 +44,8 @@ test "stopping early changes no score" (sample: [u8; 12], laid: [u8; 3], toleran
     )
   })
 
-  candidates = corners.map(corner => Trial { corner, overlap: 0 })
-  choice = choose(sample, candidates, [overlap], tolerance, edit rng, (a, b) => distance(a, b))
+  candidates = corners.map(corner => Trial { corner, pose_index: 0 })
+  choice = choose(sample, candidates, [runs], tolerance, edit rng, (a, b) => distance(a, b))
   expect choice.score == scores[choice.candidate] and scores.min() == choice.best_score
   expect choice.score * 100 <= choice.best_score * (100 + Int(tolerance))
 }

@@ -75,12 +75,12 @@ proof fn scores_agree<T: Owned + Copy>(
   }
 }
 
-// Any block in this pose scores the same against the overlap as it does against the stage.
+// Any block in this pose scores the same against the runs as it does against the stage.
 spec fn scores_truly<T: Owned + Copy>(
   output: Canvas<T>,
   tile: Tile,
   way: Pose,
-  overlap: [Run<T>],
+  runs: [Run<T>],
   difference: fn(T, T) -> u32,
 ) -> Bool {
   opaque
@@ -91,17 +91,17 @@ spec fn scores_truly<T: Owned + Copy>(
         and candidate.pose == way
         and corner == candidate.corner.y * sample.width + candidate.corner.x {
       stage_of(output).score(patch, candidate, sample, difference)
-        == search.full_score(sample.cells, corner, overlap, difference)
+        == search.full_score(sample.cells, corner, runs, difference)
     }
   }
 }
 
-proof fn overlap_scores_truly<T: Owned + Copy>(
+proof fn runs_score_truly<T: Owned + Copy>(
   output: Canvas<T>,
   tile: Tile,
   way: Pose,
   covered: [Covered],
-  overlap: [Run<T>],
+  runs: [Run<T>],
   difference: fn(T, T) -> u32,
 ) {
   spec sample = output.swatch.grid
@@ -110,18 +110,18 @@ proof fn overlap_scores_truly<T: Owned + Copy>(
   require every spot in covered { output.is_under(tile, way, spot) }
   require every n, spot in covered { n == spot.down * output.block_shape(way).0 + spot.right }
   require every corner: Size {
-    search.full_score(sample.cells, corner, overlap, difference)
+    search.full_score(sample.cells, corner, runs, difference)
       == covered.sum(spot => output.spot_score(spot, corner, difference))
   }
 
-  claim scores_truly(output, tile, way, overlap, difference)
+  claim scores_truly(output, tile, way, runs, difference)
 
   prove every patch: Patch, candidate: Candidate, corner: Size {
     if is_placed(output, tile, patch)
         and candidate.pose == way
         and corner == candidate.corner.y * sample.width + candidate.corner.x {
       stage_of(output).score(patch, candidate, sample, difference)
-        == search.full_score(sample.cells, corner, overlap, difference)
+        == search.full_score(sample.cells, corner, runs, difference)
     }
   } by {
     scores_agree(output, tile, patch, covered, candidate, corner, difference)
