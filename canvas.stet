@@ -3,6 +3,7 @@
 
 part proofs/canvas
 
+import ./extent { Extent, Side }
 import ./grid { Grid, Position }
 import ./layout { Axis, Span }
 import ./pose { Candidate, Pose }
@@ -49,6 +50,13 @@ pub fn Canvas.new(
     columns,
     rows,
     copied: Grid<Copied?>.filled(fixed.width, fixed.height, none),
+  }
+}
+
+pub fn Canvas.extent(self) -> Extent {
+  Extent {
+    across: Side { length: @columns.length, wraps: @columns.wraps },
+    down: Side { length: @rows.length, wraps: @rows.wraps },
   }
 }
 

@@ -133,17 +133,11 @@ fn lay_patches<T: Owned + Copy>(
   }
 
   var patches = List<Patch>()
-  across = Side { length: output.columns.length, wraps: output.columns.wraps }
-  down = Side { length: output.rows.length, wraps: output.rows.wraps }
-  var spacer = Spacer.new(
-    Places.new(options.spacing, across, down),
-    is_repair,
-    (output.swatch.grid.width, output.swatch.grid.height),
-    (output.columns.patch_size, output.rows.patch_size),
-  )
+  var spacer = Positive.of(options.spacing).map(cells => Spacer.new(output, cells, is_repair))
 
   // Places that overlap are near by this measure. They're only filed for follow-ons.
-  var overlapping = Places.new(max(output.columns.patch_size, output.rows.patch_size), across, down)
+  var overlapping =
+    Places.new(max(output.columns.patch_size, output.rows.patch_size), output.extent())
   spec var history = History<T> { steps: [], last: stage_of(output) }
   tiles = order.tiles_to_fill(output)
   for number, tile in tiles {
@@ -154,9 +148,13 @@ fn lay_patches<T: Owned + Copy>(
     }
 
     invariant history.records(old output, output, patches, stock, spacing, options, difference)
-    invariant spacer.tracks(patches)
-      and spacer.rule() == spacing
-      and spacer.nearby.shape() == output.patch_shape()
+    invariant if spacer is some(active) {
+      active.tracks(patches)
+        and active.rule() == spacing
+        and active.nearby.shape() == output.patch_shape()
+    } else {
+      options.spacing == 0
+    }
 
     at = output.place_of(tile)
     follow_ons = if options.follow_ons {
@@ -165,9 +163,13 @@ fn lay_patches<T: Owned + Copy>(
       Set<Candidate>()
     }
 
-    spaced =
-      draw_spaced(stock, follow_ons, patches, edit spacer, at, options.max_candidates, edit rng)
-    is_crowded = spaced is none
+    spaced = if edit spacer is some(active) {
+      draw_spaced(stock, follow_ons, patches, edit active, at, options.max_candidates, edit rng)
+    } else {
+      none
+    }
+
+    is_crowded = spacer is not none and spaced is none
     candidates = spaced else stock.draw(follow_ons, options.max_candidates, edit rng)
     draw = Draw { candidates, is_crowded }
     patch =
@@ -187,7 +189,7 @@ fn lay_patches<T: Owned + Copy>(
     }
 
     if options.follow_ons { overlapping.add(at) }
-    spacer.add(patch)
+    if edit spacer is some(active) { active.add(patch) }
     patches.push(patch)
 
     spec history = History<T> {

@@ -3,26 +3,26 @@
 part of quilt
 
 // Returns the candidates that would carry on from an earlier patch in this place. `places` has the
-// corners of the patches so far, with a spacing that's at least their width and their height.
+// corners of the patches so far, with a reach that's at least their width and their height.
 fn follow_ons_at(stock: Stock, patches: [Patch], places: Places, at: Position) -> Set<Candidate> {
-  proved require places.has(at), places.corners.size == patches.size
+  proved require places.extent.has(at), places.corners.size == patches.size
   proved require every number, patch in patches {
     places.corners[number] == patch.at
-      and max(patch.width, patch.height) <= places.spacing
-      and patch.width <= places.across.length
-      and patch.height <= places.down.length
+      and max(patch.width, patch.height) <= places.reach
+      and patch.width <= places.extent.across.length
+      and patch.height <= places.extent.down.length
   }
 
   claim every candidate: Candidate {
     result.has(candidate)
       == (stock.has(candidate)
-        and any patch in patches { frame_of(places).carries_on(patch, candidate, at) })
+        and any patch in patches { frame_of(places.extent).carries_on(patch, candidate, at) })
   }
 
   prove every patch in patches, candidate: Candidate {
-    if frame_of(places).carries_on(patch, candidate, at) { places.are_near(patch.at, at) }
+    if frame_of(places.extent).carries_on(patch, candidate, at) { places.are_near(patch.at, at) }
   } by {
-    carrying_on_is_shifting(frame_of(places), patch, candidate, at)
+    carrying_on_is_shifting(frame_of(places.extent), patch, candidate, at)
   }
 
   var blocks = Set<Candidate>()
@@ -30,36 +30,36 @@ fn follow_ons_at(stock: Stock, patches: [Patch], places: Places, at: Position) -
   for done, number in near {
     invariant every candidate: Candidate {
       blocks.has(candidate) == any earlier in near[..done] {
-        frame_of(places).carries_on(patches[earlier], candidate, at)
+        frame_of(places.extent).carries_on(patches[earlier], candidate, at)
       }
     }
 
-    blocks.extend(blocks_after(patches[number], at, places))
+    blocks.extend(blocks_after(patches[number], at, places.extent))
   }
 
   blocks.filter(candidate => stock.contains(candidate))
 }
 
 // Returns a block for each way that a patch overlaps a place. It may not be a usable one.
-fn blocks_after(patch: Patch, at: Position, places: Places) -> List<Candidate> {
-  proved require places.has(at), places.has(patch.at)
-  proved require patch.width <= places.across.length, patch.height <= places.down.length
+fn blocks_after(patch: Patch, at: Position, extent: Extent) -> List<Candidate> {
+  proved require extent.has(at), extent.has(patch.at)
+  proved require patch.width <= extent.across.length, patch.height <= extent.down.length
   claim every candidate: Candidate {
-    result.has(candidate) == frame_of(places).carries_on(patch, candidate, at)
+    result.has(candidate) == frame_of(extent).carries_on(patch, candidate, at)
   }
 
   // No block shows the patch's cells over again, so spacing never sets it aside for this patch.
-  claim every candidate in result {
-    not spacing_of(places, false).repeats(patch, candidate, at)
+  claim every candidate in result, spacing: Spacing {
+    if spacing.frame == frame_of(extent) { not spacing.repeats(patch, candidate, at) }
   } by {
-    carrying_on_never_repeats(spacing_of(places, false), patch, candidate, at)
+    carrying_on_never_repeats(spacing, patch, candidate, at)
   }
 
-  rights = places.across.steps_under(patch.width, patch.at.x, at.x)
-  downs = places.down.steps_under(patch.height, patch.at.y, at.y)
+  rights = extent.across.steps_under(patch.width, patch.at.x, at.x)
+  downs = extent.down.steps_under(patch.height, patch.at.y, at.y)
   blocks = downs.flat_map(down => rights.map(right => block_after(patch, right, down)))
   prove every candidate: Candidate {
-    blocks.has(candidate) == frame_of(places).carries_on(patch, candidate, at)
+    blocks.has(candidate) == frame_of(extent).carries_on(patch, candidate, at)
   } by {
     (right, down) = shift_of(patch, candidate)
     prove blocks.has(candidate)
@@ -69,8 +69,8 @@ fn blocks_after(patch: Patch, at: Position, places: Places) -> List<Candidate> {
     prove (rights.has(right) and downs.has(down))
       == (right.abs() < patch.width
         and down.abs() < patch.height
-        and shift_arrives(frame_of(places), patch, candidate, at))
-    carrying_on_is_shifting(frame_of(places), patch, candidate, at)
+        and shift_arrives(frame_of(extent), patch, candidate, at))
+    carrying_on_is_shifting(frame_of(extent), patch, candidate, at)
   }
 
   blocks

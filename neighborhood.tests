@@ -1,5 +1,5 @@
 import random
-import ./places { Side }
+import ./extent { Side }
 import ./pose { Pose }
 import ./tests/model
 
@@ -20,9 +20,10 @@ test "after any steps and jumps, a count is what a look at each patch's cells gi
   var rng = random.new(seed), at = Position { x: 0, y: 0 }
   across = Side { length: rng.between(1, 30), wraps: rng.chance(0.5) }
   down = Side { length: rng.between(1, 30), wraps: rng.chance(0.5) }
-  places = Places.new(if rng.chance(0.1) { 1 << 56 } else { rng.between(1, 20) }, across, down)
+  extent = Extent { across, down }
+  spacing = if rng.chance(0.1) { 1 << 56 } else { rng.between(1, 20) }
   (width, height) = (Size(rng.between(1, 5)), Size(rng.between(1, 5)))
-  var around = Neighborhood.new(places, Tally.new(sample_side, sample_side, width, height))
+  var around = Neighborhood.new(spacing, extent, Tally.new(sample_side, sample_side, width, height))
   var laid = List<(Position, List<Position>)>()
   for _ in 0..40 {
     reach = [1, 3, 30][rng.below(3)]
@@ -35,7 +36,8 @@ test "after any steps and jumps, a count is what a look at each patch's cells gi
     block = any_block(width, height, edit rng)
     cells = cells_of(block, width, height)
     expect around.count(block) == laid.count(((place, others)) => {
-      places.are_near(place, at) and 2 * cells.count(cell => others.has(cell)) > cells.size
+      extent.are_within(spacing, place, at)
+        and 2 * cells.count(cell => others.has(cell)) > cells.size
     })
 
     around.add(at, block)

@@ -10,11 +10,12 @@ part engine, follow_ons, spacing, terms, proofs/follow_ons, proofs/quilt, proofs
 
 import random
 import ./canvas { Canvas, Covered, Tile }
+import ./extent { Extent }
 import ./grid
 import ./layout { Axis }
 import ./neighborhood { Neighborhood }
 import ./order
-import ./places { Places, Side }
+import ./places { Places }
 import ./pose
 import ./search { Run, Trial }
 import ./seams

@@ -7,40 +7,33 @@ part of quilt
 
 // What spacing keeps track of. `touching` finds the near patches that are close enough to continue.
 type Spacer { is_repair: Bool, nearby: Neighborhood, touching: Places }
-  claim @touching.across == @nearby.places.across and @touching.down == @nearby.places.down
-  claim @touching.spacing == min(@nearby.places.spacing, max(@nearby.shape().0, @nearby.shape().1))
-  claim @touching.corners == @nearby.places.corners
-  claim @nearby.shape().0 <= @touching.across.length and @nearby.shape().1 <= @touching.down.length
+  claim @touching.extent == @nearby.roster.extent
+  claim @touching.reach == min(@nearby.roster.spacing, max(@nearby.shape().0, @nearby.shape().1))
+  claim @touching.corners == @nearby.roster.corners
+  claim @nearby.shape().0 <= @touching.extent.across.length
+    and @nearby.shape().1 <= @touching.extent.down.length
 
-// `places` has no corners yet. The sizes are the sample's and a patch's.
-fn Spacer.new(
-  places: Places,
-  is_repair: Bool,
-  sample: (Size, Size),
-  patch: (Size, Size),
-) -> Spacer {
-  proved require places.corners.is_empty()
-  proved require patch.0 <= places.across.length, patch.1 <= places.down.length
-  claim result.rule() == spacing_of(places, is_repair) and result.nearby.shape() == patch
-  claim result.tracks([])
+fn Spacer.new<T: Owned + Copy>(output: Canvas<T>, spacing: Positive, is_repair: Bool) -> Spacer {
+  claim result.rule() == spacing_on(output, spacing, is_repair)
+  claim result.nearby.shape() == output.patch_shape() and result.tracks([])
 
-  // With no spacing, there's nothing to count.
-  (columns, rows) = if places.spacing > 0 { sample } else { (0, 0) }
+  sample = output.swatch.grid
+  (width, height) = (output.columns.patch_size, output.rows.patch_size)
+  counts = Tally.new(sample.width, sample.height, width, height)
   Spacer {
     is_repair,
-    nearby: Neighborhood.new(places, Tally.new(columns, rows, patch.0, patch.1)),
-    touching: Places.new(min(places.spacing, max(patch.0, patch.1)), places.across, places.down),
+    nearby: Neighborhood.new(spacing, output.extent(), counts),
+    touching: Places.new(min(spacing, max(width, height)), output.extent()),
   }
 }
 
 fn Spacer.add(edit self, patch: Patch) {
-  proved require @nearby.places.has(patch.at), (patch.width, patch.height) == @nearby.shape()
+  proved require @nearby.roster.extent.has(patch.at), (patch.width, patch.height) == @nearby.shape()
   claim @rule() == (old self).rule() and @nearby.shape() == (old self).nearby.shape()
   claim every earlier: List<Patch> {
     if (old self).tracks(earlier) { @tracks(earlier + [patch]) }
   }
 
-  if @nearby.places.spacing == 0 { return }
   @nearby.add(patch.at, Candidate { corner: patch.source, pose: patch.pose })
   @touching.add(patch.at)
 }
@@ -58,7 +51,7 @@ fn draw_spaced(
 ) -> List<Candidate>? {
   spec spacing = (old spacer).rule()
 
-  proved require spacer.nearby.places.has(at), spacer.tracks(patches)
+  proved require spacer.nearby.roster.extent.has(at), spacer.tracks(patches)
   proved require every candidate in follow_ons { stock.has(candidate) }
   claim spacer.tracks(patches)
     and spacer.rule() == spacing
@@ -76,23 +69,17 @@ fn draw_spaced(
     }
   }
 
-  if spacer.nearby.places.spacing == 0 { return stock.draw(follow_ons, count, edit rng) }
-
   spacer.nearby.move_to(at)
   neighbors = Set.of(spacer.touching.near(at)).keys()
-  continued = count_continued(patches, neighbors, stock.poses, at, spacer.touching)
+  continued = count_continued(patches, neighbors, stock.poses, at, spacer.touching.extent)
 
   // The neighbors are just the touching patches, each once, so the two counts can be compared.
-  prove every patch in patches {
-    spacer.touching.has(patch.at)
-      and spacer.touching.are_near(patch.at, at)
-        == spacing_of(spacer.touching, false).are_near(patch.at, at)
-  }
+  prove every patch in patches { spacer.touching.extent.has(patch.at) }
 
   prove neighbors.all_distinct(number => number)
   prove every number in neighbors { number < patches.size }
   prove every number, patch in patches {
-    neighbors.has(number) == spacing_of(spacer.touching, false).are_near(patch.at, at)
+    neighbors.has(number) == spacer.touching.are_near(patch.at, at)
   }
 
   prove spacer.tracks(patches)
@@ -112,10 +99,11 @@ fn draw_spaced(
 }
 
 fn Spacer.leaves(self, candidate: Candidate, at: Position, continued: Map<Candidate, Int>) -> Bool {
-  claim if @nearby.places.spacing > 0 { result == @counts_agree(candidate, at, continued) }
+  proved require at == @nearby.current.at
+  claim result == @counts_agree(candidate, at, continued)
 
   // In a repair, the block itself still shows where it is in the picture.
-  if @is_repair and @nearby.places.are_near(candidate.corner, at) { return false }
+  if @is_repair and @nearby.includes(candidate.corner) { return false }
   sharing = @nearby.count(candidate)
   sharing == 0 or continued.get(candidate) == sharing
 }
@@ -126,15 +114,15 @@ fn count_continued(
   neighbors: [Size],
   poses: [Pose],
   at: Position,
-  places: Places,
+  extent: Extent,
 ) -> Map<Candidate, Int> {
-  spec frame = frame_of(places)
+  spec frame = frame_of(extent)
 
-  proved require poses.all_distinct(way => way), places.has(at)
+  proved require poses.all_distinct(way => way), extent.has(at)
   proved require every patch in patches {
-    places.has(patch.at)
-      and patch.width <= places.across.length
-      and patch.height <= places.down.length
+    extent.has(patch.at)
+      and patch.width <= extent.across.length
+      and patch.height <= extent.down.length
   }
 
   claim every candidate: Candidate {
@@ -166,8 +154,8 @@ fn count_continued(
             }
       }
 
-      aligned = aligned_with(patches[number], way, at, places)
-      if continues(patches[number], aligned, at, places) { counts.increment(aligned) }
+      aligned = aligned_with(patches[number], way, at, extent)
+      if continues(patches[number], aligned, at, extent) { counts.increment(aligned) }
     }
   }
 
@@ -176,20 +164,20 @@ fn count_continued(
 
 // Returns the only candidate in this pose that could continue a patch. That's the one whose middle
 // cell would land where the patch put the same cell of the sample.
-fn aligned_with(patch: Patch, way: Pose, at: Position, places: Places) -> Candidate {
-  proved require places.has(at), places.has(patch.at)
-  proved require patch.width <= places.across.length, patch.height <= places.down.length
+fn aligned_with(patch: Patch, way: Pose, at: Position, extent: Extent) -> Candidate {
+  proved require extent.has(at), extent.has(patch.at)
+  proved require patch.width <= extent.across.length, patch.height <= extent.down.length
   claim result.pose == way
   claim every candidate: Candidate {
-    if candidate.pose == way and frame_of(places).continues(patch, candidate, at) {
+    if candidate.pose == way and frame_of(extent).continues(patch, candidate, at) {
       candidate == result
     }
   }
 
   (width, height) = way.block_size(patch.width, patch.height)
   middle = way.landing(width / 2, height / 2, patch.width, patch.height)
-  right = places.across.step_forward(patch.at.x, at.x + middle.x)
-  down = places.down.step_forward(patch.at.y, at.y + middle.y)
+  right = extent.across.step_forward(patch.at.x, at.x + middle.x)
+  down = extent.down.step_forward(patch.at.y, at.y + middle.y)
   first = patch.pose.landing(0, 0, patch.width, patch.height)
   step = patch.pose.step_in_sample(right - first.x, down - first.y)
   corner = Position {
@@ -198,7 +186,7 @@ fn aligned_with(patch: Patch, way: Pose, at: Position, places: Places) -> Candid
   }
 
   prove every candidate: Candidate {
-    if candidate.pose == way and frame_of(places).continues(patch, candidate, at) {
+    if candidate.pose == way and frame_of(extent).continues(patch, candidate, at) {
       candidate.corner == corner
     }
   } by {
@@ -207,7 +195,7 @@ fn aligned_with(patch: Patch, way: Pose, at: Position, places: Places) -> Candid
       candidate.corner.x + width / 2 - patch.source.x,
       candidate.corner.y + height / 2 - patch.source.y,
     )
-    middle_lands_alike(frame_of(places), patch, candidate, at)
+    middle_lands_alike(frame_of(extent), patch, candidate, at)
     prove patch.pose.moved(x, y, shape) == (right, down)
   }
 
@@ -216,8 +204,8 @@ fn aligned_with(patch: Patch, way: Pose, at: Position, places: Places) -> Candid
 
 // Whether a candidate in this place has more than half of a patch's block, and puts each cell that
 // they share where the patch put it.
-fn continues(patch: Patch, candidate: Candidate, at: Position, places: Places) -> Bool {
-  claim result == frame_of(places).continues(patch, candidate, at)
+fn continues(patch: Patch, candidate: Candidate, at: Position, extent: Extent) -> Bool {
+  claim result == frame_of(extent).continues(patch, candidate, at)
 
   (first, second) = (patch.source, candidate.corner)
   (first_width, first_height) = patch.pose.block_size(patch.width, patch.height)
@@ -227,7 +215,7 @@ fn continues(patch: Patch, candidate: Candidate, at: Position, places: Places) -
   if right <= left or bottom <= top { return false }
   if 2 * (right - left) * (bottom - top) <= patch.width * patch.height { return false }
 
-  spec frame = frame_of(places)
+  spec frame = frame_of(extent)
   for y in top..bottom {
     invariant every row in top..y {
       every column in left..right { frame.lands_alike(column, row, patch, candidate, at) }
@@ -238,8 +226,8 @@ fn continues(patch: Patch, candidate: Candidate, at: Position, places: Places) -
 
       one = patch.pose.landing(x - first.x, y - first.y, patch.width, patch.height)
       other = candidate.pose.landing(x - second.x, y - second.y, patch.width, patch.height)
-      if not places.across.is_same(patch.at.x + one.x, at.x + other.x)
-          or not places.down.is_same(patch.at.y + one.y, at.y + other.y) {
+      if not extent.across.is_same(patch.at.x + one.x, at.x + other.x)
+          or not extent.down.is_same(patch.at.y + one.y, at.y + other.y) {
         return false
       }
     }

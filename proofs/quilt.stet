@@ -173,16 +173,12 @@ spec fn spacing_on<T: Owned + Copy>(output: Canvas<T>, cells: Int, is_repair: Bo
   Spacing { cells, frame, is_repair }
 }
 
-spec fn spacing_of(places: Places, is_repair: Bool) -> Spacing {
-  Spacing { cells: places.spacing, frame: frame_of(places), is_repair }
-}
-
-spec fn frame_of(places: Places) -> Frame {
+spec fn frame_of(extent: Extent) -> Frame {
   Frame {
-    width: places.across.length,
-    height: places.down.length,
-    wraps_across: places.across.wraps,
-    wraps_down: places.down.wraps,
+    width: extent.across.length,
+    height: extent.down.length,
+    wraps_across: extent.across.wraps,
+    wraps_down: extent.down.wraps,
   }
 }
 

@@ -2,19 +2,24 @@
 
 part of quilt
 
-spec fn Spacer.rule(self) -> Spacing { spacing_of(@nearby.places, @is_repair) }
+spec fn Spacer.rule(self) -> Spacing {
+  Spacing {
+    cells: @nearby.roster.spacing,
+    frame: frame_of(@nearby.roster.extent),
+    is_repair: @is_repair,
+  }
+}
 
-// It has recorded just these patches, unless there's no spacing.
+// It has recorded just these patches.
 spec fn Spacer.tracks(self, patches: [Patch]) -> Bool {
   opaque
 
-  @nearby.places.spacing == 0
-    or (@nearby.places.corners.size == @nearby.blocks.size == patches.size
-      and every number, patch in patches {
-        @nearby.places.corners[number] == patch.at
-          and @nearby.blocks[number] == patch.candidate()
-          and (patch.width, patch.height) == @nearby.shape()
-      })
+  @nearby.roster.corners.size == @nearby.roster.blocks.size == patches.size
+    and every number, patch in patches {
+      @nearby.roster.corners[number] == patch.at
+        and @nearby.roster.blocks[number] == patch.candidate()
+        and (patch.width, patch.height) == @nearby.shape()
+    }
 }
 
 spec fn Spacer.counts_agree(
@@ -157,11 +162,11 @@ proof fn counts_tell(
   neighbors: [Size],
 ) {
   spec spacing = spacer.rule()
-  spec touching = spacing_of(spacer.touching, false)
+  spec touching = spacer.touching
   spec sharing = spacer.nearby.current.tally.sharing(candidate)
   spec continued = spacing.frame.count_continued(patches, neighbors, candidate, at)
 
-  require spacing.cells > 0, spacer.tracks(patches), spacer.nearby.current.at == at
+  require spacer.tracks(patches), spacer.nearby.current.at == at
   require neighbors.all_distinct(number => number),
     every number in neighbors { number < patches.size }
   require every number, patch in patches {
