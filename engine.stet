@@ -2,10 +2,6 @@
 
 part of quilt
 
-// The candidates to examine for one place. It's crowded if spacing set every candidate aside, and
-// then these were drawn as if there were no spacing.
-type Draw { candidates: List<Candidate>, is_crowded: Bool }
-
 // Does the work of `fill` and `repair`. Only a repair has holes, and its sample is its picture.
 fn fill_target<T: Owned + Copy>(
   sample: Grid<T>,
@@ -108,6 +104,7 @@ fn unchanged<T: Owned + Copy>(target: Grid<T?>) -> Quilt<T> {
   }
 }
 
+// Fills every empty cell, and returns the patches in the order that they were laid.
 fn lay_patches<T: Owned + Copy>(
   edit output: Canvas<T>,
   stock: Stock,
@@ -133,11 +130,7 @@ fn lay_patches<T: Owned + Copy>(
   }
 
   var patches = List<Patch>()
-  var spacer = Positive.of(options.spacing).map(cells => Spacer.new(output, cells, is_repair))
-
-  // Places that overlap are near by this measure. They're only filed for follow-ons.
-  var overlapping =
-    Places.new(max(output.columns.patch_size, output.rows.patch_size), output.extent())
+  var dealer = Dealer.new(output, stock, options, is_repair)
   spec var history = History<T> { steps: [], last: stage_of(output) }
   tiles = order.tiles_to_fill(output)
   for number, tile in tiles {
@@ -148,48 +141,14 @@ fn lay_patches<T: Owned + Copy>(
     }
 
     invariant history.records(old output, output, patches, stock, spacing, options, difference)
-    invariant if spacer is some(active) {
-      active.tracks(patches)
-        and active.rule() == spacing
-        and active.nearby.shape() == output.patch_shape()
-    } else {
-      options.spacing == 0
-    }
+    invariant dealer.tracks(patches)
 
-    at = output.place_of(tile)
-    follow_ons = if options.follow_ons {
-      follow_ons_at(stock, patches, overlapping, at)
-    } else {
-      Set<Candidate>()
-    }
-
-    spaced = if edit spacer is some(active) {
-      draw_spaced(stock, follow_ons, patches, edit active, at, options.max_candidates, edit rng)
-    } else {
-      none
-    }
-
-    is_crowded = spacer is not none and spaced is none
-    candidates = spaced else stock.draw(follow_ons, options.max_candidates, edit rng)
-    draw = Draw { candidates, is_crowded }
+    draw = dealer.draw(output.place_of(tile), patches, edit rng)
     patch =
       choose_patch(output, tile, stock.poses, draw, options.tolerance_percent, edit rng, difference)
     lay_patch(edit output, tile, patch, number, difference)
-    prove is_drawn_from(draw.candidates, stock, spacing, patch, patches, options) by {
-      prove every candidate: Candidate {
-        follow_ons.has(candidate)
-          == (stock.has(candidate) and options.is_follow_on(candidate, at, patches, spacing.frame))
-      }
-
-      count_same(
-        draw.candidates,
-        candidate => not follow_ons.has(candidate),
-        candidate => not options.is_follow_on(candidate, patch.at, patches, spacing.frame),
-      )
-    }
-
-    if options.follow_ons { overlapping.add(at) }
-    if edit spacer is some(active) { active.add(patch) }
+    prove is_drawn_from(draw.candidates, stock, spacing, patch, patches, options)
+    dealer.add(patch)
     patches.push(patch)
 
     spec history = History<T> {

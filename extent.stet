@@ -98,6 +98,7 @@ pub fn Side.district(self, coordinate: Int, reach: Size) -> Int {
 // Returns a coordinate's district and those on either side of it, each once.
 pub fn Side.districts_around(self, coordinate: Int, reach: Size) -> List<Int> {
   require reach > 0, 0 <= coordinate < @length
+  claim result.all_distinct(district => district)
   claim every other in 0..@length {
     if @distance(other, coordinate) < reach { result.has(@district(other, reach)) }
   }

@@ -2,39 +2,41 @@
 
 part of quilt
 
-// Returns the candidates that would carry on from an earlier patch in this place. `places` has the
-// corners of the patches so far, with a reach that's at least their width and their height.
-fn follow_ons_at(stock: Stock, patches: [Patch], places: Places, at: Position) -> Set<Candidate> {
-  proved require places.extent.has(at), places.corners.size == patches.size
+// Returns the candidates that would carry on from an earlier patch in this place. `neighbors` has
+// the number of each patch that overlaps it, and perhaps of others.
+fn follow_ons_at(
+  stock: Stock,
+  patches: [Patch],
+  neighbors: [Size],
+  at: Position,
+  extent: Extent,
+) -> Set<Candidate> {
+  spec frame = frame_of(extent)
+
+  proved require extent.has(at), every patch in patches { patch.fits(extent) }
   proved require every number, patch in patches {
-    places.corners[number] == patch.at
-      and max(patch.width, patch.height) <= places.reach
-      and patch.width <= places.extent.across.length
-      and patch.height <= places.extent.down.length
+    if frame.may_overlap(patch, at) { neighbors.has(number) }
   }
 
   claim every candidate: Candidate {
     result.has(candidate)
-      == (stock.has(candidate)
-        and any patch in patches { frame_of(places.extent).carries_on(patch, candidate, at) })
+      == (stock.has(candidate) and any patch in patches { frame.carries_on(patch, candidate, at) })
   }
 
   prove every patch in patches, candidate: Candidate {
-    if frame_of(places.extent).carries_on(patch, candidate, at) { places.are_near(patch.at, at) }
+    if frame.carries_on(patch, candidate, at) { frame.may_overlap(patch, at) }
   } by {
-    carrying_on_is_shifting(frame_of(places.extent), patch, candidate, at)
+    carrying_on_is_shifting(frame, patch, candidate, at)
   }
 
   var blocks = Set<Candidate>()
-  near = places.near(at)
-  for done, number in near {
+  for done, number in neighbors {
     invariant every candidate: Candidate {
-      blocks.has(candidate) == any earlier in near[..done] {
-        frame_of(places.extent).carries_on(patches[earlier], candidate, at)
-      }
+      blocks.has(candidate)
+        == any earlier in neighbors[..done] { frame.carries_on(patches[earlier], candidate, at) }
     }
 
-    blocks.extend(blocks_after(patches[number], at, places.extent))
+    blocks.extend(blocks_after(patches[number], at, extent))
   }
 
   blocks.filter(candidate => stock.contains(candidate))
@@ -42,8 +44,7 @@ fn follow_ons_at(stock: Stock, patches: [Patch], places: Places, at: Position) -
 
 // Returns a block for each way that a patch overlaps a place. It may not be a usable one.
 fn blocks_after(patch: Patch, at: Position, extent: Extent) -> List<Candidate> {
-  proved require extent.has(at), extent.has(patch.at)
-  proved require patch.width <= extent.across.length, patch.height <= extent.down.length
+  proved require extent.has(at), patch.fits(extent)
   claim every candidate: Candidate {
     result.has(candidate) == frame_of(extent).carries_on(patch, candidate, at)
   }

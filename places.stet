@@ -15,8 +15,10 @@ pub type Places {
   districts: Map<Position, List<Size>>,
 }
   claim every at in @corners { @extent.has(at) }
-  claim every _, numbers in @districts {
-    every number in numbers { number < @corners.size }
+  claim every district, numbers in @districts {
+    @reach > 0 and numbers.all_distinct(number => number) and every number in numbers {
+      number < @corners.size and @district_of(@corners[number]) == district
+    }
   }
   claim if @reach > 0 {
     every number, at in @corners {
@@ -44,18 +46,26 @@ pub fn Places.are_near(self, one: Position, other: Position) -> Bool {
   @extent.are_within(@reach, one, other)
 }
 
-// Returns the numbers of the places that are near this one.
+// Returns the numbers of the places that are near this one. Follow-ons are examined in this order,
+// so a seed's picture depends on it.
 pub fn Places.near(self, at: Position) -> List<Size> {
-  require @reach > 0
   proved require @extent.has(at)
+  claim result.all_distinct(number => number)
   claim every number in result { number < @corners.size and @are_near(@corners[number], at) }
   claim every number, corner in @corners {
     if @are_near(corner, at) { result.has(number) }
   }
 
+  if @reach == 0 { return [] }
+
   var numbers = List<Size>()
   districts = @districts_around(at)
   for done, district in districts {
+    invariant numbers.all_distinct(number => number)
+    invariant every number in numbers {
+      number < @corners.size and districts[..done].has(@district_of(@corners[number]))
+    }
+
     invariant every number, corner in @corners {
       if @are_near(corner, at) and districts[..done].has(@district_of(corner)) {
         numbers.has(number)
@@ -72,6 +82,7 @@ pub fn Places.near(self, at: Position) -> List<Size> {
 fn Places.districts_around(self, at: Position) -> List<Position> {
   require @reach > 0
   proved require @extent.has(at)
+  claim result.all_distinct(district => district)
   claim every other: Position {
     if @extent.has(other) and @are_near(other, at) { result.has(@district_of(other)) }
   }

@@ -6,7 +6,8 @@
 
 pub module
 
-part engine, follow_ons, spacing, terms, proofs/follow_ons, proofs/quilt, proofs/spacing
+part dealer, engine, follow_ons, spacing, terms
+part proofs/dealer, proofs/follow_ons, proofs/quilt, proofs/spacing
 
 import random
 import ./canvas { Canvas, Covered, Tile }

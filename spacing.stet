@@ -5,13 +5,9 @@
 
 part of quilt
 
-// What spacing keeps track of. `touching` finds the near patches that are close enough to continue.
-type Spacer { is_repair: Bool, nearby: Neighborhood, touching: Places }
-  claim @touching.extent == @nearby.roster.extent
-  claim @touching.reach == min(@nearby.roster.spacing, max(@nearby.shape().0, @nearby.shape().1))
-  claim @touching.corners == @nearby.roster.corners
-  claim @nearby.shape().0 <= @touching.extent.across.length
-    and @nearby.shape().1 <= @touching.extent.down.length
+// Says which candidates remain for one place at a time. `nearby` counts the patches of the first
+// kind, and `continued` has the count of the second for each candidate that has any.
+type Spacer { is_repair: Bool, nearby: Neighborhood, continued: Map<Candidate, Int> }
 
 fn Spacer.new<T: Owned + Copy>(output: Canvas<T>, spacing: Positive, is_repair: Bool) -> Spacer {
   claim result.rule() == spacing_on(output, spacing, is_repair)
@@ -20,11 +16,7 @@ fn Spacer.new<T: Owned + Copy>(output: Canvas<T>, spacing: Positive, is_repair: 
   sample = output.swatch.grid
   (width, height) = (output.columns.patch_size, output.rows.patch_size)
   counts = Tally.new(sample.width, sample.height, width, height)
-  Spacer {
-    is_repair,
-    nearby: Neighborhood.new(spacing, output.extent(), counts),
-    touching: Places.new(min(spacing, max(width, height)), output.extent()),
-  }
+  Spacer { is_repair, nearby: Neighborhood.new(spacing, output.extent(), counts), continued: Map() }
 }
 
 fn Spacer.add(edit self, patch: Patch) {
@@ -35,77 +27,48 @@ fn Spacer.add(edit self, patch: Patch) {
   }
 
   @nearby.add(patch.at, Candidate { corner: patch.source, pose: patch.pose })
-  @touching.add(patch.at)
 }
 
-// Takes the follow-ons that spacing doesn't set aside for a place, and draws from the other
-// candidates that remain. Returns none if the place is crowded, which is when no candidate remains.
-fn draw_spaced(
-  stock: Stock,
-  follow_ons: Set<Candidate>,
-  patches: [Patch],
-  edit spacer: Spacer,
-  at: Position,
-  count: Positive,
-  edit rng: random.Rng,
-) -> List<Candidate>? {
-  spec spacing = (old spacer).rule()
+// Brings both counts up to date for a place, for the candidates in these poses. `neighbors` has the
+// number of each near patch that overlaps it, and perhaps of others.
+fn Spacer.move_to(edit self, at: Position, patches: [Patch], neighbors: [Size], poses: [Pose]) {
+  spec spacing = (old self).rule()
 
-  proved require spacer.nearby.roster.extent.has(at), spacer.tracks(patches)
-  proved require every candidate in follow_ons { stock.has(candidate) }
-  claim spacer.tracks(patches)
-    and spacer.rule() == spacing
-    and spacer.nearby.shape() == (old spacer).nearby.shape()
-  claim if result is some(drawn) {
-    stock.could_draw(
-      drawn,
-      candidate => follow_ons.has(candidate),
-      count,
-      candidate => spacing.leaves(candidate, at, patches),
-    )
-  } else {
-    every candidate: Candidate {
-      if stock.has(candidate) { not spacing.leaves(candidate, at, patches) }
+  proved require @nearby.roster.extent.has(at), @tracks(patches)
+  proved require every patch in patches { patch.fits(@nearby.roster.extent) }
+  proved require poses.all_distinct(way => way), spacing.lists_neighbors(neighbors, at, patches)
+  claim @tracks(patches) and @rule() == spacing and @nearby.shape() == (old self).nearby.shape()
+  claim every candidate: Candidate {
+    if poses.has(candidate.pose) {
+      @counts_agree(candidate) == spacing.leaves(candidate, at, patches)
     }
   }
 
-  spacer.nearby.move_to(at)
-  neighbors = Set.of(spacer.touching.near(at)).keys()
-  continued = count_continued(patches, neighbors, stock.poses, at, spacer.touching.extent)
+  @nearby.move_to(at)
+  near = neighbors.filter(number => @nearby.includes(patches[number].at))
+  @continued = count_continued(patches, near, poses, at, @nearby.roster.extent)
 
-  // The neighbors are just the touching patches, each once, so the two counts can be compared.
-  prove every patch in patches { spacer.touching.extent.has(patch.at) }
-
-  prove neighbors.all_distinct(number => number)
-  prove every number in neighbors { number < patches.size }
-  prove every number, patch in patches {
-    neighbors.has(number) == spacer.touching.are_near(patch.at, at)
-  }
-
-  prove spacer.tracks(patches)
+  prove @tracks(patches)
+  prove every patch in patches { @nearby.includes(patch.at) == spacing.are_near(patch.at, at) }
+  prove spacing.lists_neighbors(near, at, patches)
+  prove every number in near { spacing.are_near(patches[number].at, at) }
   prove every candidate: Candidate {
-    if stock.has(candidate) {
-      spacing.leaves(candidate, at, patches) == spacer.counts_agree(candidate, at, continued)
+    if poses.has(candidate.pose) {
+      @counts_agree(candidate) == spacing.leaves(candidate, at, patches)
     }
   } by {
-    counts_tell(spacer, candidate, at, patches, neighbors)
+    counts_tell(self, candidate, at, patches, near)
   }
-
-  drawn = stock.draw_where(follow_ons, count, edit rng, candidate => {
-    spacer.leaves(candidate, at, continued)
-  })
-
-  if drawn.is_empty() { none } else { drawn }
 }
 
-fn Spacer.leaves(self, candidate: Candidate, at: Position, continued: Map<Candidate, Int>) -> Bool {
-  proved require at == @nearby.current.at
-  claim result == @counts_agree(candidate, at, continued)
+// Whether a candidate remains for the place that was last moved to.
+fn Spacer.leaves(self, candidate: Candidate) -> Bool {
+  claim result == @counts_agree(candidate)
 
   // In a repair, the block itself still shows where it is in the picture.
   if @is_repair and @nearby.includes(candidate.corner) { return false }
   sharing = @nearby.count(candidate)
-  sharing == 0 or continued.get(candidate) == sharing
+  sharing == 0 or @continued.get(candidate) == sharing
 }
 
 // Returns how many of the neighbors each candidate continues in this place, if it continues any.
@@ -119,11 +82,7 @@ fn count_continued(
   spec frame = frame_of(extent)
 
   proved require poses.all_distinct(way => way), extent.has(at)
-  proved require every patch in patches {
-    extent.has(patch.at)
-      and patch.width <= extent.across.length
-      and patch.height <= extent.down.length
-  }
+  proved require every patch in patches { patch.fits(extent) }
 
   claim every candidate: Candidate {
     if poses.has(candidate.pose) {
@@ -165,8 +124,7 @@ fn count_continued(
 // Returns the only candidate in this pose that could continue a patch. That's the one whose middle
 // cell would land where the patch put the same cell of the sample.
 fn aligned_with(patch: Patch, way: Pose, at: Position, extent: Extent) -> Candidate {
-  proved require extent.has(at), extent.has(patch.at)
-  proved require patch.width <= extent.across.length, patch.height <= extent.down.length
+  proved require extent.has(at), patch.fits(extent)
   claim result.pose == way
   claim every candidate: Candidate {
     if candidate.pose == way and frame_of(extent).continues(patch, candidate, at) {

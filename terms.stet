@@ -221,10 +221,15 @@ pub spec fn Spacing.leaves(self, candidate: Candidate, at: Position, earlier: [P
 }
 
 pub spec fn Spacing.are_near(self, one: Position, other: Position) -> Bool {
+  @frame.are_within(@cells, one, other)
+}
+
+// They're less than the reach apart, both across and down, the short way around if that wraps.
+pub spec fn Frame.are_within(self, reach: Int, one: Position, other: Position) -> Bool {
   (across, down) = ((one.x - other.x).abs(), (one.y - other.y).abs())
-  @cells > 0
-    and (across < @cells or (@frame.wraps_across and @frame.width - across < @cells))
-    and (down < @cells or (@frame.wraps_down and @frame.height - down < @cells))
+  reach > 0
+    and (across < reach or (@wraps_across and @width - across < reach))
+    and (down < reach or (@wraps_down and @height - down < reach))
 }
 
 pub spec fn Spacing.are_twins(self, patch: Patch, candidate: Candidate, at: Position) -> Bool {

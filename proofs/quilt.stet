@@ -351,3 +351,13 @@ proof fn needs_no_history<T: Owned + Copy>(
   prove history.explains(made.patches, sample, difference)
     and made.runs_between(history.before(0), history.last)
 }
+
+// The patch's corner is in the output, and it's no larger than that.
+spec fn Patch.fits(self, extent: Extent) -> Bool {
+  extent.has(@at) and @width <= extent.across.length and @height <= extent.down.length
+}
+
+// The place is less than the patch's longer side away from it, both across and down.
+spec fn Frame.may_overlap(self, patch: Patch, at: Position) -> Bool {
+  @are_within(max(patch.width, patch.height), patch.at, at)
+}

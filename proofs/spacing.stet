@@ -22,17 +22,21 @@ spec fn Spacer.tracks(self, patches: [Patch]) -> Bool {
     }
 }
 
-spec fn Spacer.counts_agree(
-  self,
-  candidate: Candidate,
-  at: Position,
-  continued: Map<Candidate, Int>,
-) -> Bool {
+spec fn Spacer.counts_agree(self, candidate: Candidate) -> Bool {
   opaque
 
   sharing = @nearby.current.tally.sharing(candidate)
-  not (@is_repair and @rule().are_near(candidate.corner, at))
-    and (sharing == 0 or (continued.get(candidate) else 0) == sharing)
+  not (@is_repair and @rule().are_near(candidate.corner, @nearby.current.at))
+    and (sharing == 0 or (@continued.get(candidate) else 0) == sharing)
+}
+
+// These are the numbers of different patches, including each near one that may overlap the place.
+spec fn Spacing.lists_neighbors(self, numbers: [Size], at: Position, patches: [Patch]) -> Bool {
+  numbers.all_distinct(number => number)
+    and every number in numbers { number < patches.size }
+    and every number, patch in patches {
+      if @are_near(patch.at, at) and @frame.may_overlap(patch, at) { numbers.has(number) }
+    }
 }
 
 // The blocks share more than half of their cells, and each of those lands in one place.
@@ -114,18 +118,12 @@ proof fn over_half(across: Int, down: Int, width: Int, height: Int) {
   claim 2 * across > width and 2 * down > height
 }
 
-proof fn continuing_is_touching(
-  spacing: Spacing,
-  patch: Patch,
-  candidate: Candidate,
-  at: Position,
-) {
-  require spacing.cells == max(patch.width, patch.height)
-  require 0 <= at.x < spacing.frame.width, 0 <= at.y < spacing.frame.height
-  require 0 <= patch.at.x < spacing.frame.width, 0 <= patch.at.y < spacing.frame.height
-  claim if spacing.frame.continues(patch, candidate, at) { spacing.are_near(patch.at, at) }
+proof fn continuing_is_overlapping(frame: Frame, patch: Patch, candidate: Candidate, at: Position) {
+  require 0 <= at.x < frame.width, 0 <= at.y < frame.height
+  require 0 <= patch.at.x < frame.width, 0 <= patch.at.y < frame.height
+  claim if frame.continues(patch, candidate, at) { frame.may_overlap(patch, at) }
 
-  middle_lands_alike(spacing.frame, patch, candidate, at)
+  middle_lands_alike(frame, patch, candidate, at)
 }
 
 // Different numbers account for all the members that share a block only if there are as many.
@@ -162,16 +160,12 @@ proof fn counts_tell(
   neighbors: [Size],
 ) {
   spec spacing = spacer.rule()
-  spec touching = spacer.touching
   spec sharing = spacer.nearby.current.tally.sharing(candidate)
   spec continued = spacing.frame.count_continued(patches, neighbors, candidate, at)
 
   require spacer.tracks(patches), spacer.nearby.current.at == at
-  require neighbors.all_distinct(number => number),
-    every number in neighbors { number < patches.size }
-  require every number, patch in patches {
-    neighbors.has(number) == touching.are_near(patch.at, at)
-  }
+  require spacing.lists_neighbors(neighbors, at, patches)
+  require every number in neighbors { spacing.are_near(patches[number].at, at) }
 
   claim 0 <= continued <= sharing
   claim spacing.leaves(candidate, at, patches)
@@ -192,12 +186,7 @@ proof fn counts_tell(
       }
   } by {
     repeats_or_continues(spacing, patch, candidate, at)
-    continuing_is_touching(
-      Spacing { ..spacing, cells: max(shape.0, shape.1) },
-      patch,
-      candidate,
-      at,
-    )
+    continuing_is_overlapping(spacing.frame, patch, candidate, at)
   }
 
   count_listed(
