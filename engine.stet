@@ -39,7 +39,10 @@ fn fill_target<T: Owned + Copy>(
     every patch in result.patches { patch.is_within(options.tolerance_percent) }
   }
 
-  claim if succeeds { result.has_true_scores(sample, holes, options, difference) }
+  claim if succeeds {
+    result.has_full_draws_and_true_scores(sample, holes, options, difference)
+  }
+
   claim if succeeds { result.is_spaced(sample, holes, options) }
 
   overlap = options.overlap else ((options.patch_size + 1) / 4)

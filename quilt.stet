@@ -7,7 +7,7 @@
 pub module
 
 part dealer, engine, follow_ons, spacing, terms
-part proofs/dealer, proofs/follow_ons, proofs/quilt, proofs/spacing
+part proofs/dealer, proofs/follow_ons, proofs/quilt, proofs/spacing, proofs/terms
 
 import random
 import ./canvas { Canvas, Covered, Tile }
@@ -175,7 +175,11 @@ pub fn extend<T: Owned + Copy>(
     every patch in result.patches { patch.is_within(options.tolerance_percent) }
   }
 
-  claim if succeeds { result.has_true_scores(sample, none, options, difference) }
+  // Each patch examines `max_candidates` if there are that many, and misses no follow-on.
+  claim if succeeds {
+    result.has_full_draws_and_true_scores(sample, none, options, difference)
+  }
+
   claim if succeeds { result.is_spaced(sample, none, options) }
 
   if i128(width) * height > longest_list { fail :too_many_cells }
@@ -217,7 +221,11 @@ pub fn fill<T: Owned + Copy>(
     every patch in result.patches { patch.is_within(options.tolerance_percent) }
   }
 
-  claim if succeeds { result.has_true_scores(sample, none, options, difference) }
+  // Each patch examines `max_candidates` if there are that many, and misses no follow-on.
+  claim if succeeds {
+    result.has_full_draws_and_true_scores(sample, none, options, difference)
+  }
+
   claim if succeeds { result.is_spaced(sample, none, options) }
 
   fill_target(sample, none, target, options, edit rng, difference)
@@ -263,7 +271,11 @@ pub fn repair<T: Owned + Copy>(
     every patch in result.patches { patch.is_within(options.tolerance_percent) }
   }
 
-  claim if succeeds { result.has_true_scores(picture, holes, options, difference) }
+  // Each patch examines `max_candidates` if there are that many, and misses no follow-on.
+  claim if succeeds {
+    result.has_full_draws_and_true_scores(picture, holes, options, difference)
+  }
+
   claim if succeeds { result.is_spaced(picture, holes, options) }
 
   if not holes.is_same_size(picture) or not mask_fits(picture, options) { fail :mask_size_differs }

@@ -1,13 +1,14 @@
 // Keeps a part of the sample from showing twice close together.
 //
-// A candidate is the twin of each near patch that has most of its block, unless it continues that
-// patch. So it remains if there are just as many of the one kind as of the other.
+// A candidate is the twin of each near patch that has most of its block, unless it coincides with
+// that patch, by putting each cell that they share just where the patch put it. So it remains if
+// just as many near patches have most of its block as coincide with it.
 
 part of quilt
 
-// Says which candidates remain for one place at a time. `nearby` counts the patches of the first
-// kind, and `continued` has the count of the second for each candidate that has any.
-type Spacer { is_repair: Bool, nearby: Neighborhood, continued: Map<Candidate, Int> }
+// Says which candidates remain for one place at a time. `nearby` has the first of those counts,
+// and `coinciding` has the second, for each candidate where it isn't 0.
+type Spacer { is_repair: Bool, nearby: Neighborhood, coinciding: Map<Candidate, Int> }
 
 fn Spacer.new<T: Owned + Copy>(output: Canvas<T>, spacing: Positive, is_repair: Bool) -> Spacer {
   claim result.rule() == spacing_on(output, spacing, is_repair)
@@ -16,7 +17,11 @@ fn Spacer.new<T: Owned + Copy>(output: Canvas<T>, spacing: Positive, is_repair: 
   sample = output.swatch.grid
   (width, height) = (output.columns.patch_size, output.rows.patch_size)
   counts = Tally.new(sample.width, sample.height, width, height)
-  Spacer { is_repair, nearby: Neighborhood.new(spacing, output.extent(), counts), continued: Map() }
+  Spacer {
+    is_repair,
+    nearby: Neighborhood.new(spacing, output.extent(), counts),
+    coinciding: Map(),
+  }
 }
 
 fn Spacer.add(edit self, patch: Patch) {
@@ -46,7 +51,7 @@ fn Spacer.move_to(edit self, at: Position, patches: [Patch], neighbors: [Size], 
 
   @nearby.move_to(at)
   near = neighbors.filter(number => @nearby.includes(patches[number].at))
-  @continued = count_continued(patches, near, poses, at, @nearby.roster.extent)
+  @coinciding = count_coinciding(patches, near, poses, at, @nearby.roster.extent)
 
   prove @tracks(patches)
   prove every patch in patches { @nearby.includes(patch.at) == spacing.are_near(patch.at, at) }
@@ -68,11 +73,11 @@ fn Spacer.leaves(self, candidate: Candidate) -> Bool {
   // In a repair, the block itself still shows where it is in the picture.
   if @is_repair and @nearby.includes(candidate.corner) { return false }
   sharing = @nearby.count(candidate)
-  sharing == 0 or @continued.get(candidate) == sharing
+  sharing == 0 or @coinciding.get(candidate) == sharing
 }
 
-// Returns how many of the neighbors each candidate continues in this place, if it continues any.
-fn count_continued(
+// Returns how many of the neighbors each candidate coincides with in this place, if any.
+fn count_coinciding(
   patches: [Patch],
   neighbors: [Size],
   poses: [Pose],
@@ -86,7 +91,7 @@ fn count_continued(
 
   claim every candidate: Candidate {
     if poses.has(candidate.pose) {
-      (result.get(candidate) else 0) == frame.count_continued(patches, neighbors, candidate, at)
+      (result.get(candidate) else 0) == frame.count_coinciding(patches, neighbors, candidate, at)
     }
   }
 
@@ -95,7 +100,7 @@ fn count_continued(
     invariant every candidate: Candidate {
       (counts.get(candidate) else 0)
         == if poses[..turn].has(candidate.pose) {
-          frame.count_continued(patches, neighbors, candidate, at)
+          frame.count_coinciding(patches, neighbors, candidate, at)
         } else {
           0
         }
@@ -107,27 +112,27 @@ fn count_continued(
         (counts.get(candidate) else 0)
           == (before.get(candidate) else 0)
             + if candidate.pose == way {
-              frame.count_continued(patches, neighbors[..done], candidate, at)
+              frame.count_coinciding(patches, neighbors[..done], candidate, at)
             } else {
               0
             }
       }
 
       aligned = aligned_with(patches[number], way, at, extent)
-      if continues(patches[number], aligned, at, extent) { counts.increment(aligned) }
+      if coincides(patches[number], aligned, at, extent) { counts.increment(aligned) }
     }
   }
 
   counts
 }
 
-// Returns the only candidate in this pose that could continue a patch. That's the one whose middle
-// cell would land where the patch put the same cell of the sample.
+// Returns the only candidate in this pose that could coincide with a patch. That's the one whose
+// middle cell would land where the patch put the same cell of the sample.
 fn aligned_with(patch: Patch, way: Pose, at: Position, extent: Extent) -> Candidate {
   proved require extent.has(at), patch.fits(extent)
   claim result.pose == way
   claim every candidate: Candidate {
-    if candidate.pose == way and frame_of(extent).continues(patch, candidate, at) {
+    if candidate.pose == way and frame_of(extent).coincides(patch, candidate, at) {
       candidate == result
     }
   }
@@ -144,7 +149,7 @@ fn aligned_with(patch: Patch, way: Pose, at: Position, extent: Extent) -> Candid
   }
 
   prove every candidate: Candidate {
-    if candidate.pose == way and frame_of(extent).continues(patch, candidate, at) {
+    if candidate.pose == way and frame_of(extent).coincides(patch, candidate, at) {
       candidate.corner == corner
     }
   } by {
@@ -162,8 +167,8 @@ fn aligned_with(patch: Patch, way: Pose, at: Position, extent: Extent) -> Candid
 
 // Whether a candidate in this place has more than half of a patch's block, and puts each cell that
 // they share where the patch put it.
-fn continues(patch: Patch, candidate: Candidate, at: Position, extent: Extent) -> Bool {
-  claim result == frame_of(extent).continues(patch, candidate, at)
+fn coincides(patch: Patch, candidate: Candidate, at: Position, extent: Extent) -> Bool {
+  claim result == frame_of(extent).coincides(patch, candidate, at)
 
   (first, second) = (patch.source, candidate.corner)
   (first_width, first_height) = patch.pose.block_size(patch.width, patch.height)

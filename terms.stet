@@ -38,9 +38,15 @@ pub spec fn Patch.is_within(self, tolerance_percent: Int) -> Bool {
   @best_score <= @score and 100 * @score <= (100 + tolerance_percent) * @best_score
 }
 
-// The patches' records are a true account of how the quilt was made. Starting from the fixed cells,
-// each was ranked among its candidates and then laid, and that led to the finished grid.
-pub spec fn Quilt.has_true_scores(
+// The patches' records are a true account of how the quilt was made:
+// - Each patch examined `max_candidates` different candidates, or all that there were, and missed
+//   no follow-on besides (`Options.could_draw`).
+// - Its score is its own, and its best score is the least of those candidates' (`Stage.ranks`).
+// - Laying them in turn led from the fixed cells to the finished grid (`Stage.leads_to`).
+//
+// The result doesn't list the candidates, so separate terms couldn't say that those that were drawn
+// are the ones that were scored.
+pub spec fn Quilt.has_full_draws_and_true_scores(
   self,
   sample: Grid<T>,
   holes: Grid<Bool>?,
@@ -65,6 +71,18 @@ pub spec fn Quilt.has_true_scores(
   }
 }
 
+// Another name for the same promises, which is kept because callers' own claims may use it.
+pub spec fn Quilt.has_true_scores(
+  self,
+  sample: Grid<T>,
+  holes: Grid<Bool>?,
+  options: Options,
+  difference: fn(T, T) -> u32,
+) -> Bool {
+  @has_full_draws_and_true_scores(sample, holes, options, difference)
+}
+
+// Each patch is a usable block in an allowed pose, and keeps to the spacing unless it's crowded.
 pub spec fn Quilt.is_spaced(self, sample: Grid<T>, holes: Grid<Bool>?, options: Options) -> Bool {
   spacing = options.spacing_in(@grid.width, @grid.height, holes is not none)
   every number, patch in @patches {
@@ -179,7 +197,7 @@ pub spec fn Options.is_follow_on(
 }
 
 // In this place, the candidate has the patch's pose, and puts a cell of the sample just where the
-// patch put it. So the two overlap, and the one continues the other.
+// patch put it. That's what makes it a follow-on. One shared cell is enough.
 pub spec fn Frame.carries_on(self, patch: Patch, candidate: Candidate, at: Position) -> Bool {
   opaque
 

@@ -16,10 +16,6 @@ spec fn shift_arrives(frame: Frame, patch: Patch, candidate: Candidate, at: Posi
     and meet(patch.at.y + down, at.y, frame.height, frame.wraps_down)
 }
 
-spec fn meet(one: Int, other: Int, length: Int, wraps: Bool) -> Bool {
-  wrapped(one, length, wraps) == wrapped(other, length, wraps)
-}
-
 proof fn wrap_alike(one: Int, other: Int, offset: Int, length: Int, wraps: Bool) {
   claim meet(one + offset, other + offset, length, wraps) == meet(one, other, length, wraps)
 

@@ -2,10 +2,6 @@
 
 part of quilt
 
-spec fn stage_of<T: Owned + Copy>(output: Canvas<T>) -> Stage<T> {
-  Stage { width: output.fixed.width, height: output.fixed.height, cells: output.values() }
-}
-
 // The patch's record has the tile's place and size.
 spec fn is_placed<T: Owned + Copy>(output: Canvas<T>, tile: Tile, patch: Patch) -> Bool {
   output.has_tile(tile)
@@ -13,11 +9,6 @@ spec fn is_placed<T: Owned + Copy>(output: Canvas<T>, tile: Tile, patch: Patch) 
     and patch.height == output.rows.patch_size
     and patch.at.x == tile.columns.start.floor_mod(output.columns.length)
     and patch.at.y == tile.rows.start.floor_mod(output.rows.length)
-}
-
-proof fn wraps_once(start: Int, offset: Int, length: Int) {
-  require length >= 1
-  claim (start.floor_mod(length) + offset).floor_mod(length) == (start + offset).floor_mod(length)
 }
 
 proof fn spot_is_nth<T: Owned + Copy>(
@@ -162,26 +153,6 @@ proof fn pasting_leads_on<T: Owned + Copy>(
   }
 }
 
-spec fn spacing_on<T: Owned + Copy>(output: Canvas<T>, cells: Int, is_repair: Bool) -> Spacing {
-  frame = Frame {
-    width: output.columns.length,
-    height: output.rows.length,
-    wraps_across: output.columns.wraps,
-    wraps_down: output.rows.wraps,
-  }
-
-  Spacing { cells, frame, is_repair }
-}
-
-spec fn frame_of(extent: Extent) -> Frame {
-  Frame {
-    width: extent.across.length,
-    height: extent.down.length,
-    wraps_across: extent.across.wraps,
-    wraps_down: extent.down.wraps,
-  }
-}
-
 // The candidates are a full draw for this patch, which is only crowded if it had to be.
 spec fn is_drawn_from(
   candidates: [Candidate],
@@ -277,12 +248,12 @@ proof fn history_tells_all<T: Owned + Copy>(
     stock.has(candidate) == options.offers(sample, holes, candidate, shape)
   }
 
-  claim made.has_true_scores(sample, holes, options, difference)
+  claim made.has_full_draws_and_true_scores(sample, holes, options, difference)
   claim made.is_spaced(sample, holes, options)
 
   prove every history: History<T> {
     if history.records(start, end, made.patches, stock, spacing, options, difference) {
-      made.has_true_scores(sample, holes, options, difference)
+      made.has_full_draws_and_true_scores(sample, holes, options, difference)
         and made.is_spaced(sample, holes, options)
     }
   } by {
@@ -340,7 +311,7 @@ proof fn needs_no_history<T: Owned + Copy>(
 ) {
   require made.patches.is_empty(), made.has_size(made.grid.width, made.grid.height)
   require every source in made.sources.cells { source is none }
-  claim made.has_true_scores(sample, holes, options, difference)
+  claim made.has_full_draws_and_true_scores(sample, holes, options, difference)
 
   cells = made.grid.cells.map(value => some(value))
   history = History<T> {
@@ -350,14 +321,4 @@ proof fn needs_no_history<T: Owned + Copy>(
 
   prove history.explains(made.patches, sample, difference)
     and made.runs_between(history.before(0), history.last)
-}
-
-// The patch's corner is in the output, and it's no larger than that.
-spec fn Patch.fits(self, extent: Extent) -> Bool {
-  extent.has(@at) and @width <= extent.across.length and @height <= extent.down.length
-}
-
-// The place is less than the patch's longer side away from it, both across and down.
-spec fn Frame.may_overlap(self, patch: Patch, at: Position) -> Bool {
-  @are_within(max(patch.width, patch.height), patch.at, at)
 }

@@ -27,7 +27,7 @@ spec fn Spacer.counts_agree(self, candidate: Candidate) -> Bool {
 
   sharing = @nearby.current.tally.sharing(candidate)
   not (@is_repair and @rule().are_near(candidate.corner, @nearby.current.at))
-    and (sharing == 0 or (@continued.get(candidate) else 0) == sharing)
+    and (sharing == 0 or (@coinciding.get(candidate) else 0) == sharing)
 }
 
 // These are the numbers of different patches, including each near one that may overlap the place.
@@ -39,8 +39,9 @@ spec fn Spacing.lists_neighbors(self, numbers: [Size], at: Position, patches: [P
     }
 }
 
-// The blocks share more than half of their cells, and each of those lands in one place.
-spec fn Frame.continues(self, patch: Patch, candidate: Candidate, at: Position) -> Bool {
+// The blocks share more than half of their cells, and each of those lands in one place. Unlike
+// `carries_on`, this needs most of a block, and the poses may differ.
+spec fn Frame.coincides(self, patch: Patch, candidate: Candidate, at: Position) -> Bool {
   opaque
 
   (columns, rows) = shared_cells(patch, candidate)
@@ -59,24 +60,24 @@ spec fn shared_cells(patch: Patch, candidate: Candidate) -> ((Int, Int), (Int, I
   )
 }
 
-spec fn Frame.count_continued(
+spec fn Frame.count_coinciding(
   self,
   patches: [Patch],
   numbers: [Size],
   candidate: Candidate,
   at: Position,
 ) -> Int {
-  numbers.count(number => patches.get(number) is some(patch) and @continues(patch, candidate, at))
+  numbers.count(number => patches.get(number) is some(patch) and @coincides(patch, candidate, at))
 }
 
-// A block that shares most of a patch's either repeats it or continues it.
-proof fn repeats_or_continues(spacing: Spacing, patch: Patch, candidate: Candidate, at: Position) {
+// A block that shares most of a patch's either repeats it or coincides with it.
+proof fn repeats_or_coincides(spacing: Spacing, patch: Patch, candidate: Candidate, at: Position) {
   spec shape = (patch.width, patch.height)
   spec shares = tally.shares_most(patch.candidate(), candidate, shape)
 
   claim spacing.repeats(patch, candidate, at)
-    == (shares and not spacing.frame.continues(patch, candidate, at))
-  claim if spacing.frame.continues(patch, candidate, at) { shares }
+    == (shares and not spacing.frame.coincides(patch, candidate, at))
+  claim if spacing.frame.coincides(patch, candidate, at) { shares }
 
   (first, second) = (patch.pose.turned_shape(shape), candidate.pose.turned_shape(shape))
   (columns, rows) = shared_cells(patch, candidate)
@@ -88,7 +89,8 @@ proof fn repeats_or_continues(spacing: Spacing, patch: Patch, candidate: Candida
   prove shares == (2 * (columns.1 - columns.0) * (rows.1 - rows.0) > patch.width * patch.height)
 }
 
-// A candidate that continues a patch shares its middle cell, so that lands on the patch's place.
+// A candidate that coincides with a patch shares its middle cell, so that lands on the patch's
+// place.
 proof fn middle_lands_alike(frame: Frame, patch: Patch, candidate: Candidate, at: Position) {
   spec shape = (patch.width, patch.height)
   spec size = candidate.pose.turned_shape(shape)
@@ -97,7 +99,7 @@ proof fn middle_lands_alike(frame: Frame, patch: Patch, candidate: Candidate, at
   spec one = patch.pose.moved(x - patch.source.x, y - patch.source.y, shape)
   spec other = candidate.pose.moved(size.0 / 2, size.1 / 2, shape)
 
-  claim if frame.continues(patch, candidate, at) {
+  claim if frame.coincides(patch, candidate, at) {
     0 <= one.0 < patch.width
       and 0 <= one.1 < patch.height
       and 0 <= other.0 < patch.width
@@ -106,7 +108,7 @@ proof fn middle_lands_alike(frame: Frame, patch: Patch, candidate: Candidate, at
       and meet(patch.at.y + one.1, at.y + other.1, frame.height, frame.wraps_down)
   }
 
-  if frame.continues(patch, candidate, at) {
+  if frame.coincides(patch, candidate, at) {
     (columns, rows) = shared_cells(patch, candidate)
     over_half(columns.1 - columns.0, rows.1 - rows.0, size.0, size.1)
     prove frame.lands_alike(x, y, patch, candidate, at)
@@ -118,10 +120,10 @@ proof fn over_half(across: Int, down: Int, width: Int, height: Int) {
   claim 2 * across > width and 2 * down > height
 }
 
-proof fn continuing_is_overlapping(frame: Frame, patch: Patch, candidate: Candidate, at: Position) {
+proof fn coinciding_is_overlapping(frame: Frame, patch: Patch, candidate: Candidate, at: Position) {
   require 0 <= at.x < frame.width, 0 <= at.y < frame.height
   require 0 <= patch.at.x < frame.width, 0 <= patch.at.y < frame.height
-  claim if frame.continues(patch, candidate, at) { frame.may_overlap(patch, at) }
+  claim if frame.coincides(patch, candidate, at) { frame.may_overlap(patch, at) }
 
   middle_lands_alike(frame, patch, candidate, at)
 }
@@ -161,15 +163,16 @@ proof fn counts_tell(
 ) {
   spec spacing = spacer.rule()
   spec sharing = spacer.nearby.current.tally.sharing(candidate)
-  spec continued = spacing.frame.count_continued(patches, neighbors, candidate, at)
+  spec coinciding = spacing.frame.count_coinciding(patches, neighbors, candidate, at)
 
   require spacer.tracks(patches), spacer.nearby.current.at == at
   require spacing.lists_neighbors(neighbors, at, patches)
   require every number in neighbors { spacing.are_near(patches[number].at, at) }
 
-  claim 0 <= continued <= sharing
+  claim 0 <= coinciding <= sharing
   claim spacing.leaves(candidate, at, patches)
-    == (not (spacing.is_repair and spacing.are_near(candidate.corner, at)) and continued == sharing)
+    == (not (spacing.is_repair and spacing.are_near(candidate.corner, at))
+      and coinciding == sharing)
 
   (members, shape) = (spacer.nearby.current.tally.members, spacer.nearby.shape())
   prove members.size == patches.size
@@ -180,19 +183,19 @@ proof fn counts_tell(
   prove every n, patch in patches {
     spacing.are_twins(patch, candidate, at)
         == (tally.shares_most(members[n], candidate, shape)
-          and not (neighbors.has(n) and spacing.frame.continues(patch, candidate, at)))
-      and if neighbors.has(n) and spacing.frame.continues(patch, candidate, at) {
+          and not (neighbors.has(n) and spacing.frame.coincides(patch, candidate, at)))
+      and if neighbors.has(n) and spacing.frame.coincides(patch, candidate, at) {
         tally.shares_most(members[n], candidate, shape)
       }
   } by {
-    repeats_or_continues(spacing, patch, candidate, at)
-    continuing_is_overlapping(spacing.frame, patch, candidate, at)
+    repeats_or_coincides(spacing, patch, candidate, at)
+    coinciding_is_overlapping(spacing.frame, patch, candidate, at)
   }
 
   count_listed(
     members,
     neighbors,
-    n => patches.get(n) is some(patch) and spacing.frame.continues(patch, candidate, at),
+    n => patches.get(n) is some(patch) and spacing.frame.coincides(patch, candidate, at),
     candidate,
     shape,
   )
