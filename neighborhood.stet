@@ -19,6 +19,7 @@ pub type Roster {
   pub readonly corners: List<Position>,
   pub readonly blocks: List<Candidate>,
 } where spacing > 0
+  claim every at in @corners { @extent.has(at) }
 
 pub type Neighborhood {
   pub readonly roster: Roster,
@@ -30,7 +31,6 @@ pub type Neighborhood {
   spare: View,
 }
   claim @roster.blocks.size == @roster.corners.size
-  claim every at in @roster.corners { @roster.extent.has(at) }
   claim @columns.spacing == @rows.spacing == @roster.spacing
   claim @columns.crosswise == @rows.lengthwise == @roster.extent.across
     and @rows.crosswise == @columns.lengthwise == @roster.extent.down
