@@ -144,6 +144,8 @@ fn lay_patches<T: Owned + Copy>(
     }
 
     invariant history.records(old output, output, patches, stock, spacing, options, difference)
+
+    // Each draw takes account of every earlier patch.
     invariant dealer.tracks(patches)
 
     draw = dealer.draw(output.place_of(tile), patches, edit rng)
@@ -224,10 +226,9 @@ fn runs_in_poses<T: Owned + Copy>(
 
   var runs_by_pose = List<List<Run<T>>>()
   for done, way in poses {
+    // Each pose so far has its runs, at the same index.
     invariant runs_by_pose.size == done
-    invariant every n, runs in runs_by_pose {
-      scores_truly(output, tile, poses[n], runs, difference)
-    }
+      and every n, runs in runs_by_pose { scores_truly(output, tile, poses[n], runs, difference) }
 
     covered = output.covered(tile, way)
     runs = output.runs_under(covered, difference)

@@ -19,6 +19,7 @@ pub fn Swatch.clear_blocks(self, width: Size, height: Size) -> List<Position> {
     every i in 0..j { result[i].is_before(result[j]) }
   }
 
+  // A clear block's first and last cells are in the sample, so it's no larger than that.
   prove every corner: Position {
     if @is_clear(corner, width, height) {
       @allows(corner.x, corner.y) and @allows(corner.x + width - 1, corner.y + height - 1)
