@@ -1,7 +1,8 @@
 # quilt
-Makes more of a texture. Give it a small grid of any values, such as a swatch of gravel, fabric or map, and a way to say how unlike two cells are. It lays overlapping patches of the sample, choosing each to suit what's already there, and cuts every overlap along the path of least mismatch. It can fill around cells that you fix, mend holes, make an output that tiles, keep repeats apart, mirror and turn its patches, and let one carry on from its neighbor.
+This package makes more of a texture. You give it a small grid of any values, such as a swatch of gravel, fabric or map, and a function that says how unlike two cells are. It makes a larger grid by laying overlapping patches of that sample, choosing each to suit what's already there, and cutting each overlap where the join shows least. It can also fill around cells that you fix, mend holes, and make an output that tiles.
 
-Add it to a Stet project with `stet add PATH/TO/THIS/FOLDER art/quilt`, and then:
+## Extending a sample
+Add the package to a Stet project with `stet add PATH/TO/THIS/FOLDER art/quilt`. This program extends a sample of 12 by 12 digits to a grid of 40 by 10 that tiles.
 
 ```stet
 import art/quilt { Grid, Options }
@@ -21,7 +22,7 @@ fn main() {
 }
 ```
 
-It prints the new grid, where its first cell came from, and the ten worst seams:
+It prints the new grid, where its first cell came from, and the ten worst seams.
 
 ```text
 1496705223607671632398925076705298927052
@@ -47,42 +48,67 @@ from 10, 7
 12 over 6 joins
 ```
 
-There are two demos. `stet build demo/main.stet -o tmp/map && tmp/map` prints a map that wraps around, with its islands in every pose. `stet build demo/gravel.stet -o tmp/gravel && cd tmp && ./gravel` saves a swatch and a larger picture, whose repeats are spaced apart, as BMP files.
+## What's proved
+A *block* is a patch-sized part of the sample, and a *candidate* is a usable block in an allowed *pose*, such as upright or mirrored. These rules are proved for every call that comes to an end without a panic:
+- The output has the size that you asked for, and no cell is left empty. Each fixed cell is unchanged, and every other cell is an exact copy of its recorded source.
+- No cell is copied from an excluded part of the sample, or from a hole that's being repaired.
+- Each patch is a candidate. Laying it changes a cell only to what its block has there, once that's mirrored and turned.
+- Each patch scores within the tolerance of the best candidate examined. Its `score` is the true sum of its differences from all the cells that were under it at the time, and its `best_score` is the true least among those candidates.
+- Unless a patch is marked as crowded, it's no earlier patch's twin, and doesn't repair from nearby (see [Spacing](#spacing)). It's marked only if spacing set every candidate aside.
+- Each patch examines `max_candidates` different candidates, or all of them if there are fewer. With `follow_ons` on, it examines every [follow-on](#follow-ons) as well, whatever the random numbers. Both leave out what spacing set aside, unless the patch is crowded.
+- A call fails exactly when one of the five problems under [Refusals](#refusals) applies, and it names that problem.
+
+The compiler also checks that a call uses no clock, file or other source of random numbers, apart from what your `difference` does. It isn't proved that a call ends, or that it never panics. Indexes and sums that aren't proved safe are checked at run time.
+
+## What's only tested
+**The cuts and the reported seams are only tested.** The search for the cheapest cut is proved, given a cost for each join between two cells, but working out those costs and taking the chosen cells aren't. A cut can also leave more mismatch than the true least (see [Cuts](#cuts)).
+
+A plain model makes thousands of small quilts again, with every option. It has to agree exactly on the patches' places, overlaps and order, on each cell's recorded pose, on each cut, and on the seams.
+
+Other tests check that:
+- The same inputs and random numbers give the same result, and results that were recorded from earlier versions still come out.
+- Candidates are drawn afresh and evenly for each patch, and any within the tolerance can be picked.
+- Holes, and excluded cells of the sample, are never passed to `difference`. But in a repair, an excluded cell that isn't a hole stays in the output, and a patch that reaches it is compared with it like any fixed cell.
+- Regular patterns have no flaw, and spacing isn't slow, within the limits below. The advice on fixed cells, regions, spacing and follow-ons is tried on examples.
 
 ## Calls
-Each also takes `options`, `edit rng` and `difference`. That should return 0 for cells that look alike, and the same for two cells in either order. It's a whole number, so that scores and cuts are exact: scale and round any floats. For colors, the sum of the channels' squared differences works well.
+Each call also takes `options`, `edit rng` and `difference`. Your `difference` should return 0 for cells that look alike, and the same for two cells in either order. It's a whole number, so that scores and cuts are exact: scale and round any floats. For colors, the sum of the channels' squared differences works well.
 
 | Call | What it does |
 |-|-|
-| `extend(sample, width, height, …)` | Makes a new grid. It may not have the sample's mix of land and sea (see Regions). |
-| `fill(sample, target, …)` | Fills the cells of a `Grid<T?>` that are none. The others are fixed, and some of those are blended better than others (see below). |
+| `extend(sample, width, height, …)` | Makes a new grid. |
+| `fill(sample, target, …)` | Fills the cells of a `Grid<T?>` that are none. The others are fixed. |
 | `repair(picture, holes, …)` | Fills the cells where a `Grid<Bool>` is true, from the rest of the same picture. |
 
 Make a `Grid` with `of_rows`, `of_cells`, `filled` or `filled_by`, and read it with `at(x, y)`, `row(y)` or `cells`.
 
+### Options
 | Option | Default | Meaning |
 |-|-|-|
 | `patch_size` | | The side of a patch, with its overlaps. Try three times the size of the sample's features, and well under the sample's own size. |
 | `overlap` | About a quarter of that | How far a patch reaches over its neighbors on each side. It has to be under half of `patch_size`. |
 | `tolerance_percent` | 10 | A patch is picked at random from the candidates that score no more than this above the best. So if one matches exactly, only an exact match is picked. |
-| `max_candidates` | 2000 | How many candidates are drawn and examined for each patch, on top of any follow-ons. One is a usable block of the sample in an allowed pose, even if it looks like another. Raise it for closer matches from a large sample, or for a regular pattern (see below). |
+| `max_candidates` | 2000 | How many candidates are drawn and examined for each patch, on top of any follow-ons. Each counts, even if it looks like another. Raise it for closer matches from a large sample. |
 | `wrap` | `:neither` | Or `:horizontal`, `:vertical` or `:both`, for an output that tiles. |
 | `excluded` | none | A `Grid<Bool>` of the sample's size, true where the sample must not be used. |
 | `max_seams` | 10 | How many seams to report. |
-| `poses` | `[:upright]` | The ways in which a block may be laid. `Pose.all` has all eight (see below). |
-| `spacing` | 0 | How many cells apart to keep repeats (see below). 0 turns it off. |
-| `follow_ons` | `false` | Always examines the blocks that would carry on from a patch's neighbors (see below). |
+| `poses` | `[:upright]` | The ways in which a block may be laid. `Pose.all` has all eight. |
+| `spacing` | 0 | How many cells apart to keep repeats. 0 turns it off. |
+| `follow_ons` | `false` | Always examines the blocks that would carry on from a patch's neighbors. |
 
-The result has:
-- `grid`, `sources`, which has each cell's position in the sample, and `poses`, which has its pose. The last two are none for a fixed cell.
-- `worst_seams`, the worst first. A seam is the border between two patches, or between a patch and fixed cells. It lists the pairs of cells along it that mismatch, and the worst is the one whose mismatch adds up to the most. To measure that, each cell is compared with what its neighbor had beside it in the sample, in that neighbor's pose, so an edge that belongs to the texture doesn't count.
-- `patches`, with each one's place, source, pose and score, the best score that was seen, and `is_crowded`. The source is its block's top left corner in the sample, whatever the pose. A score is the sum of the differences from the cells that were already under the patch.
+### The result
+- `grid` has the cells, `sources` has each one's position in the sample, and `poses` has its pose. The last two are none for a fixed cell.
+- `worst_seams` lists seams by their total mismatch, the worst first. A seam is the whole border between two patches, or between a patch and fixed cells, and then it has no `earlier_patch`. Its `joins` are the pairs of cells along it that mismatch. To measure that, each cell is compared with what its neighbor had beside it in the sample, in that neighbor's pose, so an edge that belongs to the texture doesn't count.
+- `patches` has each patch's place, source, pose, `score` and `best_score`, the number `examined`, and `is_crowded`. The source is its block's top left corner in the sample, whatever the pose.
 
-A call fails with a `Problem` if the overlap is too large, a mask is the wrong size, the output has more cells than a list can hold (2^48), `poses` is empty, or no allowed pose has a patch-sized block that's free of excluded cells.
+### Refusals
+A call fails with a `Problem` if the overlap is too large, a mask is the wrong size, the output has more cells than a list can hold (2^48), `poses` is empty, or no allowed pose has a patch-sized block that's free of excluded cells. A block is only needed if there's a cell to fill. Holes count as excluded, so many scattered ones can leave no block to copy.
 
-On one core, the gravel demo makes 512 by 512 pixels in about a second, and 4096 by 4096 in about 70 seconds and 800 MB. Its spacing adds about a sixth of that. A sample of millions of cells is several times slower. So are large patches, whose cuts take longer for each cell: for 1024 by 1024 cells of noise, with 20 candidates, a patch of 32 took under a second, one of 256 took 7 seconds and one of 512 took 33.
+**An output that's too large for memory isn't refused, and stops the program,** even if the request has another problem too. To survive that, make the call inside `tasks.isolated` with a `memory` limit.
 
-## Filling around fixed cells
+## Advice and limits
+
+### Fixed cells
 In `fill` and `repair`, patches start wherever one covers the most fixed cells, and spread outward from all such places at once. **The fixed cells there are blended best,** since those patches have nothing else to match. Any other group is only met when the patches reach it, and by then they have to match their neighbors too, so it's likely to get a seam.
 
 So fixing cells in one place can spoil the blend in another, however far away. With a patch of 32 and every candidate examined, a piece of the demo's gravel that's 10 by 10 joins with no seam. It gets one if a piece of 11 by 11 is fixed too, and has none if that's also 10 by 10.
@@ -92,9 +118,9 @@ To have patches start at every piece:
 - Or make each at least two patches across and down, so that it fills a whole patch.
 - Or first `fill` a target of that size around each piece by itself, and then fix those results in the whole target.
 
-The patches from different pieces still have to meet, so any seams move to between them. `worst_seams` lists one along fixed cells with no `earlier_patch`.
+The patches from different pieces still have to meet, so any seams move to between them.
 
-## Regions
+### Regions
 **The shares of a sample's regions aren't kept,** such as how much of a map is sea. Each patch only has to suit its neighbors, so one region can take over the output or vanish from it, with no failure and perhaps no seam.
 
 Patches spread right and down from the top left corner. So a region that runs off the sample's right or bottom edge can be entered but never left, and tends to take over. One that runs off the left or top edge can be left but not entered again, and tends to vanish. Around fixed cells, patches spread in every direction, so a region at any edge can take over that side of the output.
@@ -114,62 +140,34 @@ What helps is a way both into each region and out of it:
 
 Neither sets the share, so if it matters, count the result's cells and try another seed. Follow-ons don't help, and spacing helps little.
 
-## Poses
+### Poses
 A block is mirrored left to right or not, and then turned clockwise. That gives `:upright`, `:quarter_turn`, `:half_turn`, `:three_quarter_turn`, `:mirrored`, `:mirrored_quarter_turn`, `:mirrored_half_turn` and `:mirrored_three_quarter_turn`. The list's order and any duplicates make no difference.
 
 Allow the poses that your texture looks right in. A map can take all eight, but the demo's gravel is lit from the top left, and most poses would move the light. Values are copied as they are, so turn a road tile yourself, by its pose's `is_mirrored` and `quarter_turns`.
 
 Poses share `max_candidates` between them, so raise that if the matches get worse. A patch is only oblong if it was shrunk to fit the output. For one or three quarter turns, it then takes a block with its width and height swapped.
 
-## Spacing
-Two places are near if their top left corners are less than `spacing` apart, both across and down, the short way around if the output wraps. Two patches are twins if their places are near and their blocks share more than half of their cells, in whatever poses. They aren't if every shared cell lands on the same cell of the output in both, since one then only continues the other.
+### Spacing
+Two places are *near* if their top left corners are less than `spacing` apart, both across and down, the short way around if the output wraps. Two patches are *twins* if their places are near and their blocks share more than half of their cells, in whatever poses. They aren't twins if they *coincide*, so that every shared cell lands on the same cell of the output in both.
 
-A candidate is set aside if it would be an earlier patch's twin. In a repair, so is one whose block's own place in the picture is near, since the original still shows there. Candidates are drawn from those that remain. If none does, the patch is chosen as if there were no spacing, and has `is_crowded` set, so spacing never makes a call fail.
+A candidate is set aside if it would be an earlier patch's twin. In a repair, so is one whose block's own place in the picture is near, since the original still shows there. Candidates are drawn from those that remain, so one that was set aside may have beaten `best_score`. If none remains, the patch is chosen as if there were no spacing, and has `is_crowded` set, so spacing never makes a call fail.
 
 **Start at one and a half times `patch_size`,** and raise it while you can still see repeats. Patches are about `patch_size` less two overlaps apart, so a spacing that's no more than that does little. If any patch is crowded, or `examined` falls well below what it was, then the sample is running out: lower the spacing, or use a larger sample. More poses won't make room, since a block is its own twin in any pose.
 
-**Too large a spacing costs seams, and brings the repeats back.** Patches first have to take poor matches, and then are crowded and repeat freely. These are for the gravel demo, with a sample of 128 by 128, a patch of 32 and 1024 patches:
-
-| Spacing | Average score | Crowded patches | Seconds | With eight poses |
-|-|-|-|-|-|
-| 0 | 100% | 0 | 0.9 | 1.7 |
-| 48 | 104% | 0 | 1.1 | 1.9 |
-| 64 | 110% | 0 | 1 | 2.2 |
-| 80 | 135% | 33 | 0.7 | 2.2 |
-
-With a spacing that spans that output, nearly all are crowded, and it takes no longer.
-
-**While candidates are plentiful, spacing takes at most about five times as long as none,** however small the patch, and even if it spans the output. It's usually under twice as long, and takes 8 more bytes for each cell of the sample.
-
-| Sample | Output | Patch | Spacing | Seconds | With none |
-|-|-|-|-|-|-|
-| The demo's gravel | 512 by 512 | 8 | 12 | 5 | 3.5 |
-| The demo's gravel | 512 by 512 | 8 | 48 | 6 | 3.5 |
-| Its red channel | 256 by 256 | 4 | 24 | 4.5 | 2.3 |
-| 1000 by 1000 of noise | 256 by 256 | 8 | 256 | 4 | 2.3 |
-
-It can be slower once a large sample is running out, with only a few candidates in a hundred left, since it takes many looks to find each. Repairing 100 by 100 cells of 2000 by 2000 with eight poses takes half a second with a spacing of 48, and about 8 seconds with one of 2000, which leaves none. It also weighs more if you lower `max_candidates` far below the default.
+**Too large a spacing costs seams, and brings the repeats back.** Patches first have to take poor matches, and then are crowded and repeat freely. In the gravel demo, a spacing of 48 raises the average score by 4%, and one of 64 by 10%. One of 80 raises it by 35% and crowds 33 of the 1024 patches, and one that spans the output crowds nearly all.
 
 Patches may still share up to half of a block, so some small repeats stay. In the demo, 37% of the cells have another copy of their source within 32 cells without spacing, and 5% with a spacing of 48. With all eight poses too it's 13%.
 
-## Follow-ons
-The block that comes next to a neighbor's in the sample joins it with no seam, but a draw may miss it. With `follow_ons: true`, each earlier patch that overlaps the new one's place offers a follow-on, even if it has since been covered over. That's the block, in the earlier patch's pose, that puts the same cells of the sample on the same cells of the output where the two overlap. Overlaps across a wrapped edge count, and a patch that overlaps the place at both ends offers one for each, or up to four if both sides wrap. Fixed cells offer none, and there's none where the block would run off the sample's edge, or has a hole or an excluded cell.
+### Follow-ons
+The block that comes next to a neighbor's in the sample joins it with no seam, but a draw may miss it. With `follow_ons: true`, each earlier patch that overlaps the new one's place offers a follow-on. That's the block, in the earlier patch's pose, that puts the same cells of the sample on the same cells of the output where the two overlap. Overlaps across a wrapped edge count, and a patch that overlaps the place at both ends offers one for each, or up to four if both sides wrap. Fixed cells offer none, and there's none where the block would run off the sample's edge, or has a hole or an excluded cell.
 
-The follow-ons are examined once each, and `max_candidates` more are drawn evenly from the rest. A patch's `best_score` and `examined`, and the tolerance, cover both kinds. A follow-on gets no other favor, so spacing sets one aside like any candidate. What's set aside isn't examined, and may have scored better than `best_score`.
+The follow-ons are examined once each, and count toward `best_score` and `examined`. They get no other favor, so one that ties is picked no more often, and spacing sets one aside like any candidate.
 
-**Turn it on if you see seams, and there are many more candidates than `max_candidates`,** as with a large photo or all eight poses. It gains nothing if every candidate is examined already, or if patches don't overlap. These are for extending the demo's gravel to 384 by 384, with a patch of 32:
+**Turn it on if you see seams, and there are many more candidates than `max_candidates`,** as with a large photo or all eight poses. It gains nothing if every candidate is examined already, or if patches don't overlap. Extending the demo's gravel to 384 by 384, it leaves 69% of the seams' mismatch, or 52% with eight poses, or 23% from a sample of 1000 by 1000.
 
-| Sample | Mismatch of all the seams, against the option off |
-|-|-|
-| 128 by 128 | 69% |
-| 128 by 128, with eight poses | 52% |
-| 1000 by 1000 | 23% |
+**Longer stretches of the sample then show whole,** since a run of patches may copy one part of it until they reach its edge. So the result looks more like pieces of the original, and a feature that stands out is easier to recognize. Leave it off if you want the sample well shuffled. Spacing doesn't break up such a stretch, since a patch that carries on from another isn't its twin.
 
-**Longer stretches of the sample then show whole,** since a run of patches may copy one part of it until they reach its edge. So the result looks more like pieces of the original, and a feature that stands out is easier to recognize. Leave it off if you want the sample well shuffled. Spacing doesn't break up such a stretch, since a patch that continues another isn't its twin.
-
-Each of those ran a little faster with it on, since a good score lets other candidates be ruled out sooner. It can be slower, though. With a patch of 4, the gravel took about 2.5 times as long. With an overlap of nearly half a patch, a place may have hundreds of follow-ons, however low `max_candidates` is.
-
-## Regular patterns
+### Regular patterns
 A pattern that repeats exactly comes out without a flaw if you keep to all of the limits below. A *repeat* is how far you go straight across, or straight down, before the whole pattern is the same again. So diagonal stripes that are 8 apart have a repeat of 8 by 8.
 
 A patch may have only a small square of filled cells to line up with, and not the whole length of its overlap. The side of this *telling square* is `min(overlap, (patch_size + 1) / 2 - overlap)`, rounding down. With the default overlap it's just the overlap, and **it's never larger than that: a wider overlap shrinks it.**
@@ -186,49 +184,36 @@ A square that holds a whole repeat always tells, so **a patch of four times the 
 
 **Outside these limits, a pattern can be out of step with no seam reported.** A seam only compares cells that are side by side, so a blank stretch that's too long or too short doesn't show as one, and every patch may score 0.
 
-The default of 2000 candidates is too few for a long repeat. One of 40 by 40 cells has 1600 alignments, so about one draw in four lacks the right one, and that flaw spreads to later patches. With a 160 by 160 sample and a patch of 32, most patches of a 256 by 256 output don't match. Raise `max_candidates`, or crop the sample.
-
-`follow_ons` helps with a long repeat, but needn't make it flawless, since a patch whose follow-ons run off the sample's edge depends on the draw again. For eight seeds of that example, it left from 0 to 34 of the 256 patches not matching, against 165 or more without it.
+The default of 2000 candidates is too few for a long repeat. One of 40 by 40 cells has 1600 alignments, so about one draw in four lacks the right one, and that flaw spreads to most later patches. Raise `max_candidates`, or crop the sample. Follow-ons leave far fewer flaws, but may leave some, since a patch whose follow-ons run off the sample's edge depends on the draw again.
 
 With several poses, the first patch may lay the pattern in any of them, unless fixed cells decide. The rest keep to it, within the other limits above, if the telling square also tells apart the poses that look different, and a side that wraps is a whole number of repeats in each pose. To keep a pattern the right way up, allow only poses that leave it looking the same.
 
 Leave spacing at 0 for a regular pattern, since its repeats are the point. Spacing can set aside every block that lines up, and then one that doesn't is laid, without the patch being crowded. Only a sample with many repeats to spare comes through.
 
-## What's proved
-These hold for every `extend`, `fill` or `repair` that comes to an end without a panic:
-- It fails exactly when one of the five problems above applies, and names that problem. Any other request succeeds. A block is only needed if there's a cell to fill.
-- The output has the size that you asked for, and no cell is left empty. Each fixed cell is unchanged, and every other cell is an exact copy of its recorded source, in every pose.
-- No cell is copied from an excluded part of the sample, or from a hole that's being repaired, in any pose.
-- Each patch is a usable block in an allowed pose. Laying it changes a cell only to what that block has there, once it's mirrored and turned.
-- Unless a patch is marked as crowded, it's no earlier patch's twin, and doesn't repair from nearby. It's marked only if spacing set every candidate aside.
-- Each patch scores within the tolerance of the best candidate examined. Its `score` is the true sum of its differences from all the cells that were under it at the time, and its `best_score` is the true least among those candidates.
-- Each patch examines `max_candidates` different candidates, or all of them if there are fewer. With `follow_ons` on, it examines every follow-on as well, whatever the random numbers. Both leave out what spacing set aside, unless the patch is crowded.
+### Cuts
+A cut counts an old join for no more than the two joins that could replace it, which is why it can miss the least mismatch. Of 100,000 small random cuts with squared differences, 0.7% did, and the worst left 2.3 times the least. With absolute differences, 0.1% did, and the worst left 1.35 times. Those aren't limits. But even with old joins counted in full, a cut is never worse than keeping every old cell, and is flawless whenever some cut would be.
 
-Of the cuts, only the search is proved: given a cost for each join between two neighboring cells, it finds the cheapest cut. But it counts an old join for no more than the two joins that could replace it, so **a cut can leave more mismatch than the true least** (see below). Working out the costs from the cells, and taking the cells that the cut chose, are only tested. So are the reported seams, and that patches overlap, across a wrapped edge too.
+## Time and memory
+On one core, the gravel demo makes 512 by 512 pixels in about a second, or two with eight poses, and 4096 by 4096 in about 70 seconds and 800 MB. Its spacing adds about a sixth of that. A sample of millions of cells is several times slower. So are large patches, whose cuts take longer for each cell: for 1024 by 1024 cells of noise, with 20 candidates, a patch of 32 took under a second, one of 256 took 7 seconds and one of 512 took 33.
 
-The compiler also checks that the three calls use no clock, file or other source of random numbers, apart from what your `difference` does.
+**While candidates are plentiful, spacing takes at most about five times as long as none,** however small the patch, and even if it spans the output. It's usually under twice as long, and takes 8 more bytes for each cell of the sample.
 
-The proofs here cover the demos' cells, and Int cells with any `difference` whose answer depends only on the two cells, even one that can overflow or panic. When you run `stet release` on your program, it proves them again for your own cells and `difference`, with nothing for you to write. That takes a minute or two the first time, and five or more if your `difference` has effects, such as counting or logging. `slow/release.sh` tries it with the example at the top of this page.
+| Sample | Output | Patch | Spacing | Seconds | With none |
+|-|-|-|-|-|-|
+| The demo's gravel | 512 by 512 | 8 | 12 | 5 | 3.5 |
+| The demo's gravel | 512 by 512 | 8 | 48 | 6 | 3.5 |
+| Its red channel | 256 by 256 | 4 | 24 | 4.5 | 2.3 |
+| 1000 by 1000 of noise | 256 by 256 | 8 | 256 | 4 | 2.3 |
 
-The proofs rely on the claims of Stet's `random`. This package's claims are in quilt.stet and cut.stet, and terms.stet, pose.stet and search.stet define their words.
+It can be slower once a large sample is running out, with only a few candidates in a hundred left, since it takes many looks to find each. Repairing 100 by 100 cells of 2000 by 2000 with eight poses takes half a second with a spacing of 48, and about 8 seconds with one of 2000, which leaves none. It also weighs more if you lower `max_candidates` far below the default.
 
-It isn't proved that a call ends, or that it never panics. Indexes and sums that aren't proved safe are checked at run time. An output that's too large for memory isn't refused, and stops the program, even if the request has another problem too. To survive that, make the call inside `tasks.isolated` with a `memory` limit.
+**Follow-ons** make the gravel a little faster with a patch of 32, since a good score lets other candidates be ruled out sooner. With a patch of 4, though, it took about 2.5 times as long. With an overlap of nearly half a patch, a place may have hundreds of follow-ons, however low `max_candidates` is.
 
-## What's only tested
-Thousands of small quilts are made again by a plain model, with absolute, squared and all-or-nothing differences, fixed and excluded cells, wrapped edges, poses, spacing, follow-ons, repairs and patches of up to 9. These have to agree exactly:
-- Where the patches go, how far they overlap, and their order.
-- Each cell's recorded pose, which the proofs only say is there.
-- Each cut, which the model finds by trying every choice. In both, an old join that could be covered over counts for no more than the two joins that could replace it. So a cut can leave more mismatch than the true least. Of 100,000 small random cuts with squared differences, 0.7% did, and the worst left 2.3 times the least. With absolute differences, 0.1% did, and the worst left 1.35 times. Those aren't limits.
-- The reported seams: which they are, their mismatch and their order.
+## Releasing your program
+The proofs here cover the demos' cells, and Int cells with any `difference` whose answer depends only on the two cells, even one that can overflow or panic. When you run `stet release` on your program, it proves them again for your own cells and `difference`, with nothing for you to write. That takes a minute or two the first time, and five or more if your `difference` has effects, such as counting or logging. The proofs rely on the claims of Stet's `random`.
 
-Other tests check that:
-- With old joins counted in full, a cut is never worse than keeping every old cell, and is flawless whenever some cut would be.
-- Candidates are drawn afresh and evenly for each patch, from those that remain and across the poses, and any within the tolerance can be picked. A follow-on that ties is picked no more often than the others.
-- Holes, and excluded cells of the sample, are never passed to `difference`. But in a repair, an excluded cell that isn't a hole stays in the output, and a patch that reaches it is compared with it like any fixed cell.
-- Regular patterns are continued and repaired without a flaw, and line up with fixed cells, stray ones included, within the limits above. That includes slanted and sparse ones.
-- A larger fixed piece gives a smaller one a seam, and making them the same size or filling around each first prevents that.
-- A corner of sea takes over or vanishes, and the half turn or a lake prevents that, as under Regions.
-- The same inputs and random numbers give the same result, in whatever order the poses are listed. Results that were recorded earlier still come out, with and without poses, spacing and follow-ons.
-- A spacing of 48 leaves under a tenth of the demo's gravel with a copy close by. With eight poses too, extending it or repairing a large picture takes at most five times as long as with neither.
-- Spacing takes at most five times as long as none with patches of 1 to 12, from a corner or from the middle, and when it spans the output.
-- Follow-ons take at least a fifth off the mismatch of the gravel's seams, in at most twice the time, and leave far fewer patches of a long repeat out of step.
+## Demos and source
+- `stet build demo/main.stet -o tmp/map && tmp/map` prints a map that wraps around, with its islands in every pose.
+- `stet build demo/gravel.stet -o tmp/gravel && cd tmp && ./gravel` saves a swatch of 128 by 128 and a larger picture as BMP files. It uses a patch of 32 and a spacing of 48.
+
+quilt.stet has the calls and their claims, and cut.stet has the claims about cuts. terms.stet, pose.stet and search.stet define their words. To follow the work, start at engine.stet, which lays the patches, and dealer.stet, which draws their candidates. After changing a proof, run `slow/release.sh`, which releases the example above.
