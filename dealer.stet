@@ -69,7 +69,7 @@ fn Dealer.add(edit self, patch: Patch) {
 fn Dealer.draw(edit self, at: Position, patches: [Patch], edit rng: random.Rng) -> Draw {
   proved require @places.extent.has(at), @tracks(patches)
   claim @tracks(patches)
-  claim result.is_full(@stock, @options, @spacing, at, patches)
+  claim is_full_draw(result.candidates, result.is_crowded, @stock, @options, @spacing, at, patches)
 
   neighbors = @places.near(at)
   follow_ons = if @options.follow_ons {

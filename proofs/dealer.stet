@@ -29,8 +29,9 @@ spec fn Dealer.tracks(self, patches: [Patch]) -> Bool {
 }
 
 // It has every follow-on, and as many others as there should be. It's only crowded if it had to be.
-spec fn Draw.is_full(
-  self,
+spec fn is_full_draw(
+  candidates: [Candidate],
+  is_crowded: Bool,
   stock: Stock,
   options: Options,
   spacing: Spacing,
@@ -38,12 +39,12 @@ spec fn Draw.is_full(
   earlier: [Patch],
 ) -> Bool {
   stock.could_draw(
-    @candidates,
+    candidates,
     candidate => options.is_follow_on(candidate, at, earlier, spacing.frame),
     options.max_candidates,
-    candidate => @is_crowded or spacing.leaves(candidate, at, earlier),
+    candidate => is_crowded or spacing.leaves(candidate, at, earlier),
   )
-    and if @is_crowded {
+    and if is_crowded {
       every candidate: Candidate {
         if stock.has(candidate) { not spacing.leaves(candidate, at, earlier) }
       }

@@ -153,7 +153,7 @@ proof fn pasting_leads_on<T: Owned + Copy>(
   }
 }
 
-// The candidates are a full draw for this patch, which is only crowded if it had to be.
+// The candidates are a full draw for this patch's place, and it's one of them.
 spec fn is_drawn_from(
   candidates: [Candidate],
   stock: Stock,
@@ -164,18 +164,8 @@ spec fn is_drawn_from(
 ) -> Bool {
   opaque
 
-  stock.could_draw(
-    candidates,
-    candidate => options.is_follow_on(candidate, patch.at, earlier, spacing.frame),
-    options.max_candidates,
-    candidate => spacing.admits(candidate, patch, earlier),
-  )
+  is_full_draw(candidates, patch.is_crowded, stock, options, spacing, patch.at, earlier)
     and candidates.has(patch.candidate())
-    and if patch.is_crowded {
-      every candidate: Candidate {
-        if stock.has(candidate) { not spacing.leaves(candidate, patch.at, earlier) }
-      }
-    }
 }
 
 // The history leads from one canvas to the other by these patches.

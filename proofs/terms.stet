@@ -1,5 +1,4 @@
-// The terms and lemmas that several proofs share. The public claims use only those in
-// ../terms.stet.
+// The terms and lemmas that several proofs share. No public claim uses them.
 
 part of quilt
 
