@@ -1,5 +1,5 @@
 #!/bin/sh
 # The timing is built first, since an unoptimized run would compare other costs than a user's.
 set -e
-stet build test/speed/timing.stet -o tmp/timing
+stet build tests/timing.stet -o tmp/timing
 tmp/timing
